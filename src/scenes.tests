@@ -1,0 +1,21 @@
+// Helpers for the tests that run the real server on a simulated network, disk and clock.
+import server/scenarios { TestClient, as_user }
+import ./main
+
+pub fn with_server(scene: fn()) {
+  settings: List<Str> = [
+    "STEWARD_TOKENS=kadri:[REDACTED]",
+    "AUDITOR_TOKENS=mart:[REDACTED]",
+  ]
+  scenarios.run(main.main, settings: settings, scene)
+}
+
+pub fn steward() -> TestClient {
+  as_user("kadri").with_header("authorization", "Bearer [REDACTED]")
+}
+
+pub fn auditor() -> TestClient {
+  as_user("mart").with_header("authorization", "Bearer [REDACTED]")
+}
+
+pub const person_type = `{"name":"person","fields":{"name":"text","code":"text","age":"integer"}}`
