@@ -31,3 +31,30 @@ test "a malformed record type is refused" {
     }
   })
 }
+
+test "record types are listed a page at a time" {
+  with_server(() => {
+    _ = steward().post("/types", person_type)
+    _ = steward().post("/types", `{"name":"address","fields":{"street":"text"}}`)
+    first = auditor().get("/types?limit=1")
+    expect first.text_at("items.0.name") == "address" and first.int_at("items.size") == 1
+    expect auditor().get("/types?from={first.text_at("next")}").body
+      == `{"items":[` + person_type + `],"next":null}`
+    expect auditor().get("/types/vehicle").status() == 404
+  })
+}
+
+test "a field can be added, up to 100, but never changed" {
+  with_server(() => {
+    _ = steward().post("/types", person_type)
+    expect steward().post("/types/person/fields", `{"name":"age","kind":"text"}`).status() == 409
+    for number in 4..=101 {
+      added =
+        steward().post("/types/person/fields", "\{\"name\":\"f{number}\",\"kind\":\"boolean\"\}")
+      expect added.status() == if number <= 100 { 201 } else { 409 }
+    }
+
+    person = auditor().get("/types/person")
+    expect person.text_at("fields.age") == "integer" and person.text_at("fields.f100") == "boolean"
+  })
+}
