@@ -1,9 +1,12 @@
 // Who is calling, and what they may do.
+import codec
 import server/auth
 import server/config
 import server/http
 import server/verbs
+import ./state { database }
 
+const client_role = 0
 pub const auditor_role = 1
 pub const steward_role = 2
 
@@ -27,6 +30,13 @@ pub fn sign_in(tokens: StaffTokens, request: http.SignInRequest) -> auth.SignIn<
     return auth.by_proof_lookup(proof, auditor => :found("auditor:{auditor.id}", auditor_role))
   }
 
-  proof = auth.verify_token(request.bearer(), tokens.stewards)
-  auth.by_proof_lookup(proof, steward => :found("steward:{steward.id}", steward_role))
+  if auth.verify_token(request.bearer(), tokens.stewards) is some(proof) {
+    return auth.by_proof_lookup(proof, steward => :found("steward:{steward.id}", steward_role))
+  }
+
+  auth.by_hash(request.bearer(), hash => {
+    (name, _) =
+      database.state().clients.find(it => it.key_hash, codec.hex(hash)) else return :unknown
+    :found(name, client_role)
+  })
 }

@@ -8,11 +8,13 @@ import server/config
 import server/http
 import server/saved_state
 import ./access
+import ./routes/clients
 import ./routes/record_types
 import ./state { database }
 
 fn add_routes(edit router: http.Router<Text>) {
   record_types.add_routes(edit router)
+  clients.add_routes(edit router)
   router.health("/healthz", () => true)
 }
 

@@ -1,5 +1,6 @@
 // Helpers for the tests that run the real server on a simulated network, disk and clock.
-import server/scenarios { TestClient, as_user }
+import json
+import server/scenarios { Reply, TestClient, as_user }
 import ./main
 
 pub fn with_server(scene: fn()) {
@@ -19,3 +20,13 @@ pub fn auditor() -> TestClient {
 }
 
 pub const person_type = `{"name":"person","fields":{"name":"text","code":"text","age":"integer"}}`
+
+pub fn holder_of_key(name: Str, issued: Reply) -> TestClient {
+  as_user(name).with_login(issued, token_at: "key")
+}
+
+// Enrolls a client that may use the person register.
+pub fn enroll(name: Str) -> TestClient {
+  body = json.object().put("name", name).put("types", ["person"]).finish()
+  holder_of_key(name, steward().post("/clients", body))
+}

@@ -1,22 +1,46 @@
 // The stored data, and the rules that every change to it has to follow.
+import error
 import server/saved_state { Tx }
-import server/store
+import server/store { InMemory }
 import ./access
 import ./fields { Layout }
 
 pub data RecordType { layout: Layout }
 
-pub type State { pub record_types: store.Table<Text, RecordType> = store.Table() }
+// An agency, which may read and write the records of these types. It has no key once that's
+// revoked.
+pub data Client { record_types: List<Text>, key_hash: Text? }
+
+pub data ClientIndexes { key_hash: store.Index<Text> }
+
+pub ClientIndexes is store.Indexes<Text, Client> {
+  fn add_keys(edit self, _name: Text, client: Client) {
+    if client.key_hash is some(hash) { @key_hash.add_unique(hash) }
+  }
+}
+
+pub type State {
+  pub record_types: store.Table<Text, RecordType> = store.Table(),
+  pub clients: store.Table<Text, Client, InMemory, ClientIndexes> = store.Table(),
+}
+
 pub State is store.Tables
 
 pub const database = saved_state.Database<State>.new()
 
 pub State is saved_state.Stored {
+  // A key may be revoked while a request that used it is waiting for its turn.
+  fn check_caller(self, user: saved_state.AppUser, _now: Moment) {
+    hash = user.key_hash else return
+    if @clients.get(user.id)?.key_hash != some(hash) { fail error.new(401, code: "key_revoked") }
+  }
+
   fn rules(before: State, after: State, edit tx: Tx) {
     // A new table won't compile until it's listed here.
-    State { record_types } = after
+    State { record_types, clients } = after
 
     defines_nothing = record_types.all_changes(before.record_types, (_, _, _) => false)
+      and clients.all_changes(before.clients, (_, _, _) => false)
     tx.guard_rule(
       "only a steward defines things",
       tx.role == access.steward_role or defines_nothing,
