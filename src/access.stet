@@ -1,10 +1,11 @@
 // Who is calling, and what they may do.
 import codec
+import error
 import server/auth
 import server/config
 import server/http
 import server/verbs
-import ./state { database }
+import ./state { database, State }
 
 const client_role = 0
 pub const auditor_role = 1
@@ -39,4 +40,14 @@ pub fn sign_in(tokens: StaffTokens, request: http.SignInRequest) -> auth.SignIn<
       database.state().clients.find(it => it.key_hash, codec.hex(hash)) else return :unknown
     :found(name, client_role)
   })
+}
+
+pub fn permit_writing(state: State, client: Str, record_type: Str) {
+  if not state.is_granted(client, record_type) { fail error.forbidden(code: "not_allowed") }
+}
+
+// Records hold personal data, which an auditor doesn't need.
+pub fn permit_reading(state: State, caller: http.SignedIn<Text>, record_type: Str) {
+  if caller.role != steward_role { permit_writing(state, caller.id, record_type) }
+  if not state.record_types.has(record_type) { fail error.not_found() }
 }

@@ -15,3 +15,43 @@ pub Kind is Json
 pub type Layout = Map<Text, Kind>
   where 1 <= it.size <= 100 and it.all((name, _) => Name.of(name) is not none),
     "must have 1 to 100 fields, with names of a-z, 0-9, _ and -"
+
+pub type RecordId = Text where 1 <= it.size <= 128
+
+pub type FieldText = Text where it.size <= 1_000, "must be at most 1,000 bytes"
+
+pub type Value = text(FieldText) | integer(Int) | boolean(Bool)
+pub Value is Json { tag = :untagged }
+
+pub table Value.kind(self) -> Kind {
+  :text(_)    => :text
+  :integer(_) => :integer
+  :boolean(_) => :boolean
+}
+
+// A record's contents.
+pub type Fields = Map<Text, Value>
+
+// What a write does to each field that it names. None removes the field.
+pub type Edits = Map<Text, Value?>
+
+// Returns the first edit of a field that the layout doesn't have, or has with another kind.
+pub fn misfit(layout: Layout, edits: Edits) -> Text? {
+  for name, value in edits {
+    kind = layout.get(name) else return name
+    if value is some(sent) and sent.kind() != kind { return name }
+  }
+
+  none
+}
+
+pub fn edited(take fields: Fields, edits: Edits) -> Fields {
+  for name, value in edits {
+    match value {
+      some(sent) => fields[name] = sent
+      none => fields.retain((other, _) => other != name)
+    }
+  }
+
+  fields
+}

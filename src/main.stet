@@ -10,11 +10,13 @@ import server/saved_state
 import ./access
 import ./routes/clients
 import ./routes/record_types
+import ./routes/records
 import ./state { database }
 
 fn add_routes(edit router: http.Router<Text>) {
   record_types.add_routes(edit router)
   clients.add_routes(edit router)
+  records.add_routes(edit router)
   router.health("/healthz", () => true)
 }
 

@@ -30,3 +30,17 @@ pub fn enroll(name: Str) -> TestClient {
   body = json.object().put("name", name).put("types", ["person"]).finish()
   holder_of_key(name, steward().post("/clients", body))
 }
+
+// Defines the person register, and returns its first client, whose name is tax.
+pub fn set_up_register() -> TestClient {
+  expect steward().post("/types", person_type).status() == 201
+  enroll("tax")
+}
+
+pub fn put_person(client: TestClient, id: Str, fields: Str) -> Reply {
+  client.put("/types/person/records/{id}", "\{\"fields\":{fields}\}")
+}
+
+pub fn patch_person(client: TestClient, id: Str, fields: Str) -> Reply {
+  client.patch("/types/person/records/{id}", "\{\"fields\":{fields}\}")
+}

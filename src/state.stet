@@ -3,7 +3,7 @@ import error
 import server/saved_state { Tx }
 import server/store { InMemory }
 import ./access
-import ./fields { Layout }
+import ./fields { Fields, Layout }
 
 pub data RecordType { layout: Layout }
 
@@ -19,14 +19,21 @@ pub ClientIndexes is store.Indexes<Text, Client> {
   }
 }
 
+pub data Record { fields: Fields }
+
 pub type State {
   pub record_types: store.Table<Text, RecordType> = store.Table(),
   pub clients: store.Table<Text, Client, InMemory, ClientIndexes> = store.Table(),
+  pub records: store.Table<(Text, Text), Record> = store.Table(),  // by record type and id
 }
 
 pub State is store.Tables
 
 pub const database = saved_state.Database<State>.new()
+
+pub fn State.is_granted(self, client: Str, record_type: Str) -> Bool {
+  @clients.get(client) is some(row) and row.record_types.has(record_type)
+}
 
 pub State is saved_state.Stored {
   // A key may be revoked while a request that used it is waiting for its turn.
@@ -37,7 +44,7 @@ pub State is saved_state.Stored {
 
   fn rules(before: State, after: State, edit tx: Tx) {
     // A new table won't compile until it's listed here.
-    State { record_types, clients } = after
+    State { record_types, clients, records } = after
 
     defines_nothing = record_types.all_changes(before.record_types, (_, _, _) => false)
       and clients.all_changes(before.clients, (_, _, _) => false)
@@ -45,5 +52,11 @@ pub State is saved_state.Stored {
       "only a steward defines things",
       tx.role == access.steward_role or defines_nothing,
     )
+
+    only_granted = records.all_changes(
+      before.records,
+      ((record_type, _), _, _) => before.is_granted(tx.user_id, record_type),
+    )
+    tx.guard_rule("only a register's clients write to it", only_granted)
   }
 }
