@@ -1,0 +1,80 @@
+fn passes(check: Str, record: Str) -> Bool {
+  not json.decode<Check>(check).is_violated_by(json.decode<Fields>(record))
+}
+
+test "required wants a value that isn't blank" {
+  check = `{"kind":"required","field":"a"}`
+  expect passes(check, each(`{"a":"x"}`, `{"a":0}`, `{"a":false}`))
+  expect not passes(check, each(`{"b":"x"}`, `{"a":""}`, `{"a":" \t\u00a0"}`))
+}
+
+test "length counts characters, and includes both ends" {
+  check = `{"kind":"length","field":"a","min":2,"max":3}`
+  expect passes(check, each(`{}`, `{"a":"ab"}`, `{"a":"õäö"}`))
+  expect not passes(check, each(`{"a":"õ"}`, `{"a":"abcd"}`))
+}
+
+test "range includes both ends, and may have only one" {
+  check = `{"kind":"range","field":"a","min":0,"max":120}`
+  expect passes(check, each(`{}`, `{"a":0}`, `{"a":120}`))
+  expect not passes(check, each(`{"a":-1}`, `{"a":121}`))
+  expect passes(`{"kind":"range","field":"a","min":0}`, `{"a":9223372036854775807}`)
+  expect passes(`{"kind":"range","field":"a","max":0}`, `{"a":-9223372036854775808}`)
+}
+
+test "one_of compares exactly" {
+  check = `{"kind":"one_of","field":"a","values":["EE","FI"]}`
+  expect passes(check, each(`{}`, `{"a":"FI"}`))
+  expect not passes(check, each(`{"a":"ee"}`, `{"a":""}`))
+}
+
+test "a date is a day that exists" {
+  check = `{"kind":"date","field":"a"}`
+  expect passes(check, each(`{}`, `{"a":"2024-02-29"}`, `{"a":"9999-12-31"}`))
+  expect not passes(check, each(`{"a":"2023-02-29"}`, `{"a":"24.02.1918"}`, `{"a":""}`))
+}
+
+test "date_order allows a tie, and wants dates if it has both fields" {
+  check = `{"kind":"date_order","earlier":"a","later":"b"}`
+  expect passes(check, `{"a":"1999-12-31","b":"2000-01-01"}`)
+  expect passes(check, each(`{"a":"2000-01-01","b":"2000-01-01"}`, `{"a":"x"}`, `{"b":"x"}`))
+  expect not passes(check, each(`{"a":"2000-01-02","b":"2000-01-01"}`, `{"a":"1","b":"2"}`))
+}
+
+test "a personal code has a real birthday and the right check digit" {
+  // The second needs the second set of weights, and with the third both sets give 10.
+  expect is_personal_code(each("37605030299", "49001010093", "49001010580"))
+  expect not is_personal_code(each("37605030298", "3760503029", "376050302990", "3760503029x", ""))
+
+  // These all have the right check digit. 2000 was a leap year, and 1900 wasn't.
+  expect is_personal_code("50002290002")
+  expect not is_personal_code(each("30002290000", "37613030293", "97605030294", "07605030296"))
+}
+
+fn suits_person(check: Str) -> Bool {
+  json.decode<Check>(check)
+    .suits(json.decode<Layout>(`{"born":"text","died":"text","age":"integer"}`))
+}
+
+test "a check has to name fields of the right kind, and bounds that can be met" {
+  expect suits_person(
+    each(
+      `{"kind":"required","field":"age"}`,
+      `{"kind":"range","field":"age","min":1,"max":1}`,
+      `{"kind":"date_order","earlier":"born","later":"died"}`,
+    )
+  )
+  expect not suits_person(
+    each(
+      `{"kind":"required","field":"height"}`,
+      `{"kind":"range","field":"born","min":1}`,
+      `{"kind":"range","field":"age","min":2,"max":1}`,
+      `{"kind":"range","field":"age"}`,
+      `{"kind":"length","field":"age","max":1}`,
+      `{"kind":"length","field":"born","max":-1}`,
+      `{"kind":"one_of","field":"age","values":["1"]}`,
+      `{"kind":"date","field":"age"}`,
+      `{"kind":"date_order","earlier":"born","later":"born"}`,
+    )
+  )
+}
