@@ -1,0 +1,102 @@
+// How one client moves through one constraint's stages.
+import json { Json }
+
+pub table Stage | strictness: Int {
+  observe       | 0
+  warn          | 1
+  enforce       | 2
+}
+
+pub Stage is Json
+
+pub type WriteCount = Int where it >= 1
+pub type Window = Int where 1 <= it <= 1_000
+
+// A client moves forward after a run of clean writes, and back if `surge_refusals` of its last
+// `surge_window` checked writes were refused.
+pub data Policy {
+  writes_to_warn: WriteCount = 100,
+  writes_to_enforce: WriteCount = 1_000,
+  surge_refusals: Window = 10,
+  surge_window: Window = 50,
+} where surge_refusals <= surge_window, "surge_refusals can't be more than surge_window"
+
+pub Policy is Json
+
+// The run of clean writes that takes a client out of this stage, unless it's the last.
+pub fn Policy.run_needed(self, stage: Stage) -> Int? {
+  match stage {
+    :observe => @writes_to_warn
+    :warn => @writes_to_enforce
+    :enforce => none
+  }
+}
+
+pub data Failure is Json { record: Text, at: Moment }
+
+// What one checked write showed.
+pub type Outcome = clean | failed(Failure)
+
+pub type Reason = clean_run(CleanRun) | surge(Surge)
+pub Reason is Json { tag = :member("kind") }
+
+pub data CleanRun { clean_writes: Int, needed: Int }
+pub data Surge { refusals: Int, within_writes: Int }
+
+pub data Move { from: Stage, to: Stage, reason: Reason }
+
+pub data Standing {
+  stage: Stage = :observe,
+  moves: Size = 0,
+  checked: Size = 0,
+  failures: Size = 0,  // including the refusals
+  refusals: Size = 0,
+  last_failure: Failure? = none,
+
+  // These two start again in each stage. A refusal is kept as the value that it gave `checked`.
+  clean_run: Size = 0,
+  recent_refusals: List<Int> = [],
+}
+
+// Counts one checked write, and returns the move that it caused, if any.
+pub fn Standing.count(edit self, policy: Policy, outcome: Outcome) -> Move? {
+  @checked += 1
+  match outcome {
+    :clean => @count_clean(policy)
+    :failed(failure) => @count_failure(policy, failure)
+  }
+}
+
+fn Standing.count_clean(edit self, policy: Policy) -> Move? {
+  @clean_run += 1
+  needed = try policy.run_needed(@stage)
+  if @clean_run < needed { return none }
+
+  next: Stage = if @stage == :observe { :warn } else { :enforce }
+  @move_to(next, :clean_run(CleanRun { clean_writes: @clean_run, needed }))
+}
+
+fn Standing.count_failure(edit self, policy: Policy, failure: Failure) -> Move? {
+  @failures += 1
+  @last_failure = failure
+  @clean_run = 0
+  if @stage != :enforce { return none }
+
+  @refusals += 1
+  expired = @checked - policy.surge_window
+  @recent_refusals.retain(number => number > expired)
+  @recent_refusals.push(@checked)
+  if @recent_refusals.size < policy.surge_refusals { return none }
+
+  surge = Surge { refusals: @recent_refusals.size, within_writes: policy.surge_window }
+  @move_to(:warn, :surge(surge))
+}
+
+fn Standing.move_to(edit self, to: Stage, take reason: Reason) -> Move {
+  move = Move { from: @stage, to, reason }
+  @stage = to
+  @moves += 1
+  @clean_run = 0
+  @recent_refusals.clear()
+  move
+}
