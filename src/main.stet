@@ -9,6 +9,7 @@ import server/http
 import server/saved_state
 import ./access
 import ./routes/clients
+import ./routes/constraints
 import ./routes/record_types
 import ./routes/records
 import ./state { database }
@@ -17,6 +18,7 @@ fn add_routes(edit router: http.Router<Text>) {
   record_types.add_routes(edit router)
   clients.add_routes(edit router)
   records.add_routes(edit router)
+  constraints.add_routes(edit router)
   router.health("/healthz", () => true)
 }
 

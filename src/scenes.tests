@@ -44,3 +44,13 @@ pub fn put_person(client: TestClient, id: Str, fields: Str) -> Reply {
 pub fn patch_person(client: TestClient, id: Str, fields: Str) -> Reply {
   client.patch("/types/person/records/{id}", "\{\"fields\":{fields}\}")
 }
+
+pub const adult = `{"kind":"range","field":"age","min":18}`
+
+const quick_policy =
+  `{"writes_to_warn":2,"writes_to_enforce":3,"surge_refusals":2,"surge_window":4}`
+
+pub fn constrain(name: Str, check: Str, policy: Str = quick_policy) -> Reply {
+  body = json.object().put("name", name).raw("check", check).raw("policy", policy).finish()
+  steward().post("/types/person/constraints", body)
+}

@@ -3,7 +3,9 @@ import error
 import server/saved_state { Tx }
 import server/store { InMemory }
 import ./access
+import ./checks { Check }
 import ./fields { Fields, Layout }
+import ./probation { Policy }
 
 pub data RecordType { layout: Layout }
 
@@ -21,10 +23,15 @@ pub ClientIndexes is store.Indexes<Text, Client> {
 
 pub data Record { fields: Fields }
 
+// A check and its policy are never edited, since the evidence about a constraint would then be
+// about something else.
+pub data Constraint { check: Check, policy: Policy, added_by: Text, added_at: Moment }
+
 pub type State {
   pub record_types: store.Table<Text, RecordType> = store.Table(),
   pub clients: store.Table<Text, Client, InMemory, ClientIndexes> = store.Table(),
-  pub records: store.Table<(Text, Text), Record> = store.Table(),  // by record type and id
+  pub records: store.Table<(Text, Text), Record> = store.Table(),          // by record type and id
+  pub constraints: store.Table<(Text, Text), Constraint> = store.Table(),  // by type and name
 }
 
 pub State is store.Tables
@@ -33,6 +40,14 @@ pub const database = saved_state.Database<State>.new()
 
 pub fn State.is_granted(self, client: Str, record_type: Str) -> Bool {
   @clients.get(client) is some(row) and row.record_types.has(record_type)
+}
+
+// The constraints that a record of this type is checked against, in the order of their names.
+pub fn State.in_force(self, record_type: Str) -> List<(Text, Constraint)> {
+  @constraints.all()
+    .under(record_type)
+    .to_list()
+    .map((((_, name), constraint)) => (name, constraint))
 }
 
 pub State is saved_state.Stored {
@@ -44,10 +59,11 @@ pub State is saved_state.Stored {
 
   fn rules(before: State, after: State, edit tx: Tx) {
     // A new table won't compile until it's listed here.
-    State { record_types, clients, records } = after
+    State { record_types, clients, records, constraints } = after
 
     defines_nothing = record_types.all_changes(before.record_types, (_, _, _) => false)
       and clients.all_changes(before.clients, (_, _, _) => false)
+      and constraints.all_changes(before.constraints, (_, _, _) => false)
     tx.guard_rule(
       "only a steward defines things",
       tx.role == access.steward_role or defines_nothing,

@@ -1,0 +1,73 @@
+// Stewards put constraints on record types.
+import error
+import json { Json }
+import server/http { Created, Reply, Request, Response }
+import server/verbs { Verbs }
+import ../access { Staff, Steward }
+import ../checks { Check }
+import ../fields { Name }
+import ../probation { Policy }
+import ../state { Constraint, database, State }
+import ./paging { Listing, Wanted }
+
+pub fn add_routes(edit router: http.Router<Text>) {
+  router.write("POST /types/:record_type/constraints", create)
+  router.read("GET /types/:record_type/constraints", list)
+  router.read("GET /types/:record_type/constraints/:constraint", show)
+}
+
+// Every write is checked against each of its type's constraints.
+const max_constraints = 100
+
+data ConstraintView { name: Text, check: Check, policy: Policy, added_by: Text, added_at: Moment }
+ConstraintView is Json { writes_null = true }
+
+fn view_of(state: State, record_type: Str, name: Str) -> ConstraintView {
+  Constraint { check, policy, added_by, added_at } =
+    error.found(state.constraints.get((record_type, name)))
+  ConstraintView { name, check, policy, added_by, added_at }
+}
+
+data NewConstraint is Json { name: Name, check: Check, policy: Policy = Policy {} }
+
+fn create(steward: Steward, request: Request, record_type: Name, new: NewConstraint) -> Response {
+  database.write(request, steward.caller, (state, tx) => {
+    if not new.check.suits(error.found(state.record_types.get(record_type)).layout) {
+      problem =
+        error.bad_request("A check needs fields of the right kind, and bounds that can be met.")
+      fail error.with_field(problem, "check")
+    }
+
+    if state.constraints.has((record_type, new.name)) {
+      fail error.conflict("That name is taken.", code: "taken")
+    }
+
+    if state.in_force(record_type).size >= max_constraints {
+      fail error.conflict("That's too many constraints.", code: "too_many")
+    }
+
+    constraint = Constraint {
+      check: new.check,
+      policy: new.policy,
+      added_by: tx.user_id,
+      added_at: tx.now,
+    }
+
+    state.constraints.insert((record_type, new.name), constraint)
+    Created(view_of(state, record_type, new.name)).respond()
+  })
+}
+
+fn list(_: Staff, request: Request, record_type: Name, wanted: Wanted) -> Listing<ConstraintView> {
+  database.read(request, state => {
+    if not state.record_types.has(record_type) { fail error.not_found() }
+    rows = state.constraints.all().under(record_type)
+    paging.listing(
+      rows.page(wanted.from, wanted.limit, ((_, name), _) => view_of(state, record_type, name))
+    )
+  })
+}
+
+fn show(_: Staff, request: Request, record_type: Name, constraint: Name) -> ConstraintView {
+  database.read(request, state => view_of(state, record_type, constraint))
+}

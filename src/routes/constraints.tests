@@ -1,0 +1,41 @@
+import server/scenarios
+import ../scenes { adult, auditor, constrain, set_up_register, steward, with_server }
+
+with scenarios
+
+test "a steward adds a constraint, which auditors see and clients don't" {
+  with_server(() => {
+    tax = set_up_register()
+    body = `{"name":"named","check":{"kind":"required","field":"name"}}`
+    expect auditor().post("/types/person/constraints", body).status() == 403
+    expect steward().post("/types/vehicle/constraints", body).status() == 404
+    expect steward().post("/types/person/constraints", body).status() == 201
+    expect steward().post("/types/person/constraints", body).status() == 409
+
+    named = auditor().get("/types/person/constraints/named")
+    expect named.text_at("added_by") == "steward:kadri"
+    expect named.json_at("policy")
+      == `{"writes_to_warn":100,"writes_to_enforce":1000,"surge_refusals":10,"surge_window":50}`
+    expect auditor().get("/types/person/constraints").json_at("items.0") == named.body
+    expect tax.get("/types/person/constraints").status() == 403
+    expect tax.get("/types/person/constraints/named").status() == 403
+  })
+}
+
+test "a check that doesn't suit the type, or a policy that makes no sense, is refused" {
+  with_server(() => {
+    _ = set_up_register()
+    expect constrain("a", `{"kind":"date","field":"age"}`).text_at("field") == "check"
+    expect constrain("a", `{"kind":"magic","field":"age"}`).status() == 400
+    expect constrain("a", adult, `{"writes_to_warn":0}`).status() == 400
+    expect constrain("a", adult, `{"surge_refusals":3,"surge_window":2}`).status() == 400
+  })
+}
+
+test "a record type has at most 100 constraints" {
+  with_server(() => {
+    _ = set_up_register()
+    for number in 1..=100 { expect constrain("c{number}", adult).status() == 201 }
+    expect constrain("more", adult).text_at("error") == "too_many"
+  })
+}
