@@ -10,6 +10,7 @@ import server/saved_state
 import ./access
 import ./routes/clients
 import ./routes/constraints
+import ./routes/debts
 import ./routes/record_types
 import ./routes/records
 import ./state { database }
@@ -19,6 +20,7 @@ fn add_routes(edit router: http.Router<Text>) {
   clients.add_routes(edit router)
   records.add_routes(edit router)
   constraints.add_routes(edit router)
+  debts.add_routes(edit router)
   router.health("/healthz", () => true)
 }
 

@@ -54,3 +54,8 @@ pub fn constrain(name: Str, check: Str, policy: Str = quick_policy) -> Reply {
   body = json.object().put("name", name).raw("check", check).raw("policy", policy).finish()
   steward().post("/types/person/constraints", body)
 }
+
+// A constraint's debt count, as JSON.
+pub fn debts_of(constraint: Str) -> Text {
+  auditor().get("/types/person/constraints/{constraint}").json_at("debts")
+}

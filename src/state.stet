@@ -1,4 +1,6 @@
 // The stored data, and the rules that every change to it has to follow.
+part debts
+
 import error
 import server/saved_state { Tx }
 import server/store { InMemory }
@@ -30,8 +32,13 @@ pub data Constraint { check: Check, policy: Policy, added_by: Text, added_at: Mo
 pub type State {
   pub record_types: store.Table<Text, RecordType> = store.Table(),
   pub clients: store.Table<Text, Client, InMemory, ClientIndexes> = store.Table(),
-  pub records: store.Table<(Text, Text), Record> = store.Table(),          // by record type and id
-  pub constraints: store.Table<(Text, Text), Constraint> = store.Table(),  // by type and name
+  pub readonly records: store.Table<(Text, Text), Record> = store.Table(),  // by record type and id
+  // by type and name
+  pub readonly constraints: store.Table<(Text, Text), Constraint> = store.Table(),
+
+  // By record type, constraint and record id.
+  pub readonly debts: store.Table<(Text, Text, Text), Debt> = store.Table(),
+  pub readonly sweeps: store.Table<(Text, Text), Sweep, InMemory, SweepIndexes> = store.Table(),
 }
 
 pub State is store.Tables
@@ -59,7 +66,7 @@ pub State is saved_state.Stored {
 
   fn rules(before: State, after: State, edit tx: Tx) {
     // A new table won't compile until it's listed here.
-    State { record_types, clients, records, constraints } = after
+    State { record_types, clients, records, constraints, debts: _, sweeps: _ } = after
 
     defines_nothing = record_types.all_changes(before.record_types, (_, _, _) => false)
       and clients.all_changes(before.clients, (_, _, _) => false)

@@ -19,13 +19,28 @@ pub fn add_routes(edit router: http.Router<Text>) {
 // Every write is checked against each of its type's constraints.
 const max_constraints = 100
 
-data ConstraintView { name: Text, check: Check, policy: Policy, added_by: Text, added_at: Moment }
+data ConstraintView {
+  name: Text,
+  check: Check,
+  policy: Policy,
+  added_by: Text,
+  added_at: Moment,
+  debts: Int?,
+}
+
 ConstraintView is Json { writes_null = true }
 
 fn view_of(state: State, record_type: Str, name: Str) -> ConstraintView {
   Constraint { check, policy, added_by, added_at } =
     error.found(state.constraints.get((record_type, name)))
-  ConstraintView { name, check, policy, added_by, added_at }
+  ConstraintView {
+    name,
+    check,
+    policy,
+    added_by,
+    added_at,
+    debts: state.debt_count(record_type, name),
+  }
 }
 
 data NewConstraint is Json { name: Name, check: Check, policy: Policy = Policy {} }
@@ -53,7 +68,7 @@ fn create(steward: Steward, request: Request, record_type: Name, new: NewConstra
       added_at: tx.now,
     }
 
-    state.constraints.insert((record_type, new.name), constraint)
+    state.add_constraint(record_type, new.name, constraint)
     Created(view_of(state, record_type, new.name)).respond()
   })
 }

@@ -93,7 +93,7 @@ fn write(
     }
 
     proposed = fields.edited(base, edits)
-    state.records.put((record_type, id), Record { fields: proposed })
+    state.save_record(record_type, id, Record { fields: proposed }, tx.now)
     http.json_of(if stored is none { 201 } else { 200 }, RecordView { id, fields: proposed })
   })
 }
@@ -102,7 +102,7 @@ fn delete(caller: SignedIn<Text>, request: Request, record_type: Name, id: Recor
   database.write(request, caller, (state, tx) => {
     access.permit_writing(state, tx.user_id, record_type)
     if not state.records.has((record_type, id)) { fail error.not_found() }
-    state.records.remove((record_type, id))
+    state.save_record(record_type, id, none, tx.now)
     http.empty(204)
   })
 }

@@ -1,0 +1,65 @@
+// Keeps one debt for each stored violation. Records and constraints are only saved through here.
+part of state
+
+pub data Debt { found_at: Moment }
+
+// A register can be too large to go through in one change, which every writer would wait for. So a
+// new constraint's debts are found a batch at a time, and this row says where to go on from.
+pub data Sweep { next_id: Text, due: Moment }
+
+pub data SweepIndexes { due: store.Due }
+
+pub SweepIndexes is store.Indexes<(Text, Text), Sweep> {
+  fn add_keys(edit self, _key: (Text, Text), sweep: Sweep) { @due.add(sweep.due) }
+}
+
+const sweep_batch = 200
+
+// Returns none until the constraint's sweep has reached the last record.
+pub fn State.debt_count(self, record_type: Str, name: Str) -> Int? {
+  if @sweeps.has((record_type, name)) { none } else { @debts.count_under((record_type, name)) }
+}
+
+// The first batch is swept at once, so a small register's count is there from the start.
+pub fn State.add_constraint(edit self, record_type: Str, name: Str, constraint: Constraint) {
+  @constraints.insert((record_type, name), constraint)
+  @sweeps.put((record_type, name), Sweep { next_id: "", due: constraint.added_at })
+  @sweep(record_type, name, constraint.added_at)
+}
+
+// Takes a sweep one batch further.
+pub fn State.sweep(edit self, record_type: Str, name: Str, now: Moment, batch: Size = sweep_batch) {
+  sweep = @sweeps.get((record_type, name)) else panic("only a sweep that's under way is continued")
+  constraint = @constraints.get((record_type, name)) else panic("a constraint is never removed")
+
+  ahead =
+    @records.all().under(record_type).from((record_type, sweep.next_id)).limit(batch + 1).keys()
+  for (_, id) in ahead.first_items(batch) {
+    @settle_debt(record_type, name, constraint.check, id, now)
+  }
+
+  match ahead.get(batch) {
+    some((_, next_id)) => @sweeps.put((record_type, name), Sweep { next_id, due: sweep.due + 1ms })
+    none => @sweeps.remove((record_type, name))
+  }
+}
+
+// Saves a record, or removes it if it's none.
+pub fn State.save_record(edit self, record_type: Str, id: Str, record: Record?, now: Moment) {
+  match record {
+    some(saved) => @records.put((record_type, id), saved)
+    none => @records.remove((record_type, id))
+  }
+
+  for (name, constraint) in @in_force(record_type) {
+    @settle_debt(record_type, name, constraint.check, id, now)
+  }
+}
+
+// Adds or removes one debt, to agree with the stored record. A debt that remains keeps its date.
+fn State.settle_debt(edit self, record_type: Str, name: Str, check: Check, id: Str, now: Moment) {
+  is_owed = @records.read((record_type, id), record => check.is_violated_by(record.fields)) == true
+  is_listed = @debts.has((record_type, name, id))
+  if is_owed and not is_listed { @debts.put((record_type, name, id), Debt { found_at: now }) }
+  if is_listed and not is_owed { @debts.remove((record_type, name, id)) }
+}

@@ -1,0 +1,44 @@
+// Lists a constraint's debts, and runs the sweeps that find them.
+import error
+import json { Json }
+import server/http { Request }
+import server/jobs
+import server/saved_state { Tx }
+import server/verbs { Verbs }
+import ../access { Staff }
+import ../fields { Name }
+import ../state { database, State }
+import ./paging { Listing, Wanted }
+
+pub fn add_routes(edit router: http.Router<Text>) {
+  router.read("GET /types/:record_type/constraints/:constraint/debts", list)
+  router.background(
+    () => jobs.when_due(database, state => state.sweeps.times(it => it.due), continue_sweep)
+  )
+}
+
+fn continue_sweep(edit state: State, edit tx: Tx, key: (Text, Text)) {
+  state.sweep(key.0, key.1, tx.now)
+}
+
+data DebtView is Json { record: Text, found_at: Moment }
+
+fn list(
+  _: Staff,
+  request: Request,
+  record_type: Name,
+  constraint: Name,
+  wanted: Wanted,
+) -> Listing<DebtView> {
+  database.read(request, state => {
+    if not state.constraints.has((record_type, constraint)) { fail error.not_found() }
+    if state.debt_count(record_type, constraint) is none {
+      fail error.conflict("The debts are still being counted.", code: "counting")
+    }
+
+    rows = state.debts.all().under((record_type, constraint))
+    paging.listing(rows.page(wanted.from, wanted.limit, ((_, _, record), debt) => {
+      DebtView { record, found_at: debt.found_at }
+    }))
+  })
+}
