@@ -1,0 +1,47 @@
+// What a write's client is told, and what the write says about that client.
+import json { Json }
+import ./checks { Check }
+import ./fields { Fields }
+import ./probation { Failure, Outcome, Stage }
+
+// A constraint as it applies to one client.
+pub data Applied is Json { constraint: Text, stage: Stage, check: Check }
+
+// A record before a write, unless it's new, and as the write would leave it.
+pub data Write { stored: Fields?, proposed: Fields }
+
+// `refusals` and `warnings` are the violations that the write brings in. `debts` also has those
+// that it leaves alone.
+pub data Verdict { refusals: List<Applied>, warnings: List<Applied>, debts: List<Applied> }
+
+pub fn Verdict.is_accepted(self) -> Bool { @refusals.is_empty() }
+
+// Whether this write is evidence about the check. An unrelated edit isn't, and nor is a repeat.
+pub fn Write.tests(self, check: Check) -> Bool {
+  stored = @stored else return true
+  check.is_affected(stored, @proposed)
+}
+
+// The constraints that a client may know about.
+pub fn disclosed(applied: [Applied]) -> List<Applied> { applied.filter(it => it.stage != :observe) }
+
+pub fn violated(applied: [Applied], record: Fields) -> List<Applied> {
+  applied.filter(it => it.check.is_violated_by(record))
+}
+
+pub fn judge(applied: [Applied], write: Write) -> Verdict {
+  debts = violated(disclosed(applied), write.proposed)
+  Verdict {
+    refusals: debts.filter(it => it.stage == :enforce and write.tests(it.check)),
+    warnings: debts.filter(it => it.stage == :warn and write.tests(it.check)),
+    debts,
+  }
+}
+
+// Returns none if the write doesn't count for this check. One that another constraint refused can
+// fail but can't be clean, or a client could earn a stage by retrying it.
+pub fn outcome(check: Check, write: Write, is_accepted: Bool, failure: Failure) -> Outcome? {
+  if not write.tests(check) { return none }
+  if check.is_violated_by(write.proposed) { return :failed(failure) }
+  if is_accepted { :clean } else { none }
+}
