@@ -13,3 +13,6 @@
 5. A constraint's debt count is exactly the number of stored records that violate it.
 6. Every change of stage is in the history with its reason, and the history is never rewritten.
 7. Only stewards define things, and only the clients that they name write to a register.
+
+## Other rules
+- A 422 has the header `x-partly-done`, because the refusal was counted. The record itself is unchanged.

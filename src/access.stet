@@ -6,6 +6,7 @@ import server/config
 import server/http
 import server/verbs
 import ./state { database, State }
+import ./verdict { Applied }
 
 const client_role = 0
 pub const auditor_role = 1
@@ -50,4 +51,15 @@ pub fn permit_writing(state: State, client: Str, record_type: Str) {
 pub fn permit_reading(state: State, caller: http.SignedIn<Text>, record_type: Str) {
   if caller.role != steward_role { permit_writing(state, caller.id, record_type) }
   if not state.record_types.has(record_type) { fail error.not_found() }
+}
+
+// The constraints whose debts a caller is shown. A steward has no stage, so theirs all read
+// "observe".
+pub fn known_constraints(
+  state: State,
+  caller: http.SignedIn<Text>,
+  record_type: Str,
+) -> List<Applied> {
+  applied = state.applied_to(caller.id, record_type)
+  if caller.role == steward_role { applied } else { verdict.disclosed(applied) }
 }

@@ -44,8 +44,12 @@ pub fn State.sweep(edit self, record_type: Str, name: Str, now: Moment, batch: S
   }
 }
 
+pub fn State.remove_record(edit self, record_type: Str, id: Str, now: Moment) {
+  @save_record(record_type, id, none, now)
+}
+
 // Saves a record, or removes it if it's none.
-pub fn State.save_record(edit self, record_type: Str, id: Str, record: Record?, now: Moment) {
+fn State.save_record(edit self, record_type: Str, id: Str, record: Record?, now: Moment) {
   match record {
     some(saved) => @records.put((record_type, id), saved)
     none => @records.remove((record_type, id))

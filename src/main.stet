@@ -13,6 +13,7 @@ import ./routes/constraints
 import ./routes/debts
 import ./routes/record_types
 import ./routes/records
+import ./routes/standings
 import ./state { database }
 
 fn add_routes(edit router: http.Router<Text>) {
@@ -21,6 +22,7 @@ fn add_routes(edit router: http.Router<Text>) {
   records.add_routes(edit router)
   constraints.add_routes(edit router)
   debts.add_routes(edit router)
+  standings.add_routes(edit router)
   router.health("/healthz", () => true)
 }
 

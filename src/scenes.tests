@@ -59,3 +59,17 @@ pub fn constrain(name: Str, check: Str, policy: Str = quick_policy) -> Reply {
 pub fn debts_of(constraint: Str) -> Text {
   auditor().get("/types/person/constraints/{constraint}").json_at("debts")
 }
+
+pub fn standing_of(constraint: Str, client: Str) -> Reply {
+  auditor().get("/types/person/constraints/{constraint}/clients/{client}")
+}
+
+// Makes this many checked writes that satisfy `adult`, and leaves no record behind.
+pub fn write_adults(client: TestClient, count: Int) {
+  for number in 0..count {
+    expect put_person(client, "spare", "\{\"age\":{20 + number}\}").status()
+      == if number == 0 { 201 } else { 200 }
+  }
+
+  _ = client.delete("/types/person/records/spare")
+}

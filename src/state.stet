@@ -1,5 +1,5 @@
 // The stored data, and the rules that every change to it has to follow.
-part debts
+part debts, writes
 
 import error
 import server/saved_state { Tx }
@@ -7,7 +7,8 @@ import server/store { InMemory }
 import ./access
 import ./checks { Check }
 import ./fields { Fields, Layout }
-import ./probation { Policy }
+import ./probation { Failure, Policy, Standing }
+import ./verdict { Applied, Verdict, Write }
 
 pub data RecordType { layout: Layout }
 
@@ -39,6 +40,9 @@ pub type State {
   // By record type, constraint and record id.
   pub readonly debts: store.Table<(Text, Text, Text), Debt> = store.Table(),
   pub readonly sweeps: store.Table<(Text, Text), Sweep, InMemory, SweepIndexes> = store.Table(),
+
+  // By record type, constraint and client.
+  pub readonly standings: store.Table<(Text, Text, Text), Standing> = store.Table(),
 }
 
 pub State is store.Tables
@@ -66,7 +70,7 @@ pub State is saved_state.Stored {
 
   fn rules(before: State, after: State, edit tx: Tx) {
     // A new table won't compile until it's listed here.
-    State { record_types, clients, records, constraints, debts: _, sweeps: _ } = after
+    State { record_types, clients, records, constraints, debts: _, sweeps: _, standings: _ } = after
 
     defines_nothing = record_types.all_changes(before.record_types, (_, _, _) => false)
       and clients.all_changes(before.clients, (_, _, _) => false)

@@ -5,7 +5,8 @@ import server/http { Request, Response, SignedIn }
 import server/verbs { Verbs }
 import ../access
 import ../fields { Edits, Fields, Name, RecordId }
-import ../state { database, Record }
+import ../state { database }
+import ../verdict { Applied, Verdict }
 import ./paging { Listing, Wanted }
 
 pub fn add_routes(edit router: http.Router<Text>) {
@@ -16,7 +17,12 @@ pub fn add_routes(edit router: http.Router<Text>) {
   router.write("DELETE /types/:record_type/records/:id", delete)
 }
 
-data RecordView is Json { id: Text, fields: Fields }
+data RecordView is Json { id: Text, fields: Fields, debts: List<Applied> }
+
+// `known` is the constraints that the caller may know about.
+fn view_of(id: Str, record: Fields, known: [Applied]) -> RecordView {
+  RecordView { id, fields: record, debts: verdict.violated(known, record) }
+}
 
 fn list(
   caller: SignedIn<Text>,
@@ -26,9 +32,10 @@ fn list(
 ) -> Listing<RecordView> {
   database.read(request, state => {
     access.permit_reading(state, caller, record_type)
+    known = access.known_constraints(state, caller, record_type)
     rows = state.records.all().under(record_type)
     paging.listing(rows.page(wanted.from, wanted.limit, ((_, id), record) => {
-      RecordView { id, fields: record.fields }
+      view_of(id, record.fields, known)
     }))
   })
 }
@@ -36,11 +43,20 @@ fn list(
 fn show(caller: SignedIn<Text>, request: Request, record_type: Name, id: RecordId) -> RecordView {
   database.read(request, state => {
     access.permit_reading(state, caller, record_type)
-    RecordView { id, fields: error.found(state.records.get((record_type, id))).fields }
+    record = error.found(state.records.get((record_type, id)))
+    view_of(id, record.fields, access.known_constraints(state, caller, record_type))
   })
 }
 
 data Sent is Json { fields: Edits }
+data Saved is Json { id: Text, fields: Fields, debts: List<Applied>, warnings: List<Applied> }
+
+data Refused is Json {
+  error: Text,
+  message: Text,
+  refusals: List<Applied>,
+  warnings: List<Applied>,
+}
 
 // Whether a write makes the whole record, or keeps the fields that it doesn't name.
 type Mode = whole | merge
@@ -76,7 +92,7 @@ fn write(
   // This also keeps a stored reply from a client that has since lost its access.
   access.permit_writing(database.state(), caller.id, record_type)
 
-  database.write(request, caller, (state, tx) => {
+  response = database.write(request, caller, (state, tx) => {
     access.permit_writing(state, tx.user_id, record_type)
     layout = error.found(state.record_types.get(record_type)).layout
     if fields.misfit(layout, edits) is some(name) {
@@ -93,16 +109,39 @@ fn write(
     }
 
     proposed = fields.edited(base, edits)
-    state.save_record(record_type, id, Record { fields: proposed }, tx.now)
-    http.json_of(if stored is none { 201 } else { 200 }, RecordView { id, fields: proposed })
+    judged = state.write_record(tx.user_id, record_type, id, proposed, tx.now)
+    if not judged.is_accepted() { return refusal(judged) }
+
+    saved = Saved { id, fields: proposed, debts: judged.debts, warnings: judged.warnings }
+    http.json_of(if stored is none { 201 } else { 200 }, saved)
   })
+
+  if response.status != counted_refusal { return response }
+  body = response.bytes()?.utf8() else panic("a refusal has a JSON body")
+  http.json(422, body)
+}
+
+// The store discards a change that ends in a 4xx, but a refusal has to be counted in the change
+// that judged it, and only once for an idempotency key. So it's saved with this status, and sent
+// as a 422.
+const counted_refusal = 202
+
+fn refusal(judged: Verdict) -> Response {
+  refused = Refused {
+    error: "refused",
+    message: "The write would bring in a violation of an enforced constraint.",
+    refusals: judged.refusals,
+    warnings: judged.warnings,
+  }
+
+  http.json_of(counted_refusal, refused)
 }
 
 fn delete(caller: SignedIn<Text>, request: Request, record_type: Name, id: RecordId) -> Response {
   database.write(request, caller, (state, tx) => {
     access.permit_writing(state, tx.user_id, record_type)
     if not state.records.has((record_type, id)) { fail error.not_found() }
-    state.save_record(record_type, id, none, tx.now)
+    state.remove_record(record_type, id, tx.now)
     http.empty(204)
   })
 }

@@ -1,0 +1,83 @@
+// Where each client stands with a constraint.
+import error
+import json { Json }
+import server/http { Request, SignedIn }
+import server/verbs { Verbs }
+import ../access { Staff }
+import ../fields { Name }
+import ../probation { Failure, Stage }
+import ../state { database, State }
+import ../verdict { Applied }
+import ./paging { Listing, Wanted }
+
+pub fn add_routes(edit router: http.Router<Text>) {
+  router.read("GET /types/:record_type/constraints/:constraint/clients", list)
+  router.read("GET /types/:record_type/constraints/:constraint/clients/:client", show)
+  router.read("GET /types/:record_type/my-constraints", list_own)
+}
+
+data StandingView {
+  client: Text,
+  stage: Stage,
+  clean_run: Int,
+  run_needed: Int?,
+  checked: Int,
+  failures: Int,
+  refusals: Int,
+  last_failure: Failure?,
+}
+
+StandingView is Json { writes_null = true }
+
+fn view_of(state: State, record_type: Str, name: Str, client: Str) -> StandingView {
+  policy = error.found(state.constraints.get((record_type, name))).policy
+  if not state.clients.has(client) { fail error.not_found() }
+  standing = state.standing(record_type, name, client)
+  StandingView {
+    client,
+    stage: standing.stage,
+    clean_run: standing.clean_run,
+    run_needed: policy.run_needed(standing.stage),
+    checked: standing.checked,
+    failures: standing.failures,
+    refusals: standing.refusals,
+    last_failure: standing.last_failure,
+  }
+}
+
+// This has the clients that may write the type, even those that never have, and any that once did.
+fn list(
+  _: Staff,
+  request: Request,
+  record_type: Name,
+  constraint: Name,
+  wanted: Wanted,
+) -> Listing<StandingView> {
+  database.read(request, state => {
+    if not state.constraints.has((record_type, constraint)) { fail error.not_found() }
+    paging.listing(state.clients.all().page(wanted.from, wanted.limit, (client, _) => {
+      is_concerned = state.is_granted(client, record_type)
+        or state.standings.has((record_type, constraint, client))
+      if is_concerned { some(view_of(state, record_type, constraint, client)) } else { none }
+    }))
+  })
+}
+
+fn show(
+  _: Staff,
+  request: Request,
+  record_type: Name,
+  constraint: Name,
+  client: Name,
+) -> StandingView {
+  database.read(request, state => view_of(state, record_type, constraint, client))
+}
+
+data OwnConstraints is Json { items: List<Applied> }
+
+fn list_own(caller: SignedIn<Text>, request: Request, record_type: Name) -> OwnConstraints {
+  database.read(request, state => {
+    access.permit_writing(state, caller.id, record_type)
+    OwnConstraints { items: verdict.disclosed(state.applied_to(caller.id, record_type)) }
+  })
+}

@@ -1,0 +1,75 @@
+import server/scenarios
+import ../scenes {
+  adult, auditor, constrain, debts_of, enroll, patch_person, put_person, set_up_register,
+  standing_of, steward, with_server, write_adults,
+}
+
+with scenarios
+
+const warning =
+  `[{"constraint":"adult","stage":"warn","check":{"kind":"range","field":"age","min":18}}]`
+
+test "a constraint observes, warns and refuses, for one client at a time" {
+  with_server(() => {
+    (tax, police) = (set_up_register(), enroll("police"))
+    _ = constrain("adult", adult)
+    expect put_person(tax, "a", `{"age":5}`).body
+      == `{"id":"a","fields":{"age":5},"debts":[],"warnings":[]}`
+    expect tax.get("/types/person/my-constraints").json_at("items") == "[]"
+
+    write_adults(tax, 2)
+    warned = put_person(tax, "b", `{"age":5}`)
+    expect warned.status() == 201 and warned.json_at("warnings") == warning
+    expect tax.get("/types/person/my-constraints").json_at("items") == warning
+
+    write_adults(tax, 3)
+    refused = put_person(tax, "c", `{"age":5}`)
+    expect refused.status() == 422 and refused.text_at("refusals.0.constraint") == "adult"
+    expect tax.get("/types/person/records/c").status() == 404
+    expect put_person(police, "c", `{"age":5}`).status() == 201
+
+    standing = standing_of("adult", "tax")
+    expect standing.int_at("checked") == 8 and standing.int_at("failures") == 3
+    expect standing.int_at("refusals") == 1 and standing.text_at("last_failure.record") == "c"
+    listed = auditor().get("/types/person/constraints/adult/clients")
+    expect listed.text_at("items.0.stage") == "observe"
+      and listed.json_at("items.1") == standing.body
+  })
+}
+
+test "under enforcement, an old record can be edited and mended, but gets no worse" {
+  with_server(() => {
+    (tax, police) = (set_up_register(), enroll("police"))
+    _ = put_person(tax, "old", `{"age":5}`)
+    _ = constrain("adult", adult)
+    write_adults(tax, 5)
+
+    renamed = patch_person(tax, "old", `{"name":"Mari"}`)
+    expect renamed.status() == 200 and renamed.text_at("debts.0.constraint") == "adult"
+    expect put_person(tax, "old", `{"age":5,"name":"Maria"}`).status() == 200
+    expect patch_person(tax, "old", `{"age":6}`).status() == 422
+
+    expect steward().get("/types/person/records/old").text_at("debts.0.constraint") == "adult"
+    expect police.get("/types/person/records/old").json_at("debts") == "[]"
+
+    expect patch_person(tax, "old", `{"age":50}`).json_at("debts") == "[]"
+      and debts_of("adult") == "0"
+    expect patch_person(tax, "old", `{"age":5}`).status() == 422
+  })
+}
+
+test "a surge of refusals moves the client back, and a retry with its key is counted once" {
+  with_server(() => {
+    tax = set_up_register()
+    _ = constrain("adult", adult)
+    write_adults(tax, 5)
+    for _ in 0..3 {
+      expect put_person(tax.with_header("idempotency-key", "k"), "a", `{"age":5}`).status() == 422
+    }
+
+    expect standing_of("adult", "tax").int_at("refusals") == 1
+
+    expect put_person(tax, "a", `{"age":5}`).status() == 422
+    expect put_person(tax, "a", `{"age":5}`).json_at("warnings") == warning
+  })
+}
