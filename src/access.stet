@@ -53,8 +53,7 @@ pub fn permit_reading(state: State, caller: http.SignedIn<Text>, record_type: St
   if not state.record_types.has(record_type) { fail error.not_found() }
 }
 
-// The constraints whose debts a caller is shown. A steward has no stage, so theirs all read
-// "observe".
+// The constraints whose debts a caller is shown.
 pub fn known_constraints(
   state: State,
   caller: http.SignedIn<Text>,

@@ -74,6 +74,19 @@ pub fn Check.suits(self, layout: Layout) -> Bool {
   }
 }
 
+// What a client is told when a record violates this check.
+pub fn Check.message(self) -> Text {
+  match self {
+    :required(on) => "{on.field} is required"
+    :length(on) => "the length of {on.field} must be {on.wording()}"
+    :range(on) => "{on.field} must be {on.wording()}"
+    :one_of(on) => "{on.field} must be one of the allowed values"
+    :date(on) => "{on.field} must be a date, as YYYY-MM-DD"
+    :date_order(on) => "{on.earlier} must be a date no later than {on.later}"
+    :personal_code(on) => "{on.field} must be an Estonian personal code"
+  }
+}
+
 fn text_at(record: Fields, field: Str) -> Str? {
   from record
 
@@ -90,6 +103,13 @@ fn Bounds.is_sensible(self) -> Bool {
     (none, none) => false
     else => true
   }
+}
+
+fn Bounds.wording(self) -> Text {
+  var limits = List<Text>()
+  if @min is some(low) { limits.push("at least {low}") }
+  if @max is some(high) { limits.push("at most {high}") }
+  limits.join(" and ")
 }
 
 fn are_dates_in_order(earlier: Str, later: Str) -> Bool {

@@ -78,3 +78,9 @@ test "a check has to name fields of the right kind, and bounds that can be met" 
     )
   )
 }
+
+test "a message names the field and its limits" {
+  expect Check.length(Bounds { field: "name", min: 1, max: 9 }).message()
+    == "the length of name must be at least 1 and at most 9"
+  expect Check.range(Bounds { field: "age", max: 120 }).message() == "age must be at most 120"
+}

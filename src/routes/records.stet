@@ -17,11 +17,17 @@ pub fn add_routes(edit router: http.Router<Text>) {
   router.write("DELETE /types/:record_type/records/:id", delete)
 }
 
-data RecordView is Json { id: Text, fields: Fields, debts: List<Applied> }
+data Notice { constraint: Text, message: Text }
+
+fn notices(violated: [Applied]) -> List<Notice> {
+  violated.map(it => Notice { constraint: it.constraint, message: it.check.message() })
+}
+
+data RecordView is Json { id: Text, fields: Fields, debts: List<Notice> }
 
 // `known` is the constraints that the caller may know about.
 fn view_of(id: Str, record: Fields, known: [Applied]) -> RecordView {
-  RecordView { id, fields: record, debts: verdict.violated(known, record) }
+  RecordView { id, fields: record, debts: notices(verdict.violated(known, record)) }
 }
 
 fn list(
@@ -49,14 +55,9 @@ fn show(caller: SignedIn<Text>, request: Request, record_type: Name, id: RecordI
 }
 
 data Sent is Json { fields: Edits }
-data Saved is Json { id: Text, fields: Fields, debts: List<Applied>, warnings: List<Applied> }
+data Saved is Json { id: Text, fields: Fields, debts: List<Notice>, warnings: List<Notice> }
 
-data Refused is Json {
-  error: Text,
-  message: Text,
-  refusals: List<Applied>,
-  warnings: List<Applied>,
-}
+data Refused is Json { error: Text, message: Text, refusals: List<Notice>, warnings: List<Notice> }
 
 // Whether a write makes the whole record, or keeps the fields that it doesn't name.
 type Mode = whole | merge
@@ -112,7 +113,13 @@ fn write(
     judged = state.write_record(tx.user_id, record_type, id, proposed, tx.now)
     if not judged.is_accepted() { return refusal(judged) }
 
-    saved = Saved { id, fields: proposed, debts: judged.debts, warnings: judged.warnings }
+    saved = Saved {
+      id,
+      fields: proposed,
+      debts: notices(judged.debts),
+      warnings: notices(judged.warnings),
+    }
+
     http.json_of(if stored is none { 201 } else { 200 }, saved)
   })
 
@@ -130,8 +137,8 @@ fn refusal(judged: Verdict) -> Response {
   refused = Refused {
     error: "refused",
     message: "The write would bring in a violation of an enforced constraint.",
-    refusals: judged.refusals,
-    warnings: judged.warnings,
+    refusals: notices(judged.refusals),
+    warnings: notices(judged.warnings),
   }
 
   http.json_of(counted_refusal, refused)

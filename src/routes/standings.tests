@@ -6,8 +6,7 @@ import ../scenes {
 
 with scenarios
 
-const warning =
-  `[{"constraint":"adult","stage":"warn","check":{"kind":"range","field":"age","min":18}}]`
+const warning = `[{"constraint":"adult","message":"age must be at least 18"}]`
 
 test "a constraint observes, warns and refuses, for one client at a time" {
   with_server(() => {
@@ -20,7 +19,8 @@ test "a constraint observes, warns and refuses, for one client at a time" {
     write_adults(tax, 2)
     warned = put_person(tax, "b", `{"age":5}`)
     expect warned.status() == 201 and warned.json_at("warnings") == warning
-    expect tax.get("/types/person/my-constraints").json_at("items") == warning
+    expect tax.get("/types/person/my-constraints").json_at("items")
+      == `[{"constraint":"adult","stage":"warn","check":` + adult + `}]`
 
     write_adults(tax, 3)
     refused = put_person(tax, "c", `{"age":5}`)
