@@ -11,6 +11,7 @@ import ./access
 import ./routes/clients
 import ./routes/constraints
 import ./routes/debts
+import ./routes/history
 import ./routes/record_types
 import ./routes/records
 import ./routes/standings
@@ -23,6 +24,7 @@ fn add_routes(edit router: http.Router<Text>) {
   constraints.add_routes(edit router)
   debts.add_routes(edit router)
   standings.add_routes(edit router)
+  history.add_routes(edit router)
   router.health("/healthz", () => true)
 }
 

@@ -7,7 +7,7 @@ import server/store { InMemory }
 import ./access
 import ./checks { Check }
 import ./fields { Fields, Layout }
-import ./probation { Failure, Policy, Standing }
+import ./probation { Failure, Move, Policy, Standing }
 import ./verdict { Applied, Verdict, Write }
 
 pub data RecordType { layout: Layout }
@@ -43,6 +43,14 @@ pub type State {
 
   // By record type, constraint and client.
   pub readonly standings: store.Table<(Text, Text, Text), Standing> = store.Table(),
+
+  // By the standing's key, and which of its moves this was.
+  pub readonly history: store.Table<(
+    Text,
+    Text,
+    Text,
+    Int,
+  ), StageChange, InMemory, HistoryIndexes> = store.Table(),
 }
 
 pub State is store.Tables
@@ -70,7 +78,16 @@ pub State is saved_state.Stored {
 
   fn rules(before: State, after: State, edit tx: Tx) {
     // A new table won't compile until it's listed here.
-    State { record_types, clients, records, constraints, debts: _, sweeps: _, standings: _ } = after
+    State {
+      record_types,
+      clients,
+      records,
+      constraints,
+      debts: _,
+      sweeps: _,
+      standings: _,
+      history,
+    } = after
 
     defines_nothing = record_types.all_changes(before.record_types, (_, _, _) => false)
       and clients.all_changes(before.clients, (_, _, _) => false)
@@ -85,5 +102,10 @@ pub State is saved_state.Stored {
       ((record_type, _), _, _) => before.is_granted(tx.user_id, record_type),
     )
     tx.guard_rule("only a register's clients write to it", only_granted)
+
+    tx.guard_rule(
+      "the history is never rewritten",
+      history.all_old_rows(before.history, _ => false),
+    )
   }
 }

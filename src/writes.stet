@@ -1,6 +1,17 @@
 // A client's write, and what it does to that client's standing.
 part of state
 
+// `number` counts the changes of every constraint and client, from 1.
+pub data StageChange { number: Int, at: Moment, move: Move }
+
+pub data HistoryIndexes { number: store.Index<Int> }
+
+pub HistoryIndexes is store.Indexes<(Text, Text, Text, Int), StageChange> {
+  fn add_keys(edit self, _key: (Text, Text, Text, Int), change: StageChange) {
+    @number.add_unique(change.number)
+  }
+}
+
 // Every client starts out observed, whether it or the constraint came first.
 pub fn State.standing(self, record_type: Str, name: Str, client: Str) -> Standing {
   @standings.get((record_type, name, client)) else Standing {}
@@ -31,8 +42,8 @@ pub fn State.write_record(
   for (name, constraint) in @in_force(record_type) {
     outcome = verdict.outcome(constraint.check, write, judged.is_accepted(), failure) else continue
     var standing = @standing(record_type, name, client)
-    _ = standing.count(constraint.policy, outcome)
-    @standings.put((record_type, name, client), standing)
+    move = standing.count(constraint.policy, outcome)
+    @save_standing(record_type, name, client, standing, move, now)
   }
 
   if judged.is_accepted() {
@@ -40,4 +51,20 @@ pub fn State.write_record(
   }
 
   judged
+}
+
+fn State.save_standing(
+  edit self,
+  record_type: Str,
+  name: Str,
+  client: Str,
+  standing: Standing,
+  move: Move?,
+  now: Moment,
+) {
+  @standings.put((record_type, name, client), standing)
+  if move is some(made) {
+    change = StageChange { number: @history.size() + 1, at: now, move: made }
+    @history.insert((record_type, name, client, standing.moves), change)
+  }
 }
