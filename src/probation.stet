@@ -37,11 +37,15 @@ pub data Failure is Json { record: Text, at: Moment }
 // What one checked write showed.
 pub type Outcome = clean | failed(Failure)
 
-pub type Reason = clean_run(CleanRun) | surge(Surge)
+pub type Reason = clean_run(CleanRun) | surge(Surge) | steward(Decision)
 pub Reason is Json { tag = :member("kind") }
 
 pub data CleanRun { clean_writes: Int, needed: Int }
 pub data Surge { refusals: Int, within_writes: Int }
+
+// A steward's reason, for the auditors.
+pub type Note = Text where not it.is_blank() and it.size <= 1_000, "must be 1 to 1,000 bytes"
+pub data Decision { by: Text, note: Note }
 
 pub data Move { from: Stage, to: Stage, reason: Reason }
 
@@ -90,6 +94,13 @@ fn Standing.count_failure(edit self, policy: Policy, failure: Failure) -> Move? 
 
   surge = Surge { refusals: @recent_refusals.size, within_writes: policy.surge_window }
   @move_to(:warn, :surge(surge))
+}
+
+// A steward may ease a constraint for a client, but only evidence tightens one. Returns none unless
+// `to` is a milder stage.
+pub fn Standing.step_back(edit self, to: Stage, decision: Decision) -> Move? {
+  if to.strictness >= @stage.strictness { return none }
+  @move_to(to, :steward(decision))
 }
 
 fn Standing.move_to(edit self, to: Stage, take reason: Reason) -> Move {

@@ -7,7 +7,7 @@ import server/store { InMemory }
 import ./access
 import ./checks { Check }
 import ./fields { Fields, Layout }
-import ./probation { Failure, Move, Policy, Standing }
+import ./probation { Decision, Failure, Move, Policy, Stage, Standing }
 import ./verdict { Applied, Verdict, Write }
 
 pub data RecordType { layout: Layout }

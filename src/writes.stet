@@ -53,6 +53,22 @@ pub fn State.write_record(
   judged
 }
 
+// Returns false unless `to` is milder than the client's stage.
+pub fn State.step_back(
+  edit self,
+  record_type: Str,
+  name: Str,
+  client: Str,
+  to: Stage,
+  decision: Decision,
+  now: Moment,
+) -> Bool {
+  var standing = @standing(record_type, name, client)
+  move = standing.step_back(to, decision) else return false
+  @save_standing(record_type, name, client, standing, move, now)
+  true
+}
+
 fn State.save_standing(
   edit self,
   record_type: Str,

@@ -1,11 +1,11 @@
 // Where each client stands with a constraint.
 import error
 import json { Json }
-import server/http { Request, SignedIn }
+import server/http { Request, Response, SignedIn }
 import server/verbs { Verbs }
-import ../access { Staff }
+import ../access { Staff, Steward }
 import ../fields { Name }
-import ../probation { Failure, Stage }
+import ../probation { Decision, Failure, Note, Stage }
 import ../state { database, State }
 import ../verdict { Applied }
 import ./paging { Listing, Wanted }
@@ -13,6 +13,10 @@ import ./paging { Listing, Wanted }
 pub fn add_routes(edit router: http.Router<Text>) {
   router.read("GET /types/:record_type/constraints/:constraint/clients", list)
   router.read("GET /types/:record_type/constraints/:constraint/clients/:client", show)
+  router.write(
+    "POST /types/:record_type/constraints/:constraint/clients/:client/step-back",
+    step_back,
+  )
   router.read("GET /types/:record_type/my-constraints", list_own)
 }
 
@@ -71,6 +75,29 @@ fn show(
   client: Name,
 ) -> StandingView {
   database.read(request, state => view_of(state, record_type, constraint, client))
+}
+
+data StepBack is Json { to: Stage, note: Note }
+
+fn step_back(
+  steward: Steward,
+  request: Request,
+  record_type: Name,
+  constraint: Name,
+  client: Name,
+  asked: StepBack,
+) -> Response {
+  database.write(request, steward.caller, (state, tx) => {
+    is_known = state.constraints.has((record_type, constraint)) and state.clients.has(client)
+    if not is_known { fail error.not_found() }
+
+    decision = Decision { by: tx.user_id, note: asked.note }
+    if not state.step_back(record_type, constraint, client, asked.to, decision, tx.now) {
+      fail error.conflict("A client can only be moved to a milder stage.", code: "not_milder")
+    }
+
+    http.json_of(200, view_of(state, record_type, constraint, client))
+  })
 }
 
 data OwnConstraints is Json { items: List<Applied> }

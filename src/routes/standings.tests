@@ -73,3 +73,26 @@ test "a surge of refusals moves the client back, and a retry with its key is cou
     expect put_person(tax, "a", `{"age":5}`).json_at("warnings") == warning
   })
 }
+
+test "a steward may move a client back, with a reason, and never forward" {
+  with_server(() => {
+    tax = set_up_register()
+    _ = constrain("adult", adult)
+    path = "/types/person/constraints/adult/clients/tax"
+    expect steward().post("{path}/step-back", `{"to":"warn","note":"trusted"}`).status() == 409
+
+    write_adults(tax, 6)
+    easing = `{"to":"observe","note":"migration"}`
+    for caller in [tax, auditor()] {
+      expect caller.post("{path}/step-back", easing).status() == 403
+    }
+
+    expect steward().post("{path}/step-back", `{"to":"observe","note":" "}`).status() == 400
+    expect steward().post("{path}/step-back", easing).int_at("clean_run") == 0
+    expect steward().post("{path}/step-back", easing).status() == 409
+
+    expect put_person(tax, "a", `{"age":5}`).json_at("warnings") == "[]"
+    expect auditor().get("{path}/history").json_at("items.2.reason")
+      == `{"kind":"steward","by":"steward:kadri","note":"migration"}`
+  })
+}
