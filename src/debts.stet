@@ -4,7 +4,8 @@ part of state
 pub data Debt { found_at: Moment }
 
 // A register can be too large to go through in one change, which every writer would wait for. So a
-// new constraint's debts are found a batch at a time, and this row says where to go on from.
+// new constraint's debts are found a batch at a time, and this row says where to go on from. A
+// retired constraint's debts are cleared in the same way.
 pub data Sweep { next_id: Text, due: Moment }
 
 pub data SweepIndexes { due: store.Due }
@@ -15,9 +16,11 @@ pub SweepIndexes is store.Indexes<(Text, Text), Sweep> {
 
 const sweep_batch = 200
 
-// Returns none until the constraint's sweep has reached the last record.
+// Returns none until the constraint's sweep has reached the last record, and once it's retired.
 pub fn State.debt_count(self, record_type: Str, name: Str) -> Int? {
-  if @sweeps.has((record_type, name)) { none } else { @debts.count_under((record_type, name)) }
+  constraint = try @constraints.get((record_type, name))
+  if constraint.retired is not none or @sweeps.has((record_type, name)) { return none }
+  @debts.count_under((record_type, name))
 }
 
 // The first batch is swept at once, so a small register's count is there from the start.
@@ -27,21 +30,51 @@ pub fn State.add_constraint(edit self, record_type: Str, name: Str, constraint: 
   @sweep(record_type, name, constraint.added_at)
 }
 
+pub fn State.retire_constraint(edit self, record_type: Str, name: Str, retirement: Retirement) {
+  _ = @constraints.update((record_type, name), constraint => { constraint.retired = retirement })
+  @sweeps.put((record_type, name), Sweep { next_id: "", due: retirement.at })
+}
+
 // Takes a sweep one batch further.
 pub fn State.sweep(edit self, record_type: Str, name: Str, now: Moment, batch: Size = sweep_batch) {
   sweep = @sweeps.get((record_type, name)) else panic("only a sweep that's under way is continued")
   constraint = @constraints.get((record_type, name)) else panic("a constraint is never removed")
-
-  ahead =
-    @records.all().under(record_type).from((record_type, sweep.next_id)).limit(batch + 1).keys()
-  for (_, id) in ahead.first_items(batch) {
-    @settle_debt(record_type, name, constraint.check, id, now)
+  rest = if constraint.retired is none {
+    @find_debts(record_type, name, constraint.check, sweep.next_id, now, batch)
+  } else {
+    @clear_debts(record_type, name, batch)
   }
 
-  match ahead.get(batch) {
-    some((_, next_id)) => @sweeps.put((record_type, name), Sweep { next_id, due: sweep.due + 1ms })
+  match rest {
+    some(next_id) => @sweeps.put((record_type, name), Sweep { next_id, due: sweep.due + 1ms })
     none => @sweeps.remove((record_type, name))
   }
+}
+
+// Settles the debts of one batch of records, and returns the id after those, if there is one.
+fn State.find_debts(
+  edit self,
+  record_type: Str,
+  name: Str,
+  check: Check,
+  first_id: Str,
+  now: Moment,
+  batch: Size,
+) -> Text? {
+  ahead = @records.all().under(record_type).from((record_type, first_id)).limit(batch + 1).keys()
+  for (_, id) in ahead.first_items(batch) { @settle_debt(record_type, name, check, id, now) }
+
+  (_, next_id) = try ahead.get(batch)
+  next_id
+}
+
+// Removes one batch of debts, and returns the record id of the next, if there is one.
+fn State.clear_debts(edit self, record_type: Str, name: Str, batch: Size) -> Text? {
+  ahead = @debts.all().under((record_type, name)).limit(batch + 1).keys()
+  for (_, _, id) in ahead.first_items(batch) { @debts.remove((record_type, name, id)) }
+
+  (_, _, next_id) = try ahead.get(batch)
+  next_id
 }
 
 pub fn State.remove_record(edit self, record_type: Str, id: Str, now: Moment) {

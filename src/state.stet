@@ -2,12 +2,13 @@
 part debts, writes
 
 import error
+import json { Json }
 import server/saved_state { Tx }
 import server/store { InMemory }
 import ./access
 import ./checks { Check }
 import ./fields { Fields, Layout }
-import ./probation { Decision, Failure, Move, Policy, Stage, Standing }
+import ./probation { Decision, Failure, Move, Note, Policy, Stage, Standing }
 import ./verdict { Applied, Verdict, Write }
 
 pub data RecordType { layout: Layout }
@@ -28,7 +29,15 @@ pub data Record { fields: Fields }
 
 // A check and its policy are never edited, since the evidence about a constraint would then be
 // about something else.
-pub data Constraint { check: Check, policy: Policy, added_by: Text, added_at: Moment }
+pub data Constraint {
+  check: Check,
+  policy: Policy,
+  added_by: Text,
+  added_at: Moment,
+  retired: Retirement? = none,
+}
+
+pub data Retirement is Json { by: Text, at: Moment, note: Note }
 
 pub type State {
   pub record_types: store.Table<Text, RecordType> = store.Table(),
@@ -63,10 +72,12 @@ pub fn State.is_granted(self, client: Str, record_type: Str) -> Bool {
 
 // The constraints that a record of this type is checked against, in the order of their names.
 pub fn State.in_force(self, record_type: Str) -> List<(Text, Constraint)> {
-  @constraints.all()
-    .under(record_type)
-    .to_list()
-    .map((((_, name), constraint)) => (name, constraint))
+  var found = List<(Text, Constraint)>()
+  for ((_, name), constraint) in @constraints.all().under(record_type).to_list() {
+    if constraint.retired is none { found.push((name, constraint)) }
+  }
+
+  found
 }
 
 pub State is saved_state.Stored {

@@ -6,14 +6,15 @@ import server/verbs { Verbs }
 import ../access { Staff, Steward }
 import ../checks { Check }
 import ../fields { Name }
-import ../probation { Policy }
-import ../state { Constraint, database, State }
+import ../probation { Note, Policy }
+import ../state { Constraint, database, Retirement, State }
 import ./paging { Listing, Wanted }
 
 pub fn add_routes(edit router: http.Router<Text>) {
   router.write("POST /types/:record_type/constraints", create)
   router.read("GET /types/:record_type/constraints", list)
   router.read("GET /types/:record_type/constraints/:constraint", show)
+  router.write("POST /types/:record_type/constraints/:constraint/retire", retire)
 }
 
 // Every write is checked against each of its type's constraints.
@@ -25,13 +26,14 @@ data ConstraintView {
   policy: Policy,
   added_by: Text,
   added_at: Moment,
+  retired: Retirement?,
   debts: Int?,
 }
 
 ConstraintView is Json { writes_null = true }
 
 fn view_of(state: State, record_type: Str, name: Str) -> ConstraintView {
-  Constraint { check, policy, added_by, added_at } =
+  Constraint { check, policy, added_by, added_at, retired } =
     error.found(state.constraints.get((record_type, name)))
   ConstraintView {
     name,
@@ -39,6 +41,7 @@ fn view_of(state: State, record_type: Str, name: Str) -> ConstraintView {
     policy,
     added_by,
     added_at,
+    retired,
     debts: state.debt_count(record_type, name),
   }
 }
@@ -85,4 +88,32 @@ fn list(_: Staff, request: Request, record_type: Name, wanted: Wanted) -> Listin
 
 fn show(_: Staff, request: Request, record_type: Name, constraint: Name) -> ConstraintView {
   database.read(request, state => view_of(state, record_type, constraint))
+}
+
+// Fails unless there's such a constraint, and it hasn't been retired.
+pub fn expect_in_force(state: State, record_type: Str, name: Str) {
+  if error.found(state.constraints.get((record_type, name))).retired is not none {
+    fail error.conflict("That constraint has been retired.", code: "retired")
+  }
+}
+
+data Retiring is Json { note: Note }
+
+fn retire(
+  steward: Steward,
+  request: Request,
+  record_type: Name,
+  constraint: Name,
+  asked: Retiring,
+) -> Response {
+  database.write(request, steward.caller, (state, tx) => {
+    expect_in_force(state, record_type, constraint)
+    state.retire_constraint(record_type, constraint, Retirement {
+      by: tx.user_id,
+      at: tx.now,
+      note: asked.note,
+    })
+
+    http.json_of(200, view_of(state, record_type, constraint))
+  })
 }

@@ -1,5 +1,8 @@
 import server/scenarios
-import ../scenes { adult, auditor, constrain, set_up_register, steward, with_server }
+import ../scenes {
+  adult, auditor, constrain, debts_of, put_person, set_up_register, standing_of, steward,
+  with_server, write_adults,
+}
 
 with scenarios
 
@@ -32,10 +35,32 @@ test "a check that doesn't suit the type, or a policy that makes no sense, is re
   })
 }
 
-test "a record type has at most 100 constraints" {
+test "a record type has at most 100 constraints in force" {
   with_server(() => {
     _ = set_up_register()
     for number in 1..=100 { expect constrain("c{number}", adult).status() == 201 }
     expect constrain("more", adult).text_at("error") == "too_many"
+    _ = steward().post("/types/person/constraints/c1/retire", `{"note":"a mistake"}`)
+    expect constrain("more", adult).status() == 201
+  })
+}
+
+test "a retired constraint refuses nothing and has no debts, but its record is kept" {
+  with_server(() => {
+    tax = set_up_register()
+    _ = constrain("adult", adult)
+    _ = put_person(tax, "a", `{"age":5}`)
+    write_adults(tax, 5)
+
+    (path, note) = ("/types/person/constraints/adult", `{"note":"children too"}`)
+    expect auditor().post("{path}/retire", note).status() == 403
+    expect steward().post("{path}/retire", note).text_at("retired.note") == "children too"
+    expect steward().post("{path}/retire", note).status() == 409
+    expect constrain("adult", adult).status() == 409
+
+    expect put_person(tax, "b", `{"age":5}`).json_at("debts") == "[]"
+    expect debts_of("adult") == "null" and auditor().get("{path}/debts").status() == 409
+    expect standing_of("adult", "tax").int_at("checked") == 6
+    expect auditor().get("/history").int_at("items.size") == 2
   })
 }

@@ -8,6 +8,7 @@ import server/verbs { Verbs }
 import ../access { Staff }
 import ../fields { Name }
 import ../state { database, State }
+import ./constraints
 import ./paging { Listing, Wanted }
 
 pub fn add_routes(edit router: http.Router<Text>) {
@@ -31,7 +32,7 @@ fn list(
   wanted: Wanted,
 ) -> Listing<DebtView> {
   database.read(request, state => {
-    if not state.constraints.has((record_type, constraint)) { fail error.not_found() }
+    constraints.expect_in_force(state, record_type, constraint)
     if state.debt_count(record_type, constraint) is none {
       fail error.conflict("The debts are still being counted.", code: "counting")
     }

@@ -8,6 +8,7 @@ import ../fields { Name }
 import ../probation { Decision, Failure, Note, Stage }
 import ../state { database, State }
 import ../verdict { Applied }
+import ./constraints
 import ./paging { Listing, Wanted }
 
 pub fn add_routes(edit router: http.Router<Text>) {
@@ -88,8 +89,8 @@ fn step_back(
   asked: StepBack,
 ) -> Response {
   database.write(request, steward.caller, (state, tx) => {
-    is_known = state.constraints.has((record_type, constraint)) and state.clients.has(client)
-    if not is_known { fail error.not_found() }
+    constraints.expect_in_force(state, record_type, constraint)
+    if not state.clients.has(client) { fail error.not_found() }
 
     decision = Decision { by: tx.user_id, note: asked.note }
     if not state.step_back(record_type, constraint, client, asked.to, decision, tx.now) {
