@@ -1,0 +1,161 @@
+// Tests of the whole server: races, faults, leaks and generated requests.
+import json
+import tasks
+import server/access_test { Customer }
+import server/request_search
+import server/scenarios { Reply, TestClient }
+import ./scenes {
+  adult, auditor, constrain, debts_of, enroll, holder_of_key, patch_person, put_person,
+  set_up_register, standing_of, steward, with_server, write_adults,
+}
+
+with scenarios
+
+type Slot = Int where 0 <= it <= 2
+
+table Sent   | json: Str {
+  bad_code   | `{"code":"1"}`
+  good_code  | `{"code":"37605030299"}`
+  no_code    | `{"code":null,"name":"Mari"}`
+  adult      | `{"age":30}`
+  child      | `{"age":5,"code":"2"}`
+  wrong_kind | `{"code":3}`
+}
+
+type Call = put(Slot, Sent) | patch(Slot, Sent) | delete(Slot) | get(Slot) | list | own_constraints
+
+fn send(client: TestClient, call: Call) -> Reply {
+  match call {
+    :put(slot, sent) => put_person(client, "{slot}", sent.json)
+    :patch(slot, sent) => patch_person(client, "{slot}", sent.json)
+    :delete(slot) => client.delete("/types/person/records/{slot}")
+    :get(slot) => client.get("/types/person/records/{slot}")
+    :list => client.get("/types/person/records?limit=2")
+    :own_constraints => client.get("/types/person/my-constraints")
+  }
+}
+
+// What a client is sent while one constraint is enforced on it, and perhaps another is observing.
+fn transcript(calls: [Call], is_observed: Bool) -> List<(Int, Text)> {
+  var replies = List<(Int, Text)>()
+  with_server(() => {
+    tax = set_up_register()
+    _ = constrain("adult", adult)
+    write_adults(tax, 5)
+    _ = put_person(tax, "0", `{"code":"old"}`)
+    if is_observed {
+      check = `{"kind":"personal_code","field":"code"}`
+      expect constrain("code", check, `{"writes_to_warn":1000000}`).int_at("debts") == 1
+    }
+
+    for call in calls {
+      reply = send(tax, call)
+      replies.push((reply.status(), reply.body))
+    }
+  })
+
+  replies
+}
+
+test "a client gets the same replies with an observing constraint as without" (calls: List<Call>) {
+  set_time_limit(5m)
+  expect transcript(calls, is_observed: true) == transcript(calls, is_observed: false)
+}
+
+test "writes that arrive together are each counted once, and each stage is entered once" {
+  with_server(() => {
+    tax = set_up_register()
+    _ = constrain("adult", adult)
+    _ = simulate(only: [], () => tasks.map_index(6, at => put_person(tax, "{at}", `{"age":30}`)))
+    expect standing_of("adult", "tax").int_at("checked") == 6
+    expect auditor().get("/history").int_at("items.size") == 2
+  })
+}
+
+test "if a debt is mended while a stale copy of its record is being saved, it doesn't come back" {
+  with_server(() => {
+    (tax, police) = (set_up_register(), enroll("police"))
+    _ = put_person(tax, "old", `{"age":5}`)
+    _ = constrain("adult", adult)
+    write_adults(tax, 5)
+
+    _ = simulate(only: [], () => tasks.map_index(2, at => {
+      if at == 0 {
+        put_person(tax, "old", `{"age":5,"name":"Mari"}`)
+      } else {
+        patch_person(police, "old", `{"age":50}`)
+      }
+    }))
+
+    expect tax.get("/types/person/records/old").int_at("fields.age") == 50
+      and debts_of("adult") == "0"
+  })
+}
+
+fn keyed_write(client: TestClient, id: Str, fields: Str) -> Reply {
+  put_person(client.with_header("idempotency-key", id), id, fields)
+}
+
+test "whatever fails, a retried surge is counted once, and its move and its debt are kept" {
+  set_time_limit(5m)
+  with_server(() => {
+    tax = set_up_register()
+    _ = constrain("adult", adult)
+    write_adults(tax, 5)
+
+    // Two are refused, which is a surge, so the other gets in with a warning.
+    first = simulate(() => tasks.map_index(3, at => keyed_write(tax, "{at}", `{"age":5}`)))
+    retried = tasks.map_index(3, at => keyed_write(tax, "{at}", `{"age":5}`).status())
+    expect retried.sorted() == [201, 422, 422]
+    for at, reply in first {
+      if reply.end is :status(201 | 422) { expect reply.status() == retried[at] }
+    }
+
+    expect standing_of("adult", "tax").int_at("failures") == 3 and debts_of("adult") == "1"
+    expect auditor().get("/history").int_at("items.size") == 3
+  })
+}
+
+// A customer here is a register and the agency that writes to it.
+fn set_up_customer(name: Str) -> Customer {
+  post = json.object()
+    .put("name", name)
+    .raw("fields", `{"name":"text","age":"integer","alive":"boolean"}`)
+  _ = steward().post("/types", post.finish())
+  enrolling = json.object().put("name", name).put("types", [name]).finish()
+  agency = holder_of_key(name, steward().post("/clients", enrolling))
+
+  path = "/types/{name}"
+  policy = `{"writes_to_warn":1,"writes_to_enforce":1,"surge_refusals":2,"surge_window":2}`
+  _ = steward()
+    .post("{path}/constraints", `{"name":"adult","check":` + adult + `,"policy":` + policy + "\}")
+  for age in [5, 20, 30] {
+    sent = json.object().object("fields", json.object().put("name", name).put("age", age))
+    _ = agency.put("{path}/records/{name}-{age}", sent.finish())
+  }
+
+  _ = agency.patch("{path}/records/{name}-5", `{"fields":{"age":6}}`)
+  easing = `{"to":"warn","note":"not ready"}`
+  _ = steward().post("{path}/constraints/adult/clients/{name}/step-back", easing)
+  for age in [22, 23] {
+    _ = agency.patch("{path}/records/{name}-20", "\{\"fields\":\{\"age\":{age},\"alive\":true\}\}")
+  }
+
+  Customer {
+    people: [agency],
+    staff: [steward(), auditor()],
+    staff_only: [
+      "/* except /healthz /types/:record_type/records/* /types/:record_type/my-constraints",
+    ],
+  }
+}
+
+test "a client reaches only its own registers, and none of the staff's routes" {
+  set_time_limit(5m)
+  access_test.run(with_server, set_up_customer)
+}
+
+test "no sequence of requests breaks a rule or causes a panic" (seed: request_search.Seed) {
+  set_time_limit(5m)
+  request_search.run(with_server, seed, set_up_customer)
+}
