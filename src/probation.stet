@@ -62,8 +62,47 @@ pub data Standing {
   recent_refusals: List<Int> = [],
 }
 
+// Whether a client has made enough clean writes, in all, for its stage and for the run that it's
+// on.
+pub spec fn Standing.is_earned(self, policy: Policy) -> Bool {
+  spent = match @stage {
+    :observe => 0
+    :warn => policy.writes_to_warn
+    :enforce => policy.writes_to_warn + policy.writes_to_enforce
+  }
+
+  @checked - @failures >= spent + @clean_run
+}
+
+// The stage that one more checked write leads to.
+spec fn Standing.stage_after(self, policy: Policy, outcome: Outcome) -> Stage {
+  run = @clean_run + 1
+  refused = 1 + @recent_refusals.count(number => number > @checked + 1 - policy.surge_window)
+  match (@stage, outcome) {
+    (:observe, :clean) if run >= policy.writes_to_warn => :warn
+    (:warn, :clean) if run >= policy.writes_to_enforce => :enforce
+    (:enforce, :failed(_)) if refused >= policy.surge_refusals => :warn
+    else => @stage
+  }
+}
+
 // Counts one checked write, and returns the move that it caused, if any.
 pub fn Standing.count(edit self, policy: Policy, outcome: Outcome) -> Move? {
+  claim @stage == (old self).stage_after(policy, outcome)
+  claim if (old self).is_earned(policy) { @is_earned(policy) }
+  claim @checked == old @checked + 1
+  claim @failures == old @failures + if outcome is :clean { 0 } else { 1 }
+  claim @clean_run == if outcome is :clean and result is none { old @clean_run + 1 } else { 0 }
+
+  // Every change of stage is reported, and nothing else is.
+  claim match result {
+    some(move) => move.from == old @stage
+      and move.to == @stage
+      and move.from != move.to
+      and @moves == old @moves + 1
+    none => @stage == old @stage and @moves == old @moves
+  }
+
   @checked += 1
   match outcome {
     :clean => @count_clean(policy)

@@ -30,12 +30,28 @@ pub fn violated(applied: [Applied], record: Fields) -> List<Applied> {
 }
 
 pub fn judge(applied: [Applied], write: Write) -> Verdict {
+  claim result.is_accepted() == every it in applied {
+    not (it.stage == :enforce and write.tests(it.check) and it.check.is_violated_by(write.proposed))
+  }
+
   debts = violated(disclosed(applied), write.proposed)
   Verdict {
     refusals: debts.filter(it => it.stage == :enforce and write.tests(it.check)),
     warnings: debts.filter(it => it.stage == :warn and write.tests(it.check)),
     debts,
   }
+}
+
+// Two lists that differ only in their observing constraints give the same verdict.
+pub proof fn observing_changes_no_verdict(
+  some_list: [Applied],
+  other_list: [Applied],
+  write: Write,
+) {
+  require some_list.filter(it => it.stage is :warn | :enforce)
+    == other_list.filter(it => it.stage is :warn | :enforce)
+
+  claim judge(some_list, write) == judge(other_list, write)
 }
 
 // Returns none if the write doesn't count for this check. One that another constraint refused can
