@@ -45,6 +45,9 @@ pub fn Check.is_violated_by(self, record: Fields) -> Bool {
 
 // Whether two versions of a record differ in a field that this check reads.
 pub fn Check.is_affected(self, before: Fields, after: Fields) -> Bool {
+  // An edit that doesn't affect a check can neither bring in a violation nor mend one.
+  claim result or @is_violated_by(before) == @is_violated_by(after)
+
   match self {
     :required(on) | :date(on) | :personal_code(on) => before.get(on.field) != after.get(on.field)
     :length(on) | :range(on) => before.get(on.field) != after.get(on.field)
@@ -52,13 +55,6 @@ pub fn Check.is_affected(self, before: Fields, after: Fields) -> Bool {
     :date_order(on) =>
       before.get(on.earlier) != after.get(on.earlier) or before.get(on.later) != after.get(on.later)
   }
-}
-
-// An edit that doesn't affect a check can neither bring in a violation nor mend one.
-pub proof fn unrelated_edits_change_nothing(check: Check, before: Fields, after: Fields) {
-  require not check.is_affected(before, after)
-
-  claim check.is_violated_by(before) == check.is_violated_by(after)
 }
 
 // Whether this check makes sense for records with this layout.

@@ -88,7 +88,7 @@ fn State.save_record(edit self, record_type: Str, id: Str, record: Record?, now:
     none => @records.remove((record_type, id))
   }
 
-  for (name, constraint) in @in_force(record_type) {
+  for name, constraint in @in_force(record_type) {
     @settle_debt(record_type, name, constraint.check, id, now)
   }
 }

@@ -1,5 +1,5 @@
-// The stored data, and the rules that every change to it has to follow.
-part debts, writes
+// The stored data. invariants.stet has the rules that every change to it has to follow.
+part debts, invariants, writes
 
 import error
 import json { Json }
@@ -39,27 +39,28 @@ pub data Constraint {
 
 pub data Retirement is Json { by: Text, at: Moment, note: Note }
 
+// A record type, a constraint, a client, and which of that client's moves this was.
+pub type HistoryKey = (Text, Text, Text, Int)
+
 pub type State {
   pub record_types: store.Table<Text, RecordType> = store.Table(),
   pub clients: store.Table<Text, Client, InMemory, ClientIndexes> = store.Table(),
-  pub readonly records: store.Table<(Text, Text), Record> = store.Table(),  // by record type and id
-  // by type and name
+
+  // By record type and id.
+  pub readonly records: store.Table<(Text, Text), Record> = store.Table(),
+
+  // By record type and constraint.
   pub readonly constraints: store.Table<(Text, Text), Constraint> = store.Table(),
+  pub readonly sweeps: store.Table<(Text, Text), Sweep, InMemory, SweepIndexes> = store.Table(),
 
   // By record type, constraint and record id.
   pub readonly debts: store.Table<(Text, Text, Text), Debt> = store.Table(),
-  pub readonly sweeps: store.Table<(Text, Text), Sweep, InMemory, SweepIndexes> = store.Table(),
 
   // By record type, constraint and client.
   pub readonly standings: store.Table<(Text, Text, Text), Standing> = store.Table(),
 
-  // By the standing's key, and which of its moves this was.
-  pub readonly history: store.Table<(
-    Text,
-    Text,
-    Text,
-    Int,
-  ), StageChange, InMemory, HistoryIndexes> = store.Table(),
+  pub readonly history: store.Table<HistoryKey, StageChange, InMemory, HistoryIndexes> =
+    store.Table(),
 }
 
 pub State is store.Tables
@@ -70,53 +71,29 @@ pub fn State.is_granted(self, client: Str, record_type: Str) -> Bool {
   @clients.get(client) is some(row) and row.record_types.has(record_type)
 }
 
+// The constraint with this name, unless it's retired.
+spec fn State.live(self, record_type: Str, name: Str) -> Constraint? {
+  constraint = try @constraints.row((record_type, name))
+  if constraint.retired is none { constraint } else { none }
+}
+
 // The constraints that a record of this type is checked against, in the order of their names.
-pub fn State.in_force(self, record_type: Str) -> List<(Text, Constraint)> {
-  var found = List<(Text, Constraint)>()
-  for ((_, name), constraint) in @constraints.all().under(record_type).to_list() {
-    if constraint.retired is none { found.push((name, constraint)) }
+pub fn State.in_force(self, record_type: Str) -> Map<Text, Constraint> {
+  claim every name: Text { result.get(name) == @live(record_type, name) }
+
+  var found = Map<Text, Constraint>()
+  keys = @constraints.keys_in(:under(record_type))
+  for done, key in keys {
+    invariant every name: Text {
+      not found.has(name) or found.get(name) == @live(record_type, name)
+    }
+
+    invariant every at in 0..done { found.get(keys[at].1) == @live(record_type, keys[at].1) }
+
+    if @constraints.get(key) is some(constraint) and constraint.retired is none {
+      found[key.1] = constraint
+    }
   }
 
   found
-}
-
-pub State is saved_state.Stored {
-  // A key may be revoked while a request that used it is waiting for its turn.
-  fn check_caller(self, user: saved_state.AppUser, _now: Moment) {
-    hash = user.key_hash else return
-    if @clients.get(user.id)?.key_hash != some(hash) { fail error.new(401, code: "key_revoked") }
-  }
-
-  fn rules(before: State, after: State, edit tx: Tx) {
-    // A new table won't compile until it's listed here.
-    State {
-      record_types,
-      clients,
-      records,
-      constraints,
-      debts: _,
-      sweeps: _,
-      standings: _,
-      history,
-    } = after
-
-    defines_nothing = record_types.all_changes(before.record_types, (_, _, _) => false)
-      and clients.all_changes(before.clients, (_, _, _) => false)
-      and constraints.all_changes(before.constraints, (_, _, _) => false)
-    tx.guard_rule(
-      "only a steward defines things",
-      tx.role == access.steward_role or defines_nothing,
-    )
-
-    only_granted = records.all_changes(
-      before.records,
-      ((record_type, _), _, _) => before.is_granted(tx.user_id, record_type),
-    )
-    tx.guard_rule("only a register's clients write to it", only_granted)
-
-    tx.guard_rule(
-      "the history is never rewritten",
-      history.all_old_rows(before.history, _ => false),
-    )
-  }
 }

@@ -6,8 +6,8 @@ pub data StageChange { number: Int, at: Moment, move: Move }
 
 pub data HistoryIndexes { number: store.Index<Int> }
 
-pub HistoryIndexes is store.Indexes<(Text, Text, Text, Int), StageChange> {
-  fn add_keys(edit self, _key: (Text, Text, Text, Int), change: StageChange) {
+pub HistoryIndexes is store.Indexes<HistoryKey, StageChange> {
+  fn add_keys(edit self, _key: HistoryKey, change: StageChange) {
     @number.add_unique(change.number)
   }
 }
@@ -18,7 +18,7 @@ pub fn State.standing(self, record_type: Str, name: Str, client: Str) -> Standin
 }
 
 pub fn State.applied_to(self, client: Str, record_type: Str) -> List<Applied> {
-  @in_force(record_type).map(((name, constraint)) => Applied {
+  @in_force(record_type).map((name, constraint) => Applied {
     constraint: name,
     stage: @standing(record_type, name, client).stage,
     check: constraint.check,
@@ -35,22 +35,87 @@ pub fn State.write_record(
   proposed: Fields,
   now: Moment,
 ) -> Verdict {
-  write = Write { stored: @records.get((record_type, id))?.fields, proposed }
-  judged = verdict.judge(@applied_to(client, record_type), write)
-
-  failure = Failure { record: id, at: now }
-  for (name, constraint) in @in_force(record_type) {
-    outcome = verdict.outcome(constraint.check, write, judged.is_accepted(), failure) else continue
-    var standing = @standing(record_type, name, client)
-    move = standing.count(constraint.policy, outcome)
-    @save_standing(record_type, name, client, standing, move, now)
+  // A write is refused exactly when it violates an enforced constraint whose fields it sets.
+  claim result.is_accepted() == every name: Text {
+    not (old self).blocks(client, record_type, name, id, proposed)
   }
 
+  claim if result.is_accepted() {
+    @records.row((record_type, id)) == Record { fields: proposed }
+      and @records.differs_only_at(old @records, (record_type, id))
+  } else {
+    identical(@records, old @records)
+  }
+
+  write = Write { stored: @records.get((record_type, id))?.fields, proposed }
+  judged = verdict.judge(@applied_to(client, record_type), write)
+  @count_write(client, record_type, write, judged.is_accepted(), Failure { record: id, at: now })
   if judged.is_accepted() {
     @save_record(record_type, id, Record { fields: proposed }, now)
   }
 
   judged
+}
+
+spec fn State.blocks(
+  self,
+  client: Str,
+  record_type: Str,
+  name: Str,
+  id: Str,
+  proposed: Fields,
+) -> Bool {
+  constraint = @live(record_type, name) else return false
+  is_unrelated = @records.row((record_type, id)) is some(stored)
+    and not constraint.check.is_affected(stored.fields, proposed)
+  @standings.row((record_type, name, client))?.stage == :enforce
+    and constraint.check.is_violated_by(proposed)
+    and not is_unrelated
+}
+
+// `failure` is what to record for each constraint that the write fails.
+fn State.count_write(
+  edit self,
+  client: Str,
+  record_type: Str,
+  write: Write,
+  is_accepted: Bool,
+  failure: Failure,
+) {
+  claim @has_only_counted(old self, client)
+
+  in_force = @in_force(record_type)
+  for name, constraint in in_force {
+    invariant @has_only_counted(old self, client)
+    invariant every other: Text {
+      if _rest.has(other) {
+        @standings.row((record_type, other, client))
+          == (old @standings).row((record_type, other, client))
+      }
+    }
+
+    outcome = verdict.outcome(constraint.check, write, is_accepted, failure) else continue
+    var standing = @standing(record_type, name, client)
+    move = standing.count(constraint.policy, outcome)
+    @save_standing(record_type, name, client, standing, move, failure.at)
+  }
+}
+
+// Since `before`, only this client's standings have changed, each by one earned and explained step.
+spec fn State.has_only_counted(self, before: State, client: Str) -> Bool {
+  identical(self, State { ..before, standings: @standings, history: @history })
+    and (every key: HistoryKey {
+      before.history.row(key) is none or @history.row(key) == before.history.row(key)
+    })
+    and every key: (Text, Text, Text) {
+      was = before.standings.row(key) else Standing {}
+      @standings.row(key) == before.standings.row(key)
+        or (key.2 == client
+          and before.constraints.row((key.0, key.1)) is some(constraint)
+          and @standings.row(key) is some(now)
+          and is_earned_step(constraint.policy, was, now, true)
+          and @explains(before, key, was, now))
+    }
 }
 
 // Returns false unless `to` is milder than the client's stage.

@@ -6,7 +6,7 @@ import server/verbs { Verbs }
 import ../access { Staff }
 import ../fields { Name }
 import ../probation { Reason, Stage }
-import ../state { database, StageChange }
+import ../state { database, HistoryKey, StageChange }
 import ./paging { Listing, Wanted }
 
 pub fn add_routes(edit router: http.Router<Text>) {
@@ -27,7 +27,7 @@ data ChangeView {
 
 ChangeView is Json { record_type as "type" }
 
-fn view_of(key: (Text, Text, Text, Int), change: StageChange) -> ChangeView {
+fn view_of(key: HistoryKey, change: StageChange) -> ChangeView {
   (record_type, constraint, client, _) = key
   ChangeView {
     number: change.number,

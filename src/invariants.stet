@@ -1,0 +1,109 @@
+// The rules that every change has to follow, whichever route or job makes it. A change that breaks
+// one isn't saved. Those with a `proved require` are also proved of every route and job.
+part of state
+
+pub State is saved_state.Stored {
+  // A key may be revoked while a request that used it is waiting for its turn.
+  fn check_caller(self, user: saved_state.AppUser, _now: Moment) {
+    hash = user.key_hash else return
+    if @clients.get(user.id)?.key_hash != some(hash) { fail error.new(401, code: "key_revoked") }
+  }
+
+  fn rules(before: State, after: State, edit tx: Tx) {
+    // A new table won't compile until it's listed here.
+    State { record_types, clients, records, constraints, debts: _, sweeps: _, standings, history } =
+      after
+
+    defines_nothing = record_types.all_changes(before.record_types, (_, _, _) => false)
+      and clients.all_changes(before.clients, (_, _, _) => false)
+      and constraints.all_changes(before.constraints, (_, _, _) => false)
+    is_steward = tx.role == access.steward_role
+    tx.guard_rule("only a steward defines things", is_steward or defines_nothing)
+
+    only_granted = records.all_changes(before.records, ((record_type, _), _, _) => {
+      before.is_granted(tx.user_id, record_type)
+    })
+
+    kept_only_granted = tx.keeps_rule("only a register's clients write to it", only_granted)
+    proved require kept_only_granted
+
+    only_retired =
+      constraints.all_changes(before.constraints, (_, was, now) => is_added_or_retired(was, now))
+    kept_only_retired = tx.keeps_rule("a constraint can be retired, but never edited", only_retired)
+    proved require kept_only_retired
+
+    no_worse = records.all_changes(before.records, ((record_type, _), was, now) => {
+      before.is_no_worse(tx.user_id, record_type, was, now)
+    })
+
+    kept_no_worse = tx.keeps_rule("no new violation gets in under enforcement", no_worse)
+    proved require kept_no_worse
+
+    earned = standings.all_changes(before.standings, ((record_type, name, client), was, now) => {
+      before.constraints.get((record_type, name)) is some(constraint)
+        and now is some(standing)
+        and is_earned_step(constraint.policy, was else Standing {}, standing, client == tx.user_id)
+    })
+
+    kept_earned = tx.keeps_rule("a client advances only after its run of clean writes", earned)
+    proved require kept_earned
+
+    explained = standings.all_changes(before.standings, (key, was, now) => {
+      after.explains(before, key, was else Standing {}, now else Standing {})
+    })
+
+    kept_explained = tx.keeps_rule("every change of stage is in the history", explained)
+    proved require kept_explained
+
+    is_fixed = history.all_old_rows(before.history, _ => false)
+    kept_is_fixed = tx.keeps_rule("the history is never rewritten", is_fixed)
+    proved require kept_is_fixed
+  }
+}
+
+fn is_added_or_retired(was: Constraint?, now: Constraint?) -> Bool {
+  earlier = was else return true
+  earlier.retired is none
+    and now is some(later)
+    and later == Constraint { ..earlier, retired: later.retired }
+}
+
+// A violation of an enforced constraint may only be saved if the record already had that same one.
+fn State.is_no_worse(self, client: Str, record_type: Str, was: Record?, now: Record?) -> Bool {
+  saved = now else return true
+  @in_force(record_type).all((name, constraint) => {
+    check = constraint.check
+    @standing(record_type, name, client).stage != :enforce
+      or not check.is_violated_by(saved.fields)
+      or (was is some(stored)
+        and check.is_violated_by(stored.fields)
+        and not check.is_affected(stored.fields, saved.fields))
+  })
+}
+
+// A run grows by one of the client's own writes at a time, and starts again in each stage. A stage
+// only tightens by one, with the write that completes a run.
+fn is_earned_step(policy: Policy, was: Standing, now: Standing, is_own_write: Bool) -> Bool {
+  is_clean = is_own_write and now.checked == was.checked + 1 and now.failures == was.failures
+  run = if is_clean { was.clean_run + 1 } else { 0 }
+  match (was.stage, now.stage) {
+    (:observe, :warn) => run >= policy.writes_to_warn and now.clean_run == 0
+    (:warn, :enforce) => run >= policy.writes_to_enforce and now.clean_run == 0
+    (:observe, :enforce) => false
+    else => now.clean_run == if now.stage == was.stage { run } else { 0 }
+  }
+}
+
+// If a standing's stage has changed since `before`, the history has a new entry that says so.
+fn State.explains(
+  self,
+  before: State,
+  key: (Text, Text, Text),
+  was: Standing,
+  now: Standing,
+) -> Bool {
+  if was.stage == now.stage { return true }
+  entry: HistoryKey = (key.0, key.1, key.2, now.moves)
+  change = @history.get(entry) else return false
+  not before.history.has(entry) and change.move.from == was.stage and change.move.to == now.stage
+}
