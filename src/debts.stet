@@ -16,8 +16,39 @@ pub SweepIndexes is store.Indexes<(Text, Text), Sweep> {
 
 const sweep_batch = 200
 
+// Whether a constraint that's in force is violated by the record that's stored under this id.
+spec fn State.is_violation(self, record_type: Str, name: Str, id: Str) -> Bool {
+  @live(record_type, name) is some(constraint)
+    and @records.row((record_type, id)) is some(record)
+    and constraint.check.is_violated_by(record.fields)
+}
+
+// Every debt is a violation, and every violation is a debt unless a sweep has yet to reach it. A
+// retired constraint's debts are never shown, so they don't matter.
+spec fn State.has_exact_debts(self) -> Bool {
+  every record_type: Text, name: Text, id: Text {
+    is_retired =
+      @constraints.row((record_type, name)) is some(constraint) and constraint.retired is not none
+    is_ahead = @sweeps.row((record_type, name)) is some(sweep) and id >= sweep.next_id
+    if @debts.row((record_type, name, id)) is none {
+      is_ahead or not @is_violation(record_type, name, id)
+    } else {
+      is_retired or @is_violation(record_type, name, id)
+    }
+  }
+}
+
+pub proof fn a_new_state_has_exact_debts() { claim State {}.has_exact_debts() }
+
 // Returns none until the constraint's sweep has reached the last record, and once it's retired.
 pub fn State.debt_count(self, record_type: Str, name: Str) -> Int? {
+  claim if result is some(count) { count == @debts.count_in(:under((record_type, name))) }
+  claim if result is not none and @has_exact_debts() {
+    every id: Text {
+      (@debts.row((record_type, name, id)) is not none) == @is_violation(record_type, name, id)
+    }
+  }
+
   constraint = try @constraints.get((record_type, name))
   if constraint.retired is not none or @sweeps.has((record_type, name)) { return none }
   @debts.count_under((record_type, name))
@@ -37,6 +68,9 @@ pub fn State.retire_constraint(edit self, record_type: Str, name: Str, retiremen
 
 // Takes a sweep one batch further.
 pub fn State.sweep(edit self, record_type: Str, name: Str, now: Moment, batch: Size = sweep_batch) {
+  claim if (old self).has_exact_debts() { @has_exact_debts() }
+  claim identical(self, State { ..old self, debts: @debts, sweeps: @sweeps })
+
   sweep = @sweeps.get((record_type, name)) else panic("only a sweep that's under way is continued")
   constraint = @constraints.get((record_type, name)) else panic("a constraint is never removed")
   rest = if constraint.retired is none {
@@ -61,15 +95,48 @@ fn State.find_debts(
   now: Moment,
   batch: Size,
 ) -> Text? {
-  ahead = @records.all().under(record_type).from((record_type, first_id)).limit(batch + 1).keys()
-  for (_, id) in ahead.first_items(batch) { @settle_debt(record_type, name, check, id, now) }
+  proved require @live(record_type, name)?.check == check
+  claim identical(self, State { ..old self, debts: @debts })
+  claim @has_only_settled(old self)
+  claim every id: Text {
+    if id >= first_id
+        and not (result is some(next_id) and id >= next_id)
+        and @is_violation(record_type, name, id) {
+      @debts.row((record_type, name, id)) is not none
+    }
+  }
 
-  (_, next_id) = try ahead.get(batch)
+  rest = @records.all().under(record_type).from((record_type, first_id))
+  end = rest.limit(batch + 1).keys().get(batch)
+  keys = @records.all().under(record_type).from((record_type, first_id)).before(end).keys()
+  for done, key in keys {
+    invariant identical(self, State { ..old self, debts: @debts }) and @has_only_settled(old self)
+    invariant every at in 0..done { @is_settled(record_type, name, keys[at].1) }
+
+    @settle_debt(record_type, name, check, key.1, now)
+  }
+
+  (_, next_id) = try end
   next_id
+}
+
+spec fn State.is_settled(self, record_type: Str, name: Str, id: Str) -> Bool {
+  (@debts.row((record_type, name, id)) is not none) == @is_violation(record_type, name, id)
+}
+
+// Each debt is either as it was `before`, or right.
+spec fn State.has_only_settled(self, before: State) -> Bool {
+  every record_type: Text, name: Text, id: Text {
+    key = (record_type, name, id)
+    @debts.row(key) == before.debts.row(key) or @is_settled(record_type, name, id)
+  }
 }
 
 // Removes one batch of debts, and returns the record id of the next, if there is one.
 fn State.clear_debts(edit self, record_type: Str, name: Str, batch: Size) -> Text? {
+  proved require @live(record_type, name) is none
+  claim identical(self, State { ..old self, debts: @debts }) and @has_only_settled(old self)
+
   ahead = @debts.all().under((record_type, name)).limit(batch + 1).keys()
   for (_, _, id) in ahead.first_items(batch) { @debts.remove((record_type, name, id)) }
 
@@ -83,19 +150,29 @@ pub fn State.remove_record(edit self, record_type: Str, id: Str, now: Moment) {
 
 // Saves a record, or removes it if it's none.
 fn State.save_record(edit self, record_type: Str, id: Str, record: Record?, now: Moment) {
+  claim if (old self).has_exact_debts() { @has_exact_debts() }
+  claim identical(self, State { ..old self, records: @records, debts: @debts })
+  claim @records.row((record_type, id)) == record
+    and @records.differs_only_at(old @records, (record_type, id))
+
   match record {
     some(saved) => @records.put((record_type, id), saved)
     none => @records.remove((record_type, id))
   }
 
-  for name, constraint in @in_force(record_type) {
+  spec unsettled = self
+  in_force = @in_force(record_type)
+  for name, constraint in in_force {
+    invariant identical(self, State { ..unsettled, debts: @debts }) and @has_only_settled(unsettled)
+    invariant every other, _ in in_force { _rest.has(other) or @is_settled(record_type, other, id) }
+
     @settle_debt(record_type, name, constraint.check, id, now)
   }
 }
 
 // Adds or removes one debt, to agree with the stored record. A debt that remains keeps its date.
 fn State.settle_debt(edit self, record_type: Str, name: Str, check: Check, id: Str, now: Moment) {
-  is_owed = @records.read((record_type, id), record => check.is_violated_by(record.fields)) == true
+  is_owed = @records.get((record_type, id)) is some(record) and check.is_violated_by(record.fields)
   is_listed = @debts.has((record_type, name, id))
   if is_owed and not is_listed { @debts.put((record_type, name, id), Debt { found_at: now }) }
   if is_listed and not is_owed { @debts.remove((record_type, name, id)) }

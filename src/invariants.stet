@@ -58,6 +58,11 @@ pub State is saved_state.Stored {
     is_fixed = history.all_old_rows(before.history, _ => false)
     kept_is_fixed = tx.keeps_rule("the history is never rewritten", is_fixed)
     proved require kept_is_fixed
+
+    // This is about every row, so it's only proved. Testing it would read the whole store.
+    if not tx.skips_proof {
+      proved require if before.has_exact_debts() { after.has_exact_debts() }
+    }
   }
 }
 

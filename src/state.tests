@@ -109,3 +109,51 @@ test "every change of stage is in the history, which is never rewritten" {
   expect broken("tax", state => state.history.remove(("person", "adult", "tax", 1)))
     .contains("never rewritten")
 }
+
+type Slot = Int where 0 <= it <= 7
+type SweepStep = save(Slot, Bool) | remove(Slot) | sweep
+
+// The register starts with six violations, and its sweep takes two records at a time.
+test "a sweep ends with the exact count, whatever is written meanwhile" (steps: List<SweepStep>) {
+  var state = State {}, children = Set.of([0, 1, 2, 3, 4, 5])
+  for slot in children {
+    state.save_record("person", "{slot}", Record { fields: aged(5) }, now())
+  }
+
+  state.save_record("pet", "0", Record { fields: aged(5) }, now())
+  state.constraints.put(("person", "adult"), adult())
+  state.sweeps.put(("person", "adult"), Sweep { next_id: "", due: now() })
+
+  for step in steps + List.filled(4, SweepStep.sweep) {
+    match step {
+      :save(slot, is_child) => {
+        state.save_record(
+          "person",
+          "{slot}",
+          Record { fields: aged(if is_child { 5 } else { 50 }) },
+          now(),
+        )
+        if is_child { children.add(slot) } else { children.retain(other => other != slot) }
+      }
+      :remove(slot) => {
+        state.remove_record("person", "{slot}", now())
+        children.retain(other => other != slot)
+      }
+      :sweep => if state.sweeps.size() > 0 { state.sweep("person", "adult", now(), batch: 2) }
+    }
+
+    if state.debt_count("person", "adult") is some(count) { expect count == children.size }
+  }
+
+  expect state.debt_count("person", "adult") == children.size
+}
+
+test "a retired constraint's debts are cleared, and no other's" {
+  var state = sample()
+  state.save_record("person", "older", Record { fields: aged(5) }, now())
+  state.add_constraint("person", "more", adult())
+  state.retire_constraint("person", "adult", Retirement { by: "kadri", at: now(), note: "wrong" })
+  for _ in 0..2 { state.sweep("person", "adult", now(), batch: 1) }
+  expect state.sweeps.size() == 0 and state.debts.size() == 2
+  expect state.debt_count("person", "more") == 2
+}

@@ -40,6 +40,7 @@ pub fn State.write_record(
     not (old self).blocks(client, record_type, name, id, proposed)
   }
 
+  claim if (old self).has_exact_debts() { @has_exact_debts() }
   claim if result.is_accepted() {
     @records.row((record_type, id)) == Record { fields: proposed }
       and @records.differs_only_at(old @records, (record_type, id))
