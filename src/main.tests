@@ -31,7 +31,7 @@ fn send(client: TestClient, call: Call) -> Reply {
     :delete(slot) => client.delete("/types/person/records/{slot}")
     :get(slot) => client.get("/types/person/records/{slot}")
     :list => client.get("/types/person/records?limit=2")
-    :own_constraints => client.get("/types/person/my-constraints")
+    :own_constraints => client.get("/types/person/my-constraints?limit=1")
   }
 }
 

@@ -101,11 +101,18 @@ fn step_back(
   })
 }
 
-data OwnConstraints is Json { items: List<Applied> }
-
-fn list_own(caller: SignedIn<Text>, request: Request, record_type: Name) -> OwnConstraints {
+fn list_own(
+  caller: SignedIn<Text>,
+  request: Request,
+  record_type: Name,
+  wanted: Wanted,
+) -> Listing<Applied> {
   database.read(request, state => {
     access.permit_writing(state, caller.id, record_type)
-    OwnConstraints { items: verdict.disclosed(state.applied_to(caller.id, record_type)) }
+    known = access.known_constraints(state, caller, record_type)
+    rows = state.constraints.all().under(record_type)
+    paging.listing(rows.page<Applied>(wanted.from, wanted.limit, ((_, name), _) => {
+      known.first_where(it => it.constraint == name)
+    }))
   })
 }
