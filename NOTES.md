@@ -4,6 +4,7 @@
 - **May a bad value be replaced by a less bad one?** Not under enforcement. A write that changes any field that a constraint reads has to satisfy it, so a record improves by one whole debt at a time.
 - **May a client get round enforcement by being refused on purpose?** Yes, since the spec moves a client back when refusals surge, and nothing tells a deliberate surge from an honest one. The move is in the history, and what the client then writes is listed as debt.
 - **Which writes are "checked"?** For each constraint, those that create a record or change a field that it reads. Unrelated edits and resent values say nothing about a client, so they don't count.
+- **Who moves a client by hand?** A steward may move one back, and it then earns its way forward again. Nobody may move one forward.
 
 ## What must always hold
 1. A constraint that's only observing me never changes a reply that I get.
@@ -16,3 +17,14 @@
 
 ## Other rules
 - A 422 has the header `x-partly-done`, because the refusal was counted. The record itself is unchanged.
+- Each client starts every constraint at observe, even if the client is new and the constraint is old.
+- A failed write starts the client's run again, and so does any change of stage.
+- A write that's refused counts as a failure for each constraint that it fails, and as clean for none. Deletions and malformed requests aren't counted.
+- A write is judged at the stages that its client had before it, so the refusal that completes a surge is still a refusal.
+- A retry with the same `idempotency-key` gets the first reply, even a refusal, and isn't counted again. Without the key, each refused retry counts toward a surge.
+- A client is shown only the debts of constraints that warn or refuse it. Auditors see record ids, but never a record's fields.
+- While a new constraint's debts are being counted in a register of over 200 records, its `debts` is null and its list gets 409. Both stay that way once it's retired.
+- A retired constraint keeps its name, its clients' last stages and its history. Who retired it and why is shown on the constraint, and isn't a change of stage.
+- A field that the type doesn't have, or a value of the wrong kind, gets 400 with no probation. So fields can be added, but never changed or removed.
+- A type has at most 100 fields and 100 constraints in force. A text value or a note takes at most 1,000 bytes, a record id 128, and a `one_of` has at most 300 values. Names are 1 to 64 of a-z, 0-9, _ and -.
+- Clients have no quota. When memory or the disk is full, writes get 507, and an observing constraint's debts take up room like any others.
