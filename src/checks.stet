@@ -43,8 +43,19 @@ pub fn Check.is_violated_by(self, record: Fields) -> Bool {
   }
 }
 
+spec fn Check.field_names(self) -> [Text] {
+  match self {
+    :required(on) | :date(on) | :personal_code(on) => [on.field]
+    :length(on) | :range(on) => [on.field]
+    :one_of(on) => [on.field]
+    :date_order(on) => [on.earlier, on.later]
+  }
+}
+
 // Whether two versions of a record differ in a field that this check reads.
 pub fn Check.is_affected(self, before: Fields, after: Fields) -> Bool {
+  claim result == any name in @field_names() { before.get(name) != after.get(name) }
+
   // An edit that doesn't affect a check can neither bring in a violation nor mend one.
   claim result or @is_violated_by(before) == @is_violated_by(after)
 

@@ -68,6 +68,11 @@ pub State is store.Tables
 pub const database = saved_state.Database<State>.new()
 
 pub fn State.is_granted(self, client: Str, record_type: Str) -> Bool {
+  // The routes and the rule about them both call this, so only this claim would notice a mistake.
+  claim result
+    == (@clients.row(client) is some(listed)
+      and any name in listed.record_types { name == record_type })
+
   @clients.get(client) is some(row) and row.record_types.has(record_type)
 }
 
