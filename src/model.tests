@@ -2,14 +2,41 @@
 // checked write, and works everything else out from those and the records.
 import json
 import server/scenarios { Reply, TestClient }
-import ./scenes {
-  adult, auditor, constrain, debts_of, enroll, patch_person, put_person, set_up_register,
-  standing_of, steward, with_server,
+import ./scenes { auditor, holder_of_key, steward, with_server }
+
+type Who = police | tax
+type Id = a | b | c
+
+// The registers share their names for records and constraints, so that a mix-up would show. The
+// columns are the policy of each constraint in that register.
+table Register  | to_warn: Int | to_enforce: Int | surge: Int | window: Int {
+  person        | 2            | 3               | 2          | 3
+  person_abroad | 1            | 2               | 3          | 5
 }
 
-type Who = tax | police
-type Id = a | b | c
-type Rule = adult | named
+fn Register.path(self) -> Text { "/types/{@name}" }
+
+fn Register.policy(self) -> Text {
+  json.object()
+    .put("writes_to_warn", @to_warn)
+    .put("writes_to_enforce", @to_enforce)
+    .put("surge_refusals", @surge)
+    .put("surge_window", @window)
+    .finish()
+}
+
+const layout = `{"age":"integer","name":"text","code":"text","born":"text","died":"text"}`
+
+// These are in the order of their names, as the server lists them.
+table Rule   | check: Str {
+  adult      | `{"kind":"range","field":"age","min":18}`
+  born_first | `{"kind":"date_order","earlier":"born","later":"died"}`
+  coded      | `{"kind":"personal_code","field":"code"}`
+  dated      | `{"kind":"date","field":"born"}`
+  listed     | `{"kind":"one_of","field":"name","values":["Mari","Jaan","Johannes"]}`
+  named      | `{"kind":"required","field":"name"}`
+  short      | `{"kind":"length","field":"name","max":4}`
+}
 
 table Age | json: Str {
   unknown | "null"
@@ -23,166 +50,297 @@ table Called | json: Str {
   unknown    | "null"
   mari       | `"Mari"`
   jaan       | `"Jaan"`
+  johannes   | `"Johannes"`
+  juri       | `"Jüri"`
 }
 
-data Person { age: Age, called: Called }
+table Code | json: Str {
+  unknown  | "null"
+  hers     | `"49001010093"`
+  his      | `"37605030299"`
+  mistyped | `"37605030298"`
+}
 
-type Step =
+table Day | json: Str {
+  unknown | "null"
+  early   | `"1918-02-24"`
+  late    | `"1991-08-20"`
+  unreal  | `"1991-02-30"`
+}
+
+data Person {
+  age: Age = :thirty,
+  called: Called = :mari,
+  code: Code = :hers,
+  born: Day = :early,
+  died: Day = :late,
+}
+
+fn Person.fields(self) -> List<(Str, Str)> {
+  [
+    ("age", @age.json),
+    ("name", @called.json),
+    ("code", @code.json),
+    ("born", @born.json),
+    ("died", @died.json),
+  ]
+}
+
+type Edit = age(Age) | called(Called) | code(Code) | born(Day) | died(Day)
+
+// Returns the name of the field that was set.
+fn Person.apply(edit self, change: Edit) -> Text {
+  match change {
+    :age(age) => {
+      @age = age
+      "age"
+    }
+    :called(called) => {
+      @called = called
+      "name"
+    }
+    :code(code) => {
+      @code = code
+      "code"
+    }
+    :born(day) => {
+      @born = day
+      "born"
+    }
+    :died(day) => {
+      @died = day
+      "died"
+    }
+  }
+}
+
+fn body_of(fields: [(Str, Str)]) -> Text {
+  var object = json.object()
+  for (name, value) in fields { object = object.raw(name, value) }
+  json.object().object("fields", object).finish()
+}
+
+type Action =
   | put(Who, Id, Person)
-  | set_age(Who, Id, Age)
-  | rename(Who, Id, Called)
+  | patch(Who, Id, Edit)
   | behave(Who)  // two clean writes, so that runs reach enforcement
-  | delete(Id)
+  | delete(Who, Id)
   | add(Rule)
   | step_back(Who, Rule)
+
+type Step = (Register, Action)
 
 fn breaks(rule: Rule, person: Person) -> Bool {
   match rule {
     :adult => person.age is :five | :six
+    :born_first => match (person.born, person.died) {
+      (:unknown, _) | (_, :unknown) => false
+      (:unreal, _) | (_, :unreal) | (:late, :early) => true
+      else => false
+    }
+    :coded => person.code is :mistyped
+    :dated => person.born is :unreal
+    :listed => person.called is :juri
     :named => person.called is :unknown
+    :short => person.called is :johannes
   }
 }
 
-fn touches(rule: Rule, was: Person?, person: Person) -> Bool {
+fn touches(rule: Rule, stored: Person?, person: Person) -> Bool {
+  was = stored else return true
   match rule {
-    :adult => was?.age != some(person.age)
-    :named => was?.called != some(person.called)
+    :adult => was.age != person.age
+    :born_first => (was.born, was.died) != (person.born, person.died)
+    :coded => was.code != person.code
+    :dated => was.born != person.born
+    :listed | :named | :short => was.called != person.called
   }
 }
 
-// `level` is 0 to observe, 1 to warn and 2 to enforce. `failed` has this stage's checked writes.
-data Track { level: Int = 0, failed: List<Bool> = [], checked: Int = 0 }
+type Level = observe | warn | enforce
 
-const policy = `{"writes_to_warn":2,"writes_to_enforce":3,"surge_refusals":2,"surge_window":3}`
+// `failed` has this stage's checked writes.
+data Track { level: Level = :observe, failed: List<Bool> = [], checked: Int = 0 }
+
+fn Track.ends_clean(self, writes: Int) -> Bool {
+  @failed.last_items(writes) == List.filled(writes, false)
+}
 
 data Model {
-  people: Map<Id, Person> = Map(),
-  rules: Set<Rule> = Set(),
-  tracks: Map<(Who, Rule), Track> = Map(),
+  people: Map<(Register, Id), Person> = Map(),
+  rules: Set<(Register, Rule)> = Set(),
+  tracks: Map<(Register, Who, Rule), Track> = Map(),
   moves: Int = 0,
 }
 
-fn Model.track(self, who: Who, rule: Rule) -> Track { @tracks.get((who, rule)) else Track {} }
+fn Model.in_force(self, register: Register) -> List<Rule> {
+  Rule.all.filter(rule => @rules.has((register, rule)))
+}
 
-fn Model.note(edit self, who: Who, rule: Rule, has_failed: Bool) {
-  var track = @track(who, rule)
+fn Model.track(self, register: Register, who: Who, rule: Rule) -> Track {
+  @tracks.get((register, who, rule)) else Track {}
+}
+
+fn Model.move(edit self, register: Register, who: Who, rule: Rule, level: Level) {
+  @tracks[(register, who, rule)] = Track { ..@track(register, who, rule), level, failed: [] }
+  @moves += 1
+}
+
+fn Model.note(edit self, register: Register, who: Who, rule: Rule, has_failed: Bool) {
+  var track = @track(register, who, rule)
   track.failed.push(has_failed)
   track.checked += 1
-  level = match track.level {
-    0 => if track.failed.last_items(2) == [false, false] { 1 } else { 0 }
-    1 => if track.failed.last_items(3) == [false, false, false] { 2 } else { 1 }
-    else => if track.failed.last_items(3).count(it => it) >= 2 { 1 } else { 2 }
-  }
+  @tracks[(register, who, rule)] = track
 
-  if level != track.level {
-    track = Track { level, checked: track.checked }
-    @moves += 1
+  refused = track.failed.last_items(register.window).count(it => it)
+  match track.level {
+    :observe => if track.ends_clean(register.to_warn) { @move(register, who, rule, :warn) }
+    :warn => if track.ends_clean(register.to_enforce) { @move(register, who, rule, :enforce) }
+    :enforce => if refused >= register.surge { @move(register, who, rule, :warn) }
   }
-
-  @tracks[(who, rule)] = track
 }
 
 fn listed(reply: Reply, list: Str) -> List<Text> {
-  json.parse(reply.body).at(list).list(f: notice => notice.at("constraint").text())
+  json.parse(reply.json_at(list)).root().list(f: notice => notice.at("constraint").text())
 }
 
 fn names(rules: [Rule]) -> List<Text> { rules.map(rule => "{rule.name}") }
 
+// The constraints that a client is told of.
+fn Model.known(self, register: Register, who: Who) -> List<Rule> {
+  @in_force(register).filter(rule => @track(register, who, rule).level != :observe)
+}
+
 // Makes a write in the model, and expects the server's reply to agree.
-fn Model.write(edit self, who: Who, id: Id, person: Person, reply: Reply) {
-  was: Person? = @people.get(id)
-  touched = Rule.all.filter(rule => @rules.has(rule) and touches(rule, was, person))
+fn Model.write(edit self, register: Register, who: Who, id: Id, person: Person, reply: Reply) {
+  was: Person? = @people.get((register, id))
+  touched = @in_force(register).filter(rule => touches(rule, was, person))
   brought = touched.filter(rule => breaks(rule, person))
-  refusing = brought.filter(rule => @track(who, rule).level == 2)
-  expect listed(reply, "warnings") == names(brought.filter(rule => @track(who, rule).level == 1))
+  refusing = brought.filter(rule => @track(register, who, rule).level == :enforce)
+  warning = brought.filter(rule => @track(register, who, rule).level == :warn)
+  expect listed(reply, "warnings") == names(warning)
 
   if refusing.is_empty() {
     expect reply.status() == if was is none { 201 } else { 200 }
-    expect listed(reply, "debts")
-      == names(Rule.all.filter(rule => @track(who, rule).level > 0 and breaks(rule, person)))
-    @people[id] = person
+    expect listed(reply, "debts") == names(@known(register, who).filter(it => breaks(it, person)))
+    @people[(register, id)] = person
   } else {
     expect reply.status() == 422 and listed(reply, "refusals") == names(refusing)
   }
 
   for rule in if refusing.is_empty() { touched } else { brought } {
-    @note(who, rule, breaks(rule, person))
+    @note(register, who, rule, breaks(rule, person))
   }
 }
 
-fn Model.run(edit self, clients: [TestClient], step: Step) {
-  match step {
+fn Model.run(edit self, clients: [TestClient], register: Register, action: Action) {
+  (records, constraints) = ("{register.path()}/records", "{register.path()}/constraints")
+  match action {
     :put(who, id, person) => {
-      sent = json.object().raw("age", person.age.json).raw("name", person.called.json).finish()
-      @write(who, id, person, put_person(clients[Int(who)], id.name, sent))
+      reply = clients[Int(who)].put("{records}/{id.name}", body_of(person.fields()))
+      @write(register, who, id, person, reply)
     }
-    :set_age(who, id, age) => {
-      person = Person { age, called: @people.get(id)?.called else return }
-      @write(
-        who,
-        id,
-        person,
-        patch_person(clients[Int(who)], id.name, json.object().raw("age", age.json).finish()),
-      )
-    }
-    :rename(who, id, called) => {
-      person = Person { age: @people.get(id)?.age else return, called }
-      @write(
-        who,
-        id,
-        person,
-        patch_person(clients[Int(who)], id.name, json.object().raw("name", called.json).finish()),
-      )
+    :patch(who, id, change) => {
+      var person = copy @people.get((register, id)) else Person {}
+      field = person.apply(change)
+      sent = body_of(person.fields().filter(it => it.0 == field))
+      reply = clients[Int(who)].patch("{records}/{id.name}", sent)
+      if @people.has((register, id)) {
+        @write(register, who, id, person, reply)
+      } else {
+        expect reply.status() == 404
+      }
     }
     :behave(who) => {
-      @run(clients, :put(who, :c, Person { age: :thirty, called: :mari }))
-      @run(clients, :put(who, :c, Person { age: :forty, called: :jaan }))
+      other = Person { age: :forty, called: :jaan, code: :his, born: :late }
+      for person in [other, Person {}] { @run(clients, register, :put(who, :c, person)) }
     }
-    :delete(id) => {
-      expect clients[0].delete("/types/person/records/{id.name}").status()
-        == if @people.has(id) { 204 } else { 404 }
-      _ = @people.swap_remove(id)
+    :delete(who, id) => {
+      expect clients[Int(who)].delete("{records}/{id.name}").status()
+        == if @people.has((register, id)) { 204 } else { 404 }
+      _ = @people.swap_remove((register, id))
     }
     :add(rule) => {
-      check = if rule == :adult { adult } else { `{"kind":"required","field":"name"}` }
-      expect constrain(rule.name, check, policy).status()
-        == if @rules.has(rule) { 409 } else { 201 }
-      @rules.add(rule)
+      new = json.object()
+        .put("name", rule.name)
+        .raw("check", rule.check)
+        .raw("policy", register.policy())
+      expect steward().post(constraints, new.finish()).status()
+        == if @rules.has((register, rule)) { 409 } else { 201 }
+      @rules.add((register, rule))
     }
     :step_back(who, rule) => {
-      track = @track(who, rule)
-      if track.level < 2 { return }
-      path = "/types/person/constraints/{rule.name}/clients/{who.name}/step-back"
+      if @track(register, who, rule).level != :enforce { return }
+      path = "{constraints}/{rule.name}/clients/{who.name}/step-back"
       expect steward().post(path, `{"to":"warn","note":"why not"}`).status() == 200
-      @tracks[(who, rule)] = Track { level: 1, checked: track.checked }
-      @moves += 1
+      @move(register, who, rule, :warn)
     }
   }
 }
 
-fn Model.compare(self) {
-  for rule in @rules {
-    expect debts_of(rule.name) == "{@people.count((_, person) => breaks(rule, person))}"
-    for who in Who.all {
-      (standing, track) = (standing_of(rule.name, who.name), @track(who, rule))
-      expect standing.text_at("stage") == ["observe", "warn", "enforce"][track.level]
-      expect standing.int_at("checked") == track.checked
+fn Model.compare(self, register: Register) {
+  for rule in @in_force(register) {
+    path = "{register.path()}/constraints/{rule.name}"
+    expect auditor().get(path).int_at("debts")
+      == @people.count((key, person) => key.0 == register and breaks(rule, person))
+
+    standings = auditor().get("{path}/clients")
+    for at, who in Who.all {
+      track = @track(register, who, rule)
+      expect standings.text_at("items.{at}.stage") == track.level.name
+      expect standings.int_at("items.{at}.checked") == track.checked
     }
   }
 
   expect auditor().get("/history?limit=200").int_at("items.size") == @moves
 }
 
-// The middle steps make sure that the last ones meet an enforced constraint.
+fn enroll(who: Who) -> TestClient {
+  new = json.object().put("name", who.name).put("types", Register.all.map(it => "{it.name}"))
+  holder_of_key(who.name, steward().post("/clients", new.finish()))
+}
+
+fn play(steps: [Step]) {
+  with_server(() => {
+    for register in Register.all {
+      new = json.object().put("name", register.name).raw("fields", layout)
+      expect steward().post("/types", new.finish()).status() == 201
+    }
+
+    clients = Who.all.map(who => enroll(who))
+    var model = Model {}
+    for (register, action) in steps {
+      model.run(clients, register, action)
+      model.compare(register)
+    }
+
+    for register in Register.all { model.compare(register) }
+  })
+}
+
+fn steps_in(register: Register, actions: [Action]) -> List<Step> {
+  actions.map(action => (register, action))
+}
+
+// Adds these constraints, and has them enforced on tax.
+fn enforcing(register: Register, rules: [Rule]) -> List<Step> {
+  steps_in(register, rules.map(rule => Action.add(rule)) + List.filled(3, Action.behave(:tax)))
+}
+
+// The middle steps make sure that the last ones meet enforced constraints.
 test "the server agrees with a plain model" (first: List<Step>, last: List<Step>) with scenarios {
   set_time_limit(5m)
-  with_server(() => {
-    clients = [set_up_register(), enroll("police")]
-    middle: List<Step> = [:add(:adult), :behave(:tax), :behave(:tax), :behave(:tax)]
-    var model = Model {}
-    for step in first + middle + last {
-      model.run(clients, step)
-      model.compare()
-    }
-  })
+  play(
+    first + enforcing(:person, Rule.all) + enforcing(:person_abroad, [:adult, :born_first]) + last
+  )
+}
+
+test "they agree when either field of a check of two fields is edited" with scenarios {
+  reversed = Person { born: :late, died: :early }
+  change: Edit = each(:born(:early), :born(:unreal), :died(:unknown), :died(:unreal), :age(:forty))
+  play(
+    steps_in(:person, [:put(:police, :a, reversed)])
+      + enforcing(:person, [:born_first])
+      + steps_in(:person, [:patch(:tax, :a, change)])
+  )
 }
