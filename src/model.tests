@@ -1,7 +1,7 @@
 // Compares the server with a plain model, which shares no code with it. The model keeps each
 // checked write, and works everything else out from those and the records.
 import json
-import server/scenarios { Reply, TestClient }
+import server/scenarios { Reply, TestClient, kill, power_loss, start }
 import ./scenes { auditor, holder_of_key, steward, with_server }
 
 type Who = police | tax
@@ -123,10 +123,15 @@ fn body_of(fields: [(Str, Str)]) -> Text {
 type Action =
   | put(Who, Id, Person)
   | patch(Who, Id, Edit)
-  | behave(Who)  // two clean writes, so that runs reach enforcement
+  | behave(Who)     // two clean writes, so that runs reach enforcement
+  | misbehave(Who)  // a write that breaks most rules, so that refusals surge
   | delete(Who, Id)
   | add(Rule)
-  | step_back(Who, Rule)
+  | retire(Rule)
+  | step_back(Who, Rule, Level)
+  | restart(Stop)
+
+type Stop = kill | power_loss
 
 type Step = (Register, Action)
 
@@ -160,48 +165,72 @@ fn touches(rule: Rule, stored: Person?, person: Person) -> Bool {
 type Level = observe | warn | enforce
 
 // `failed` has this stage's checked writes.
-data Track { level: Level = :observe, failed: List<Bool> = [], checked: Int = 0 }
-
-fn Track.ends_clean(self, writes: Int) -> Bool {
-  @failed.last_items(writes) == List.filled(writes, false)
+data Track {
+  level: Level = :observe,
+  failed: List<Bool> = [],
+  checked: Int = 0,
+  failures: List<(Id, Level)> = [],
 }
+
+fn Track.clean_run(self) -> Int { @failed.reversed().find(true) else @failed.size }
 
 data Model {
   people: Map<(Register, Id), Person> = Map(),
   rules: Set<(Register, Rule)> = Set(),
   tracks: Map<(Register, Who, Rule), Track> = Map(),
-  moves: Int = 0,
+  retired: Set<(Register, Rule)> = Set(),
+  history: List<Text> = [],
 }
 
 fn Model.in_force(self, register: Register) -> List<Rule> {
-  Rule.all.filter(rule => @rules.has((register, rule)))
+  Rule.all.filter(rule => @rules.has((register, rule)) and not @retired.has((register, rule)))
 }
 
 fn Model.track(self, register: Register, who: Who, rule: Rule) -> Track {
   @tracks.get((register, who, rule)) else Track {}
 }
 
-fn Model.move(edit self, register: Register, who: Who, rule: Rule, level: Level) {
-  @tracks[(register, who, rule)] = Track { ..@track(register, who, rule), level, failed: [] }
-  @moves += 1
+fn Model.move(edit self, register: Register, who: Who, rule: Rule, level: Level, reason: Str) {
+  track = @track(register, who, rule)
+  @history.push("{register.name} {rule.name} {who.name} {track.level.name} {level.name} {reason}")
+  @tracks[(register, who, rule)] = Track { ..track, level, failed: [] }
 }
 
-fn Model.note(edit self, register: Register, who: Who, rule: Rule, has_failed: Bool) {
+fn Model.note(edit self, register: Register, who: Who, rule: Rule, id: Id, has_failed: Bool) {
   var track = @track(register, who, rule)
   track.failed.push(has_failed)
   track.checked += 1
+  if has_failed { track.failures.push((id, track.level)) }
   @tracks[(register, who, rule)] = track
 
-  refused = track.failed.last_items(register.window).count(it => it)
-  match track.level {
-    :observe => if track.ends_clean(register.to_warn) { @move(register, who, rule, :warn) }
-    :warn => if track.ends_clean(register.to_enforce) { @move(register, who, rule, :enforce) }
-    :enforce => if refused >= register.surge { @move(register, who, rule, :warn) }
+  if track.level == :enforce {
+    refused = track.failed.last_items(register.window).count(it => it)
+    reason = json.object()
+      .put("kind", "surge")
+      .put("refusals", refused)
+      .put("within_writes", register.window)
+    if refused >= register.surge { @move(register, who, rule, :warn, reason.finish()) }
+  } else {
+    (needed, next) = if track.level == :observe {
+      (register.to_warn, Level.warn)
+    } else {
+      (register.to_enforce, Level.enforce)
+    }
+
+    reason = json.object()
+      .put("kind", "clean_run")
+      .put("clean_writes", track.clean_run())
+      .put("needed", needed)
+    if track.clean_run() >= needed { @move(register, who, rule, next, reason.finish()) }
   }
 }
 
+fn items(reply: Reply, list: Str, describe: fn(json.Node) -> Text fails json.Error) -> List<Text> {
+  json.parse(reply.json_at(list)).root().list(f: item => describe(item))
+}
+
 fn listed(reply: Reply, list: Str) -> List<Text> {
-  json.parse(reply.json_at(list)).root().list(f: notice => notice.at("constraint").text())
+  items(reply, list, notice => notice.at("constraint").text())
 }
 
 fn names(rules: [Rule]) -> List<Text> { rules.map(rule => "{rule.name}") }
@@ -229,8 +258,14 @@ fn Model.write(edit self, register: Register, who: Who, id: Id, person: Person, 
   }
 
   for rule in if refusing.is_empty() { touched } else { brought } {
-    @note(register, who, rule, breaks(rule, person))
+    @note(register, who, rule, id, breaks(rule, person))
   }
+}
+
+// The status that a steward gets for acting on a constraint.
+fn Model.status_for(self, register: Register, rule: Rule, is_sensible: Bool) -> Int {
+  if not @rules.has((register, rule)) { return 404 }
+  if is_sensible and not @retired.has((register, rule)) { 200 } else { 409 }
 }
 
 fn Model.run(edit self, clients: [TestClient], register: Register, action: Action) {
@@ -255,6 +290,10 @@ fn Model.run(edit self, clients: [TestClient], register: Register, action: Actio
       other = Person { age: :forty, called: :jaan, code: :his, born: :late }
       for person in [other, Person {}] { @run(clients, register, :put(who, :c, person)) }
     }
+    :misbehave(who) => {
+      person = Person { age: :five, called: :juri, code: :mistyped, born: :unreal }
+      @run(clients, register, :put(who, :c, person))
+    }
     :delete(who, id) => {
       expect clients[Int(who)].delete("{records}/{id.name}").status()
         == if @people.has((register, id)) { 204 } else { 404 }
@@ -269,30 +308,97 @@ fn Model.run(edit self, clients: [TestClient], register: Register, action: Actio
         == if @rules.has((register, rule)) { 409 } else { 201 }
       @rules.add((register, rule))
     }
-    :step_back(who, rule) => {
-      if @track(register, who, rule).level != :enforce { return }
+    :retire(rule) => {
+      status = steward().post("{constraints}/{rule.name}/retire", `{"note":"why not"}`).status()
+      expect status == @status_for(register, rule, true)
+      if status == 200 { @retired.add((register, rule)) }
+    }
+    :step_back(who, rule, level) => {
       path = "{constraints}/{rule.name}/clients/{who.name}/step-back"
-      expect steward().post(path, `{"to":"warn","note":"why not"}`).status() == 200
-      @move(register, who, rule, :warn)
+      asked = json.object().put("to", level.name).put("note", "why not")
+      status = steward().post(path, asked.finish()).status()
+      is_milder = Int(level) < Int(@track(register, who, rule).level)
+      expect status == @status_for(register, rule, is_milder)
+
+      reason = `{"kind":"steward","by":"steward:kadri","note":"why not"}`
+      if status == 200 { @move(register, who, rule, level, reason) }
+    }
+    :restart(stop) => {
+      if stop == :kill { kill() } else { power_loss() }
+      start([])
     }
   }
 }
 
-fn Model.compare(self, register: Register) {
-  for rule in @in_force(register) {
-    path = "{register.path()}/constraints/{rule.name}"
-    expect auditor().get(path).int_at("debts")
-      == @people.count((key, person) => key.0 == register and breaks(rule, person))
+fn Model.stored(self, register: Register) -> List<(Id, Person)> {
+  Id.all.filter_map(id => some((id, try @people.get((register, id)))))
+}
 
-    standings = auditor().get("{path}/clients")
-    for at, who in Who.all {
-      track = @track(register, who, rule)
-      expect standings.text_at("items.{at}.stage") == track.level.name
-      expect standings.int_at("items.{at}.checked") == track.checked
-    }
+fn Model.compare_debts(self, register: Register, rule: Rule) {
+  path = "{register.path()}/constraints/{rule.name}"
+  (count, debts) = (auditor().get(path).json_at("debts"), auditor().get("{path}/debts"))
+  if @retired.has((register, rule)) {
+    expect count == "null" and debts.status() == 409
+  } else {
+    owed = @stored(register).filter(it => breaks(rule, it.1)).map(it => "{it.0.name}")
+    expect count == "{owed.size}"
+    expect items(debts, "items", debt => debt.at("record").text()) == owed
+  }
+}
+
+fn Model.compare_standings(self, register: Register, rule: Rule) {
+  standings = auditor().get("{register.path()}/constraints/{rule.name}/clients")
+  for at, who in Who.all {
+    (standing, track) = (json.parse(standings.json_at("items.{at}")), @track(register, who, rule))
+    expect standing.at("stage").text() == track.level.name
+    expect standing.at("clean_run").int() == track.clean_run()
+    expect standing.at("checked").int() == track.checked
+    expect standing.at("failures").int() == track.failures.size
+    expect standing.at("refusals").int() == track.failures.count(it => it.1 == :enforce)
+    expect standing.at("last_failure").at("record").as_text()
+      == track.failures.last().map(it => "{it.0.name}")
+  }
+}
+
+fn Model.compare_reads(self, register: Register, who: Who, client: TestClient) {
+  known = @known(register, who)
+  own = client.get("{register.path()}/my-constraints")
+  expect items(own, "items", it => "{it.at("constraint").text()} {it.at("stage").text()}")
+    == known.map(rule => "{rule.name} {@track(register, who, rule).level.name}")
+
+  records = client.get("{register.path()}/records")
+  expect records.int_at("items.size") == @stored(register).size
+  for at, (id, person) in @stored(register) {
+    expect records.text_at("items.{at}.id") == id.name
+    expect listed(records, "items.{at}.debts") == names(known.filter(it => breaks(it, person)))
+
+    fields = json.decode<Map<Text, json.RawJson>>(records.json_at("items.{at}.fields"))
+    expect fields.map((name, value) => "{name}={value.text()}").sorted()
+      == person.fields().filter(it => it.1 != "null").map(it => "{it.0}={it.1}").sorted()
+  }
+}
+
+fn Model.compare(self, clients: [TestClient], register: Register) {
+  for rule in Rule.all.filter(it => @rules.has((register, it))) {
+    @compare_debts(register, rule)
+    @compare_standings(register, rule)
   }
 
-  expect auditor().get("/history?limit=200").int_at("items.size") == @moves
+  for at, who in Who.all { @compare_reads(register, who, clients[at]) }
+}
+
+fn whole_history() -> List<Text> {
+  var changes = List<Text>(), cursor = ""
+  loop {
+    page = auditor().get("/history?limit=10&from={cursor}")
+    changes += items(page, "items", change => {
+      words = ["type", "constraint", "client", "from", "to"].map(name => change.at(name).text())
+      "{words.join(" ")} {change.at("reason").json()}"
+    })
+
+    if page.json_at("next") == "null" { return changes }
+    cursor = page.text_at("next")
+  }
 }
 
 fn enroll(who: Who) -> TestClient {
@@ -311,10 +417,11 @@ fn play(steps: [Step]) {
     var model = Model {}
     for (register, action) in steps {
       model.run(clients, register, action)
-      model.compare(register)
+      model.compare(clients, register)
     }
 
-    for register in Register.all { model.compare(register) }
+    for register in Register.all { model.compare(clients, register) }
+    expect whole_history() == model.history
   })
 }
 
@@ -343,4 +450,30 @@ test "they agree when either field of a check of two fields is edited" with scen
       + enforcing(:person, [:born_first])
       + steps_in(:person, [:patch(:tax, :a, change)])
   )
+}
+
+test "they agree through a surge, a step back and a retirement, with a restart after each step"
+    with scenarios {
+  set_time_limit(5m)
+  actions: List<Action> = [
+    :misbehave(:tax),
+    :behave(:tax),
+    :misbehave(:tax),
+    :misbehave(:tax),
+    :misbehave(:tax),
+    :behave(:tax),
+    :behave(:tax),
+    :misbehave(:tax),
+    :step_back(:tax, :adult, :observe),
+    :misbehave(:tax),
+    :misbehave(:tax),
+    :retire(:born_first),
+    :step_back(:tax, :born_first, :observe),
+    :behave(:tax),
+    :misbehave(:tax),
+  ]
+
+  (register, stop) = (each(Register.all), each(Stop.all))
+  interrupted = actions.flat_map(action => [action, :restart(stop)])
+  play(enforcing(register, [:adult, :born_first]) + steps_in(register, interrupted))
 }
