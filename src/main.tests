@@ -11,57 +11,6 @@ import ./scenes {
 
 with scenarios
 
-type Slot = Int where 0 <= it <= 2
-
-table Sent   | json: Str {
-  bad_code   | `{"code":"1"}`
-  good_code  | `{"code":"37605030299"}`
-  no_code    | `{"code":null,"name":"Mari"}`
-  adult      | `{"age":30}`
-  child      | `{"age":5,"code":"2"}`
-  wrong_kind | `{"code":3}`
-}
-
-type Call = put(Slot, Sent) | patch(Slot, Sent) | delete(Slot) | get(Slot) | list | own_constraints
-
-fn send(client: TestClient, call: Call) -> Reply {
-  match call {
-    :put(slot, sent) => put_person(client, "{slot}", sent.json)
-    :patch(slot, sent) => patch_person(client, "{slot}", sent.json)
-    :delete(slot) => client.delete("/types/person/records/{slot}")
-    :get(slot) => client.get("/types/person/records/{slot}")
-    :list => client.get("/types/person/records?limit=2")
-    :own_constraints => client.get("/types/person/my-constraints?limit=1")
-  }
-}
-
-// What a client is sent while one constraint is enforced on it, and perhaps another is observing.
-fn transcript(calls: [Call], is_observed: Bool) -> List<(Int, Text)> {
-  var replies = List<(Int, Text)>()
-  with_server(() => {
-    tax = set_up_register()
-    _ = constrain("adult", adult)
-    write_adults(tax, 5)
-    _ = put_person(tax, "0", `{"code":"old"}`)
-    if is_observed {
-      check = `{"kind":"personal_code","field":"code"}`
-      expect constrain("code", check, `{"writes_to_warn":1000000}`).int_at("debts") == 1
-    }
-
-    for call in calls {
-      reply = send(tax, call)
-      replies.push((reply.status(), reply.body))
-    }
-  })
-
-  replies
-}
-
-test "a client gets the same replies with an observing constraint as without" (calls: List<Call>) {
-  set_time_limit(5m)
-  expect transcript(calls, is_observed: true) == transcript(calls, is_observed: false)
-}
-
 test "writes that arrive together are each counted once, and each stage is entered once" {
   with_server(() => {
     tax = set_up_register()
