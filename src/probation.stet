@@ -1,4 +1,6 @@
 // How one client moves through one constraint's stages.
+part evidence
+
 import json { Json }
 
 pub table Stage | strictness: Int {
@@ -93,6 +95,9 @@ pub fn Standing.count(edit self, policy: Policy, outcome: Outcome) -> Move? {
   claim @checked == old @checked + 1
   claim @failures == old @failures + if outcome is :clean { 0 } else { 1 }
   claim @clean_run == if outcome is :clean and result is none { old @clean_run + 1 } else { 0 }
+  claim @refusals
+    == old @refusals + if outcome is :failed(_) and old @stage == :enforce { 1 } else { 0 }
+  claim @last_failure == if outcome is :failed(failure) { some(failure) } else { old @last_failure }
 
   // Every change of stage is reported, and nothing else is.
   claim match result {
@@ -138,6 +143,10 @@ fn Standing.count_failure(edit self, policy: Policy, failure: Failure) -> Move? 
 // A steward may ease a constraint for a client, but only evidence tightens one. Returns none unless
 // `to` is a milder stage.
 pub fn Standing.step_back(edit self, to: Stage, decision: Decision) -> Move? {
+  claim (result is not none)
+    == ((old @stage, to) is (:enforce, :warn) | (:enforce | :warn, :observe))
+  claim result is none or @stage == to
+
   if to.strictness >= @stage.strictness { return none }
   @move_to(to, :steward(decision))
 }
