@@ -43,6 +43,12 @@ pub fn sign_in(tokens: StaffTokens, request: http.SignInRequest) -> auth.SignIn<
   })
 }
 
+// A route that takes a `Steward` has tested this already, but a proof about its change can't see
+// that.
+pub fn permit_steward(role: Int) {
+  if role != steward_role { fail error.forbidden(code: "not_allowed") }
+}
+
 pub fn permit_writing(state: State, client: Str, record_type: Str) {
   if not state.is_granted(client, record_type) { fail error.forbidden(code: "not_allowed") }
 }

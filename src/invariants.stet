@@ -39,21 +39,44 @@ pub State is saved_state.Stored {
     kept_no_worse = tx.keeps_rule("no new violation gets in under enforcement", no_worse)
     proved require kept_no_worse
 
-    earned = standings.all_changes(before.standings, ((record_type, name, client), was, now) => {
-      before.constraints.get((record_type, name)) is some(constraint)
+    earned = standings.all_changes(before.standings, (key, was, now) => {
+      before.policy_for(key) is some(policy)
         and now is some(standing)
-        and is_earned_step(constraint.policy, was else Standing {}, standing, client == tx.user_id)
+        and is_earned_step(policy, was else Standing {}, standing, key.2 == tx.user_id)
     })
 
     kept_earned = tx.keeps_rule("a client advances only after its run of clean writes", earned)
     proved require kept_earned
 
-    explained = standings.all_changes(before.standings, (key, was, now) => {
-      after.explains(before, key, was else Standing {}, now else Standing {})
+    eased_fairly = standings.all_changes(before.standings, (key, was, now) => {
+      before.policy_for(key) is some(policy)
+        and now is some(standing)
+        and is_fair_move_back(
+          policy,
+          was else Standing {},
+          standing,
+          key.2 == tx.user_id,
+          is_steward,
+        )
     })
 
-    kept_explained = tx.keeps_rule("every change of stage is in the history", explained)
+    kept_eased_fairly = tx.keeps_rule("only a surge or a steward moves a client back", eased_fairly)
+    proved require kept_eased_fairly
+
+    explained = standings.all_changes(before.standings, (key, was, now) => {
+      after.explains(before, key, was else Standing {}, now else Standing {}, tx.user_id, tx.now)
+    })
+
+    kept_explained =
+      tx.keeps_rule("every change of stage is in the history, with its true reason", explained)
     proved require kept_explained
+
+    happened = history.all_changes(
+      before.history,
+      (entry, was, _) => was is not none or after.has_moved(before, entry),
+    )
+    kept_happened = tx.keeps_rule("the history has only moves that happened", happened)
+    proved require kept_happened
 
     is_fixed = history.all_old_rows(before.history, _ => false)
     kept_is_fixed = tx.keeps_rule("the history is never rewritten", is_fixed)
@@ -84,31 +107,4 @@ fn State.is_no_worse(self, client: Str, record_type: Str, was: Record?, now: Rec
         and check.is_violated_by(stored.fields)
         and not check.is_affected(stored.fields, saved.fields))
   })
-}
-
-// A run grows by one of the client's own writes at a time, and starts again in each stage. A stage
-// only tightens by one, with the write that completes a run.
-fn is_earned_step(policy: Policy, was: Standing, now: Standing, is_own_write: Bool) -> Bool {
-  is_clean = is_own_write and now.checked == was.checked + 1 and now.failures == was.failures
-  run = if is_clean { was.clean_run + 1 } else { 0 }
-  match (was.stage, now.stage) {
-    (:observe, :warn) => run >= policy.writes_to_warn and now.clean_run == 0
-    (:warn, :enforce) => run >= policy.writes_to_enforce and now.clean_run == 0
-    (:observe, :enforce) => false
-    else => now.clean_run == if now.stage == was.stage { run } else { 0 }
-  }
-}
-
-// If a standing's stage has changed since `before`, the history has a new entry that says so.
-fn State.explains(
-  self,
-  before: State,
-  key: (Text, Text, Text),
-  was: Standing,
-  now: Standing,
-) -> Bool {
-  if was.stage == now.stage { return true }
-  entry: HistoryKey = (key.0, key.1, key.2, now.moves)
-  change = @history.get(entry) else return false
-  not before.history.has(entry) and change.move.from == was.stage and change.move.to == now.stage
 }

@@ -1,5 +1,5 @@
 // The stored data. invariants.stet has the rules that every change to it has to follow.
-part debts, invariants, writes
+part debts, invariants, stage_rules, writes
 
 import error
 import json { Json }
@@ -8,7 +8,7 @@ import server/store { InMemory }
 import ./access
 import ./checks { Check }
 import ./fields { Fields, Layout }
-import ./probation { Decision, Failure, Move, Note, Policy, Stage, Standing }
+import ./probation { Decision, Failure, Move, Note, Policy, Reason, Stage, Standing }
 import ./verdict { Applied, Verdict, Write }
 
 pub data RecordType { layout: Layout }

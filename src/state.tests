@@ -1,7 +1,7 @@
 // These break each rule in invariants.stet on purpose. The routes never do, so nothing else would
 // notice if one were weakened.
 import ./checks { Bounds }
-import ./probation { CleanRun }
+import ./probation { CleanRun, Surge }
 
 fn now() -> Moment { Moment.epoch() }
 
@@ -10,7 +10,7 @@ fn aged(age: Int) -> Fields { Map.of_pairs([("age", :integer(age))]) }
 fn adult() -> Constraint {
   Constraint {
     check: :range(Bounds { field: "age", min: 18 }),
-    policy: Policy { writes_to_warn: 2, writes_to_enforce: 1 },
+    policy: Policy { writes_to_warn: 2, writes_to_enforce: 1, surge_refusals: 2, surge_window: 3 },
     added_by: "steward:kadri",
     added_at: now(),
   }
@@ -35,7 +35,10 @@ fn sample() -> State {
 
 // Returns the name of the first rule that this edit of the sample breaks, or "".
 fn broken(user_id: Str, make_edit: fn(edit State), role: Int = 0) -> Text {
-  before = sample()
+  broken_in(sample(), user_id, make_edit, role)
+}
+
+fn broken_in(before: State, user_id: Str, make_edit: fn(edit State), role: Int = 0) -> Text {
   var after = copy before, tx = saved_state.fake_tx(user_id, now(), role: role)
   make_edit(edit after)
   saved_state.run_rules(before, after, edit tx)
@@ -108,6 +111,112 @@ test "every change of stage is in the history, which is never rewritten" {
     .contains("in the history")
   expect broken("tax", state => state.history.remove(("person", "adult", "tax", 1)))
     .contains("never rewritten")
+}
+
+fn State.write_as_tax(edit self, age: Int) {
+  _ = @write_record("tax", "person", "new", aged(age), now())
+}
+
+// The sample after tax has written these ages too.
+fn sample_after(ages: [Int]) -> State {
+  var state = sample()
+  for age in ages { state.write_as_tax(age) }
+  state
+}
+
+fn State.forge_standing(edit self, client: Str, forge: fn(edit Standing)) {
+  expect @standings.update(("person", "adult", client), forge)
+}
+
+// Edits the client's latest entry in the history.
+fn State.forge_entry(edit self, client: Str, forge: fn(edit StageChange)) {
+  expect @history.update(
+    ("person", "adult", client, @standing("person", "adult", client).moves),
+    forge,
+  )
+}
+
+fn State.ease_tax(edit self, by: Str) {
+  expect @step_back("person", "adult", "tax", :warn, Decision { by, note: "not ready" }, now())
+}
+
+test "only a steward moves a client back without a write" {
+  expect broken("kadri", state => state.ease_tax("kadri"), access.steward_role) == ""
+  (user, role) = each(("tax", 0), ("", 0), ("mart", access.auditor_role))
+  expect broken(user, state => state.ease_tax(user), role).contains("only a surge or a steward")
+}
+
+test "a write only moves its client back if it completes a surge within the window" {
+  expect broken_in(sample_after([5, 40]), "tax", state => state.write_as_tax(5)) == ""
+
+  // These are a first refusal, one after the first has left the window, and a clean write.
+  for (before, age) in [(sample(), 5), (sample_after([5, 40, 41]), 5), (sample_after([5]), 40)] {
+    expect broken_in(before, "tax", state => {
+      state.write_as_tax(age)
+      state.ease_tax("tax")
+    }).contains("only a surge or a steward")
+  }
+
+  expect broken_in(sample_after([5]), "tax", state => {
+    state.write_as_tax(5)
+    state.forge_standing("tax", standing => { standing.stage = :observe })
+  }).contains("only a surge or a steward")
+}
+
+type Cause = clean_run | surge | steward
+
+// Makes a real move, and then forges its entry in the history.
+fn broken_by_forging(cause: Cause, forge: fn(edit StageChange)) -> Text {
+  (user, role) = match cause {
+    :clean_run => ("police", 0)
+    :surge => ("tax", 0)
+    :steward => ("kadri", access.steward_role)
+  }
+
+  broken_in(sample_after([5]), user, state => {
+    match cause {
+      :clean_run => {
+        _ = state.write_record("police", "person", "new", aged(40), now())
+      }
+      :surge => state.write_as_tax(5)
+      :steward => state.ease_tax("kadri")
+    }
+
+    state.forge_entry(if cause == :clean_run { "police" } else { "tax" }, forge)
+  }, role)
+}
+
+test "an entry in the history has the move's true reason, numbers and time" {
+  // The first three are the true ones, in the order of their causes.
+  reasons: List<Reason> = [
+    :clean_run(CleanRun { clean_writes: 2, needed: 2 }),
+    :surge(Surge { refusals: 2, within_writes: 3 }),
+    :steward(Decision { by: "kadri", note: "not ready" }),
+    :clean_run(CleanRun { clean_writes: 3, needed: 2 }),
+    :clean_run(CleanRun { clean_writes: 2, needed: 1 }),
+    :clean_run(CleanRun { clean_writes: 1, needed: 1 }),
+    :surge(Surge { refusals: 1, within_writes: 3 }),
+    :surge(Surge { refusals: 2, within_writes: 2 }),
+    :steward(Decision { by: "tax", note: "not ready" }),
+    :steward(Decision { by: "police", note: "not ready" }),
+  ]
+
+  cause = each(Cause.all)
+  for at, reason in reasons {
+    rule = broken_by_forging(cause, change => { change.move.reason = reason })
+    expect if at == Int(cause) { rule == "" } else { rule.contains("true reason") }
+  }
+
+  expect broken_by_forging(cause, change => { change.at = now() + 1s }).contains("true reason")
+}
+
+test "the history has only moves that happened" {
+  move = Move { from: :enforce, to: :warn, reason: :surge(Surge { refusals: 2, within_writes: 3 }) }
+  has_real_move = each(false, true)
+  expect broken_in(sample_after([5]), "tax", state => {
+    if has_real_move { state.write_as_tax(5) }
+    state.history.insert(("person", "adult", "tax", 4), StageChange { number: 9, at: now(), move })
+  }).contains("moves that happened")
 }
 
 type Slot = Int where 0 <= it <= 7

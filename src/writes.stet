@@ -83,11 +83,11 @@ fn State.count_write(
   is_accepted: Bool,
   failure: Failure,
 ) {
-  claim @has_only_counted(old self, client)
+  claim @has_only_counted(old self, client, failure.at)
 
   in_force = @in_force(record_type)
   for name, constraint in in_force {
-    invariant @has_only_counted(old self, client)
+    invariant @has_only_counted(old self, client, failure.at)
     invariant every other: Text {
       if _rest.has(other) {
         @standings.row((record_type, other, client))
@@ -103,7 +103,7 @@ fn State.count_write(
 }
 
 // Since `before`, only this client's standings have changed, each by one earned and explained step.
-spec fn State.has_only_counted(self, before: State, client: Str) -> Bool {
+spec fn State.has_only_counted(self, before: State, client: Str, at: Moment) -> Bool {
   identical(self, State { ..before, standings: @standings, history: @history })
     and (every key: HistoryKey {
       before.history.row(key) is none or @history.row(key) == before.history.row(key)
@@ -115,7 +115,8 @@ spec fn State.has_only_counted(self, before: State, client: Str) -> Bool {
           and before.constraints.row((key.0, key.1)) is some(constraint)
           and @standings.row(key) is some(now)
           and is_earned_step(constraint.policy, was, now, true)
-          and @explains(before, key, was, now))
+          and is_fair_move_back(constraint.policy, was, now, true, false)
+          and @explains(before, key, was, now, client, at))
     }
 }
 

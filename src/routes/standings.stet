@@ -89,6 +89,7 @@ fn step_back(
   asked: StepBack,
 ) -> Response {
   database.write(request, steward.caller, (state, tx) => {
+    access.permit_steward(tx.role)
     constraints.expect_in_force(state, record_type, constraint)
     if not state.clients.has(client) { fail error.not_found() }
 

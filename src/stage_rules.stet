@@ -1,0 +1,91 @@
+// What the rules in invariants.stet ask of a change to a standing. None of this calls the code in
+// probation.stet that makes those changes, so that one slip can't be in both.
+part of state
+
+// A record type, a constraint and a client.
+type StandingKey = (Text, Text, Text)
+
+fn State.policy_for(self, key: StandingKey) -> Policy? {
+  @constraints.read((key.0, key.1), constraint => constraint.policy)
+}
+
+// A run grows by one of the client's own writes at a time, and starts again in each stage. A stage
+// only tightens by one, with the write that completes a run.
+fn is_earned_step(policy: Policy, was: Standing, now: Standing, is_own_write: Bool) -> Bool {
+  is_clean = is_own_write and now.checked == was.checked + 1 and now.failures == was.failures
+  run = if is_clean { was.clean_run + 1 } else { 0 }
+  match (was.stage, now.stage) {
+    (:observe, :warn) => run >= policy.writes_to_warn and now.clean_run == 0
+    (:warn, :enforce) => run >= policy.writes_to_enforce and now.clean_run == 0
+    (:observe, :enforce) => false
+    else => now.clean_run == if now.stage == was.stage { run } else { 0 }
+  }
+}
+
+// The earlier refusals that are still in the surge window at the client's next checked write.
+fn refusals_in_window(policy: Policy, was: Standing) -> List<Int> {
+  was.recent_refusals.filter(number => number > was.checked + 1 - policy.surge_window)
+}
+
+// A steward moves a client back without a write. Otherwise it takes the client's own refused write,
+// which has to complete a surge.
+fn is_fair_move_back(
+  policy: Policy,
+  was: Standing,
+  now: Standing,
+  is_own_write: Bool,
+  is_steward: Bool,
+) -> Bool {
+  if now.stage.strictness >= was.stage.strictness { return true }
+  if now.checked == was.checked { return is_steward }
+
+  is_own_write
+    and (was.stage, now.stage) is (:enforce, :warn)
+    and now.refusals == was.refusals + 1
+    and refusals_in_window(policy, was).size + 1 >= policy.surge_refusals
+}
+
+// Whether this is why a client's stage changed, in a change that `user` made.
+fn is_true_reason(reason: Reason, policy: Policy, was: Standing, now: Standing, user: Str) -> Bool {
+  is_forward = now.stage.strictness > was.stage.strictness
+  needed = if was.stage == :observe { policy.writes_to_warn } else { policy.writes_to_enforce }
+  match reason {
+    :clean_run(run) => is_forward and run.clean_writes == was.clean_run + 1 and run.needed == needed
+    :surge(surge) => not is_forward
+      and now.checked != was.checked
+      and surge.refusals == refusals_in_window(policy, was).size + 1
+      and surge.within_writes == policy.surge_window
+    :steward(decision) => not is_forward and now.checked == was.checked and decision.by == user
+  }
+}
+
+// If a standing's stage has changed since `before`, the history has a new entry that says how, when
+// and why.
+fn State.explains(
+  self,
+  before: State,
+  key: StandingKey,
+  was: Standing,
+  now: Standing,
+  user: Str,
+  at: Moment,
+) -> Bool {
+  if was.stage == now.stage { return now.moves == was.moves }
+  entry: HistoryKey = (key.0, key.1, key.2, now.moves)
+  change = @history.get(entry) else return false
+  policy = before.policy_for(key) else return false
+
+  not before.history.has(entry)
+    and now.moves == was.moves + 1
+    and change.move.from == was.stage
+    and change.move.to == now.stage
+    and change.at == at
+    and is_true_reason(change.move.reason, policy, was, now, user)
+}
+
+// Whether this entry is the one for a change of stage since `before`.
+fn State.has_moved(self, before: State, entry: HistoryKey) -> Bool {
+  (record_type, name, client, moves) = entry
+  now = @standing(record_type, name, client)
+  now.moves == moves and now.stage != before.standing(record_type, name, client).stage
+}
