@@ -48,6 +48,34 @@ pub State is saved_state.Stored {
     kept_earned = tx.keeps_rule("a client advances only after its run of clean writes", earned)
     proved require kept_earned
 
+    tallied = standings.all_changes(before.standings, (key, was, now) => {
+      before.policy_for(key) is some(policy)
+        and now is some(standing)
+        and is_tallied(policy, was else Standing {}, standing, key.2 == tx.user_id)
+    })
+
+    kept_tallied = tx.keeps_rule("a standing's counters take one write at a time", tallied)
+    proved require kept_tallied
+
+    counted = records.all_changes(before.records, (key, was, now) => {
+      saved = now else return true
+
+      // A change counts one write, so a second record would share the first one's count.
+      is_alone = records.all_changes(before.records, (other, _, row) => other == key or row is none)
+      is_alone and after.has_counted_save(before, tx.user_id, key.0, was, saved)
+    })
+
+    kept_counted = tx.keeps_rule("every saved write is counted for what it shows", counted)
+    proved require kept_counted
+
+    // With the rule above, this means that a clean write tested its constraint and passed.
+    backed = standings.all_changes(before.standings, (key, was, now) => {
+      clean_writes(now) == clean_writes(was) or after.has_saved(before, key.0)
+    })
+
+    kept_backed = tx.keeps_rule("only a saved write counts as clean", backed)
+    proved require kept_backed
+
     eased_fairly = standings.all_changes(before.standings, (key, was, now) => {
       before.policy_for(key) is some(policy)
         and now is some(standing)

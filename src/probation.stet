@@ -88,16 +88,24 @@ spec fn Standing.stage_after(self, policy: Policy, outcome: Outcome) -> Stage {
   }
 }
 
+// Whether this is `was` with one more checked write.
+pub spec fn Standing.has_counted(self, was: Standing, policy: Policy, outcome: Outcome) -> Bool {
+  @stage == was.stage_after(policy, outcome) and @checked == was.checked + 1 and match outcome {
+    :clean => @failures == was.failures
+      and @refusals == was.refusals
+      and @last_failure == was.last_failure
+      and @clean_run == if @stage == was.stage { was.clean_run + 1 } else { 0 }
+    :failed(failure) => @failures == was.failures + 1
+      and @refusals == was.refusals + (if was.stage == :enforce { 1 } else { 0 })
+      and @last_failure == failure
+      and @clean_run == 0
+  }
+}
+
 // Counts one checked write, and returns the move that it caused, if any.
 pub fn Standing.count(edit self, policy: Policy, outcome: Outcome) -> Move? {
-  claim @stage == (old self).stage_after(policy, outcome)
+  claim @has_counted(old self, policy, outcome)
   claim if (old self).is_earned(policy) { @is_earned(policy) }
-  claim @checked == old @checked + 1
-  claim @failures == old @failures + if outcome is :clean { 0 } else { 1 }
-  claim @clean_run == if outcome is :clean and result is none { old @clean_run + 1 } else { 0 }
-  claim @refusals
-    == old @refusals + if outcome is :failed(_) and old @stage == :enforce { 1 } else { 0 }
-  claim @last_failure == if outcome is :failed(failure) { some(failure) } else { old @last_failure }
 
   // Every change of stage is reported, and nothing else is.
   claim match result {

@@ -5,8 +5,13 @@ part of state
 // A record type, a constraint and a client.
 type StandingKey = (Text, Text, Text)
 
+// Returns none once the constraint is retired, and then no rule lets its standings change.
 fn State.policy_for(self, key: StandingKey) -> Policy? {
-  @constraints.read((key.0, key.1), constraint => constraint.policy)
+  try @constraints.read((key.0, key.1), it => if it.retired is none {
+    some(it.policy)
+  } else {
+    none
+  })
 }
 
 // A run grows by one of the client's own writes at a time, and starts again in each stage. A stage
@@ -25,6 +30,51 @@ fn is_earned_step(policy: Policy, was: Standing, now: Standing, is_own_write: Bo
 // The earlier refusals that are still in the surge window at the client's next checked write.
 fn refusals_in_window(policy: Policy, was: Standing) -> List<Int> {
   was.recent_refusals.filter(number => number > was.checked + 1 - policy.surge_window)
+}
+
+// The counters take one of the client's own writes at a time. A failure under enforcement is a
+// refusal, which is kept until it leaves the window or the stage changes.
+fn is_tallied(policy: Policy, was: Standing, now: Standing, is_own_write: Bool) -> Bool {
+  (writes, failures) = (now.checked - was.checked, now.failures - was.failures)
+  refusals = if was.stage == :enforce { failures } else { 0 }
+  0 <= failures <= writes <= (if is_own_write { 1 } else { 0 })
+    and now.refusals - was.refusals == refusals
+    and if now.stage != was.stage {
+      now.recent_refusals.is_empty()
+    } else if refusals == 1 {
+      now.recent_refusals == refusals_in_window(policy, was) + [now.checked]
+    } else {
+      now.recent_refusals == was.recent_refusals
+    }
+}
+
+// Whether a record that was saved since `before` has been counted by just the constraints that it
+// tests, and as a failure by just those of them that it violates.
+fn State.has_counted_save(
+  self,
+  before: State,
+  client: Str,
+  record_type: Str,
+  stored: Record?,
+  saved: Record,
+) -> Bool {
+  before.in_force(record_type).all((name, constraint) => {
+    check = constraint.check
+    (was, now) = (before.standing(record_type, name, client), @standing(record_type, name, client))
+    is_tested =
+      not (stored is some(earlier) and not check.is_affected(earlier.fields, saved.fields))
+    (now.checked > was.checked) == is_tested
+      and (now.failures > was.failures) == (is_tested and check.is_violated_by(saved.fields))
+  })
+}
+
+fn clean_writes(standing: Standing?) -> Int {
+  if standing is some(it) { it.checked - it.failures } else { 0 }
+}
+
+// Whether a record of this type has been created or changed since `before`.
+fn State.has_saved(self, before: State, record_type: Str) -> Bool {
+  not @records.all_changes(before.records, (key, _, now) => key.0 != record_type or now is none)
 }
 
 // A steward moves a client back without a write. Otherwise it takes the client's own refused write,

@@ -73,9 +73,17 @@ test "a constraint can be retired, but never edited" {
 test "no new violation gets in under enforcement" {
   id = each("old", "new", "other")
   child = Record { fields: aged(6) }
-  expect broken("police", state => state.save_record("person", id, child, now())) == ""
+  expect broken("police", state => {
+    _ = state.write_record("police", "person", id, child.fields, now())
+  }) == ""
+
   expect broken("tax", state => state.save_record("person", id, child, now()))
     .contains("no new violation")
+}
+
+// Saves a record without judging or counting the write.
+fn State.save_aged(edit self, id: Str, age: Int) {
+  @save_record("person", id, Record { fields: aged(age) }, now())
 }
 
 // Gives police this standing, with an entry in the history if its stage is new.
@@ -92,7 +100,11 @@ fn State.force(edit self, standing: Standing) {
 
 test "a client advances only after its run of clean writes" {
   earned = Standing { stage: :warn, moves: 1, checked: 2 }
-  expect broken("police", state => state.force(earned)) == ""
+  expect broken("police", state => {
+    state.save_aged("new", 40)
+    state.force(earned)
+  }) == ""
+
   expect broken("tax", state => state.force(earned)).contains("advances only")
   for unearned in [
     Standing { ..earned, checked: 1 },
@@ -107,8 +119,11 @@ test "a client advances only after its run of clean writes" {
 
 test "every change of stage is in the history, which is never rewritten" {
   earned = Standing { stage: :warn, moves: 1, checked: 2 }
-  expect broken("police", state => state.standings.put(("person", "adult", "police"), earned))
-    .contains("in the history")
+  expect broken("police", state => {
+    state.save_aged("new", 40)
+    state.standings.put(("person", "adult", "police"), earned)
+  }).contains("in the history")
+
   expect broken("tax", state => state.history.remove(("person", "adult", "tax", 1)))
     .contains("never rewritten")
 }
@@ -217,6 +232,84 @@ test "the history has only moves that happened" {
     if has_real_move { state.write_as_tax(5) }
     state.history.insert(("person", "adult", "tax", 4), StageChange { number: 9, at: now(), move })
   }).contains("moves that happened")
+}
+
+test "only a saved write counts as clean" {
+  earned = Standing { stage: :warn, moves: 1, checked: 2 }
+  expect broken("police", state => state.force(earned)).contains("only a saved write")
+  expect broken("police", state => {
+    state.remove_record("person", "old", now())
+    state.force(earned)
+  }).contains("only a saved write")
+}
+
+// Has tax save the record "old" in a sample where it's only observed, and adds these to its
+// counters.
+fn broken_by_counting(fields: Fields, checked: Size, failures: Size) -> Text {
+  var before = sample()
+  expect before.step_back(
+    "person",
+    "adult",
+    "tax",
+    :observe,
+    Decision { by: "kadri", note: "no" },
+    now(),
+  )
+  broken_in(before, "tax", state => {
+    state.save_record("person", "old", Record { fields }, now())
+    state.forge_standing("tax", standing => {
+      standing.checked += checked
+      standing.failures += failures
+      standing.clean_run += checked - failures
+    })
+  })
+}
+
+test "a saved write is counted as clean, as failed or not at all, by what it shows" {
+  var renamed = aged(5)
+  renamed["name"] = :text("Mari")
+  (fields, right) = each((aged(40), (1, 0)), (aged(6), (1, 1)), (renamed, (0, 0)))
+  for count in [(1, 0), (1, 1), (0, 0)] {
+    rule = broken_by_counting(fields, count.0, count.1)
+    expect if count == right { rule == "" } else { rule.contains("counted for what it shows") }
+  }
+}
+
+test "two saved writes can't share one count" {
+  expect broken("tax", state => {
+    state.write_as_tax(40)
+    state.save_aged("other", 40)
+  }).contains("counted for what it shows")
+}
+
+test "the surge window keeps each recent refusal, and no others" {
+  // Tax's fourth checked write was refused, and has left the window when its seventh is.
+  kept: List<Int> = each([7], [], [4, 7], [7, 7], [6])
+  rule = broken_in(sample_after([5, 40, 41]), "tax", state => {
+    state.write_as_tax(5)
+    state.forge_standing("tax", standing => { standing.recent_refusals = kept })
+  })
+
+  expect if kept == [7] { rule == "" } else { rule.contains("one write at a time") }
+}
+
+test "a refusal is counted once, and only for the client's own write" {
+  expect broken("police", state => state.write_as_tax(5)).contains("one write at a time")
+  (checked, failures, refusals) = each((1, 0, 0), (0, 1, 0), (0, 0, 1), (1, 1, 1))
+  expect broken("tax", state => {
+    state.write_as_tax(5)
+    state.forge_standing("tax", standing => {
+      standing.checked += checked
+      standing.failures += failures
+      standing.refusals += refusals
+    })
+  }).contains("one write at a time")
+}
+
+test "a retired constraint's standings don't change" {
+  var before = sample()
+  before.retire_constraint("person", "adult", Retirement { by: "kadri", at: now(), note: "wrong" })
+  expect broken_in(before, "kadri", state => state.ease_tax("kadri"), access.steward_role) != ""
 }
 
 type Slot = Int where 0 <= it <= 7

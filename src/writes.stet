@@ -48,6 +48,40 @@ pub fn State.write_record(
     identical(@records, old @records)
   }
 
+  // Each constraint in force counts the write for what it shows, even if it's refused.
+  claim every name: Text {
+    if (old self).live(record_type, name) is some(constraint) {
+      (was, standing) =
+        ((old self).standing(record_type, name, client), @standing(record_type, name, client))
+      if (old self).is_unrelated(constraint.check, record_type, id, proposed) {
+        standing == was
+      } else if constraint.check.is_violated_by(proposed) {
+        standing.has_counted(was, constraint.policy, :failed(Failure { record: id, at: now }))
+      } else if result.is_accepted() {
+        standing.has_counted(was, constraint.policy, :clean)
+      } else {
+        standing == was
+      }
+    }
+  }
+
+  // These are what the rules on the data need.
+  claim identical(@constraints, old @constraints)
+  claim @has_only_counted(old self, client, now)
+  claim if result.is_accepted() {
+    (stored, saved) = ((old @records).row((record_type, id)), Record { fields: proposed })
+    (old self).is_no_worse(client, record_type, stored, saved)
+      and @has_counted_save(old self, client, record_type, stored, saved)
+  }
+
+  claim every key: StandingKey {
+    if clean_writes(@standings.row(key)) != clean_writes((old @standings).row(key)) {
+      key.0 == record_type
+        and result.is_accepted()
+        and @records.row((record_type, id)) != (old @records).row((record_type, id))
+    }
+  }
+
   write = Write { stored: @records.get((record_type, id))?.fields, proposed }
   judged = verdict.judge(@applied_to(client, record_type), write)
   @count_write(client, record_type, write, judged.is_accepted(), Failure { record: id, at: now })
@@ -67,11 +101,20 @@ spec fn State.blocks(
   proposed: Fields,
 ) -> Bool {
   constraint = @live(record_type, name) else return false
-  is_unrelated = @records.row((record_type, id)) is some(stored)
-    and not constraint.check.is_affected(stored.fields, proposed)
   @standings.row((record_type, name, client))?.stage == :enforce
     and constraint.check.is_violated_by(proposed)
-    and not is_unrelated
+    and not @is_unrelated(constraint.check, record_type, id, proposed)
+}
+
+// Whether a write edits a stored record, and leaves alone the fields that this check reads.
+spec fn State.is_unrelated(
+  self,
+  check: Check,
+  record_type: Str,
+  id: Str,
+  proposed: Fields,
+) -> Bool {
+  @records.row((record_type, id)) is some(stored) and not check.is_affected(stored.fields, proposed)
 }
 
 // `failure` is what to record for each constraint that the write fails.
@@ -83,15 +126,38 @@ fn State.count_write(
   is_accepted: Bool,
   failure: Failure,
 ) {
+  claim identical(self, State { ..old self, standings: @standings, history: @history })
   claim @has_only_counted(old self, client, failure.at)
+  claim every key: StandingKey {
+    if key.0 == record_type
+        and key.2 == client
+        and (old self).live(key.0, key.1) is some(constraint)
+        and verdict.outcome(constraint.check, write, is_accepted, failure) is some(outcome) {
+      @standings.row(key) is some(standing)
+        and standing.has_counted(
+          (old @standings).row(key) else Standing {},
+          constraint.policy,
+          outcome,
+        )
+    } else {
+      @standings.row(key) == (old @standings).row(key)
+    }
+  }
 
   in_force = @in_force(record_type)
   for name, constraint in in_force {
+    invariant identical(self, State { ..old self, standings: @standings, history: @history })
     invariant @has_only_counted(old self, client, failure.at)
-    invariant every other: Text {
-      if _rest.has(other) {
-        @standings.row((record_type, other, client))
-          == (old @standings).row((record_type, other, client))
+    invariant every key: StandingKey {
+      if key.0 == record_type
+          and key.2 == client
+          and not _rest.has(key.1)
+          and in_force.get(key.1) is some(done)
+          and verdict.outcome(done.check, write, is_accepted, failure) is some(shown) {
+        @standings.row(key) is some(now)
+          and now.has_counted((old @standings).row(key) else Standing {}, done.policy, shown)
+      } else {
+        @standings.row(key) == (old @standings).row(key)
       }
     }
 
@@ -104,17 +170,18 @@ fn State.count_write(
 
 // Since `before`, only this client's standings have changed, each by one earned and explained step.
 spec fn State.has_only_counted(self, before: State, client: Str, at: Moment) -> Bool {
-  identical(self, State { ..before, standings: @standings, history: @history })
-    and (every key: HistoryKey {
-      before.history.row(key) is none or @history.row(key) == before.history.row(key)
-    })
-    and every key: (Text, Text, Text) {
+  (every entry: HistoryKey {
+    @history.row(entry) == before.history.row(entry)
+      or (before.history.row(entry) is none and @has_moved(before, entry))
+  })
+    and every key: StandingKey {
       was = before.standings.row(key) else Standing {}
       @standings.row(key) == before.standings.row(key)
         or (key.2 == client
-          and before.constraints.row((key.0, key.1)) is some(constraint)
+          and before.live(key.0, key.1) is some(constraint)
           and @standings.row(key) is some(now)
           and is_earned_step(constraint.policy, was, now, true)
+          and is_tallied(constraint.policy, was, now, true)
           and is_fair_move_back(constraint.policy, was, now, true, false)
           and @explains(before, key, was, now, client, at))
     }
