@@ -110,9 +110,11 @@ pub State is saved_state.Stored {
     kept_is_fixed = tx.keeps_rule("the history is never rewritten", is_fixed)
     proved require kept_is_fixed
 
-    // This is about every row, so it's only proved. Testing it would read the whole store.
+    // These are about every row, so they're only proved. Testing them would read the whole store.
     if not tx.skips_proof {
       proved require if before.has_exact_debts() { after.has_exact_debts() }
+      proved require if before.has_earned_stages() { after.has_earned_stages() }
+      proved require if before.has_unbroken_history() { after.has_unbroken_history() }
     }
   }
 }

@@ -139,3 +139,34 @@ fn State.has_moved(self, before: State, entry: HistoryKey) -> Bool {
   now = @standing(record_type, name, client)
   now.moves == moves and now.stage != before.standing(record_type, name, client).stage
 }
+
+// No client is at a stage that its clean writes, over all time, haven't paid for.
+spec fn State.has_earned_stages(self) -> Bool {
+  every key: StandingKey {
+    if @standings.row(key) is some(standing) {
+      @constraints.row((key.0, key.1)) is some(constraint) and standing.is_earned(constraint.policy)
+    }
+  }
+}
+
+// Where an auditor would take a client to be after reading this many of its entries.
+spec fn State.stage_by_history(self, key: StandingKey, moves: Size) -> Stage {
+  @history.row((key.0, key.1, key.2, moves))?.move.to else :observe
+}
+
+// A client's entries have no gaps, and lead from observe to the stage that it's at.
+spec fn State.has_unbroken_history(self) -> Bool {
+  every key: StandingKey, number: Size {
+    standing = @standings.row(key) else Standing {}
+    standing.stage == @stage_by_history(key, standing.moves)
+      and match @history.row((key.0, key.1, key.2, number)) {
+        some(change) =>
+          1 <= number <= standing.moves and change.move.from == @stage_by_history(key, number - 1)
+        none => not (1 <= number <= standing.moves)
+      }
+  }
+}
+
+pub proof fn a_new_state_accounts_for_its_stages() {
+  claim State {}.has_earned_stages() and State {}.has_unbroken_history()
+}

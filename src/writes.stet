@@ -68,6 +68,8 @@ pub fn State.write_record(
   // These are what the rules on the data need.
   claim identical(@constraints, old @constraints)
   claim @has_only_counted(old self, client, now)
+  claim if (old self).has_earned_stages() { @has_earned_stages() }
+  claim if (old self).has_unbroken_history() { @has_unbroken_history() }
   claim if result.is_accepted() {
     (stored, saved) = ((old @records).row((record_type, id)), Record { fields: proposed })
     (old self).is_no_worse(client, record_type, stored, saved)
