@@ -11,9 +11,14 @@ pub data Sweep { next_id: Text, due: Moment }
 pub data SweepIndexes { due: store.Due }
 
 pub SweepIndexes is store.Indexes<(Text, Text), Sweep> {
-  fn add_keys(edit self, _key: (Text, Text), sweep: Sweep) { @due.add(sweep.due) }
+  fn add_keys(edit self, _key: (Text, Text), sweep: Sweep) {
+    claim @due.index.has(sweep.due)
+
+    @due.add(sweep.due)
+  }
 }
 
+type Batch = Size where it >= 1
 const sweep_batch = 200
 
 // Whether a constraint that's in force is violated by the record that's stored under this id.
@@ -42,6 +47,8 @@ pub proof fn a_new_state_has_exact_debts() { claim State {}.has_exact_debts() }
 
 // Returns none until the constraint's sweep has reached the last record, and once it's retired.
 pub fn State.debt_count(self, record_type: Str, name: Str) -> Int? {
+  claim (result is not none)
+    == (@live(record_type, name) is not none and @sweeps.row((record_type, name)) is none)
   claim if result is some(count) { count == @debts.count_in(:under((record_type, name))) }
   claim if result is not none and @has_exact_debts() {
     every id: Text {
@@ -66,10 +73,41 @@ pub fn State.retire_constraint(edit self, record_type: Str, name: Str, retiremen
   @sweeps.put((record_type, name), Sweep { next_id: "", due: retirement.at })
 }
 
+spec fn State.records_from(self, record_type: Str, first_id: Str) -> Int {
+  @records.entries().count(((key, _)) => key.0 == record_type and key.1 >= first_id)
+}
+
+spec fn State.debts_under(self, record_type: Str, name: Str) -> Int {
+  @debts.count_in(:under((record_type, name)))
+}
+
+// At most how many more batches a sweep takes, if no records are added.
+spec fn State.batches_left(self, record_type: Str, name: Str) -> Int {
+  claim result >= 0 and (result == 0) == (@sweeps.row((record_type, name)) is none)
+
+  sweep = @sweeps.row((record_type, name)) else return 0
+  1
+    + if @live(record_type, name) is none {
+      @debts_under(record_type, name)
+    } else {
+      @records_from(record_type, sweep.next_id)
+    }
+}
+
 // Takes a sweep one batch further.
-pub fn State.sweep(edit self, record_type: Str, name: Str, now: Moment, batch: Size = sweep_batch) {
+pub fn State.sweep(
+  edit self,
+  record_type: Str,
+  name: Str,
+  now: Moment,
+  batch: Batch = sweep_batch,
+) {
   claim if (old self).has_exact_debts() { @has_exact_debts() }
   claim identical(self, State { ..old self, debts: @debts, sweeps: @sweeps })
+
+  // A sweep can't go round for ever.
+  claim @batches_left(record_type, name) < (old self).batches_left(record_type, name)
+  claim terminates
 
   sweep = @sweeps.get((record_type, name)) else panic("only a sweep that's under way is continued")
   constraint = @constraints.get((record_type, name)) else panic("a constraint is never removed")
@@ -93,7 +131,7 @@ fn State.find_debts(
   check: Check,
   first_id: Str,
   now: Moment,
-  batch: Size,
+  batch: Batch,
 ) -> Text? {
   proved require @live(record_type, name)?.check == check
   claim identical(self, State { ..old self, debts: @debts })
@@ -106,9 +144,21 @@ fn State.find_debts(
     }
   }
 
-  rest = @records.all().under(record_type).from((record_type, first_id))
-  end = rest.limit(batch + 1).keys().get(batch)
+  claim if result is some(next_id) {
+    next_id > first_id
+      and @records_from(record_type, next_id) < @records_from(record_type, first_id)
+  }
+
+  end = @key_after_batch(record_type, first_id, batch)
   keys = @records.all().under(record_type).from((record_type, first_id)).before(end).keys()
+  prove every id: Text {
+    if id >= first_id
+        and not (end is some(next) and id >= next.1)
+        and @records.row((record_type, id)) is not none {
+      any key in keys { key.1 == id }
+    }
+  }
+
   for done, key in keys {
     invariant identical(self, State { ..old self, debts: @debts }) and @has_only_settled(old self)
     invariant every at in 0..done { @is_settled(record_type, name, keys[at].1) }
@@ -118,6 +168,32 @@ fn State.find_debts(
 
   (_, next_id) = try end
   next_id
+}
+
+fn State.key_after_batch(self, record_type: Str, first_id: Str, batch: Batch) -> (Text, Text)? {
+  claim if result is some(key) {
+    key.0 == record_type
+      and key.1 > first_id
+      and @records_from(record_type, key.1) < @records_from(record_type, first_id)
+  }
+
+  ahead = @records.all().under(record_type).from((record_type, first_id)).limit(batch + 1).keys()
+  next = try ahead.get(batch)
+  prove ahead[0] < next
+  prove ahead[0].0 == record_type and next.0 == record_type and first_id <= ahead[0].1 < next.1
+  proof passing_a_record_leaves_fewer(self, record_type, first_id, ahead[0].1, next.1)
+  next
+}
+
+proof fn passing_a_record_leaves_fewer(
+  state: State,
+  record_type: Str,
+  first_id: Str,
+  id: Str,
+  next_id: Str,
+) {
+  require first_id <= id < next_id, state.records.row((record_type, id)) is not none
+  claim state.records_from(record_type, next_id) < state.records_from(record_type, first_id)
 }
 
 spec fn State.is_settled(self, record_type: Str, name: Str, id: Str) -> Bool {
@@ -133,12 +209,22 @@ spec fn State.has_only_settled(self, before: State) -> Bool {
 }
 
 // Removes one batch of debts, and returns the record id of the next, if there is one.
-fn State.clear_debts(edit self, record_type: Str, name: Str, batch: Size) -> Text? {
+fn State.clear_debts(edit self, record_type: Str, name: Str, batch: Batch) -> Text? {
   proved require @live(record_type, name) is none
   claim identical(self, State { ..old self, debts: @debts }) and @has_only_settled(old self)
+  claim result is none
+    or @debts_under(record_type, name) < (old self).debts_under(record_type, name)
 
   ahead = @debts.all().under((record_type, name)).limit(batch + 1).keys()
-  for (_, _, id) in ahead.first_items(batch) { @debts.remove((record_type, name, id)) }
+  for done, key in ahead.first_items(batch) {
+    invariant if done == 0 {
+      identical(@debts, old @debts)
+    } else {
+      @debts_under(record_type, name) < (old self).debts_under(record_type, name)
+    }
+
+    @debts.remove((record_type, name, key.2))
+  }
 
   (_, _, next_id) = try ahead.get(batch)
   next_id

@@ -11,7 +11,7 @@ pub State is saved_state.Stored {
 
   fn rules(before: State, after: State, edit tx: Tx) {
     // A new table won't compile until it's listed here.
-    State { record_types, clients, records, constraints, debts: _, sweeps: _, standings, history } =
+    State { record_types, clients, records, constraints, debts: _, sweeps, standings, history } =
       after
 
     defines_nothing = record_types.all_changes(before.record_types, (_, _, _) => false)
@@ -110,6 +110,13 @@ pub State is saved_state.Stored {
     kept_is_fixed = tx.keeps_rule("the history is never rewritten", is_fixed)
     proved require kept_is_fixed
 
+    onward = sweeps.all_changes(before.sweeps, (key, was, now) => {
+      after.is_onward(before, key, was, now else return true, tx.now)
+    })
+
+    kept_onward = tx.keeps_rule("a sweep is never set back or put off", onward)
+    proved require kept_onward
+
     // These are about every row, so they're only proved. Testing them would read the whole store.
     if not tx.skips_proof {
       proved require if before.has_exact_debts() { after.has_exact_debts() }
@@ -137,4 +144,22 @@ fn State.is_no_worse(self, client: Str, record_type: Str, was: Record?, now: Rec
         and check.is_violated_by(stored.fields)
         and not check.is_affected(stored.fields, saved.fields))
   })
+}
+
+// A sweep starts as soon as its constraint is added or retired. From then on each batch is due
+// right after the last, and a count only goes forward through the records.
+fn State.is_onward(
+  self,
+  before: State,
+  key: (Text, Text),
+  was: Sweep?,
+  now: Sweep,
+  at: Moment,
+) -> Bool {
+  is_retired = @constraints.read(key, it => it.retired is not none) else return false
+  if before.constraints.read(key, it => it.retired is not none) != is_retired {
+    return now.due <= at + 1ms
+  }
+
+  was is some(last) and now.due == last.due + 1ms and (is_retired or now.next_id > last.next_id)
 }

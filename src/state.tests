@@ -359,3 +359,37 @@ test "a retired constraint's debts are cleared, and no other's" {
   expect state.sweeps.size() == 0 and state.debts.size() == 2
   expect state.debt_count("person", "more") == 2
 }
+
+test "a sweep is never set back or put off" {
+  key: (Text, Text) = ("person", "adult")
+  var before = sample()
+  before.sweeps.put(key, Sweep { next_id: "m", due: now() })
+  expect broken_in(before, "", state => state.sweep("person", "adult", now(), batch: 1)) == ""
+
+  (next_id, delay) = each(("", 1ms), ("m", 1ms), ("old", 1h))
+  sweep = Sweep { next_id, due: now() + delay }
+  expect broken_in(before, "", state => state.sweeps.put(key, sweep)).contains("never set back")
+  expect broken("", state => state.sweeps.put(key, sweep)).contains("never set back")
+
+  late = Retirement { by: "kadri", at: now() + 1h, note: "wrong" }
+  expect broken(
+    "kadri",
+    state => state.retire_constraint("person", "adult", late),
+    access.steward_role,
+  ).contains("put off")
+}
+
+test "a sweep takes a whole batch at a time" {
+  (records, batch) = (each(1..8), each(1..4))
+  var state = State {}
+  for id in 0..records { state.save_aged("{id}", 5) }
+  state.constraints.put(("person", "adult"), adult())
+  state.sweeps.put(("person", "adult"), Sweep { next_id: "", due: now() })
+
+  for _ in 0..records.ceil_div(batch) {
+    expect state.debt_count("person", "adult") is none
+    state.sweep("person", "adult", now(), batch)
+  }
+
+  expect state.debt_count("person", "adult") == records
+}

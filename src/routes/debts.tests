@@ -1,5 +1,5 @@
 import tasks
-import server/scenarios { becomes_true, wait }
+import server/scenarios { becomes_true, kill, start, wait }
 import ../scenes {
   adult, auditor, constrain, debts_of, patch_person, put_person, set_up_register, with_server,
 }
@@ -47,5 +47,21 @@ test "a large register has no count until it's exact, whatever fails or is writt
     mended =
       ["000", "209"].count(id => tax.get("/types/person/records/{id}").int_at("fields.age") == 20)
     expect debts_of("adult") == "{210 - mended}"
+  })
+}
+
+test "sweeps of several batches all finish, even if the server is killed as they start" {
+  set_time_limit(5m)
+  is_killed = each(false, true)
+  with_server(() => {
+    tax = set_up_register()
+    for number in 0..601 { _ = put_person(tax, number.zero_pad(3), `{"age":5}`) }
+    for name in ["adult", "grown"] { expect constrain(name, adult).json_at("debts") == "null" }
+    if is_killed {
+      kill()
+      start([])
+    }
+
+    expect becomes_true(5s, () => debts_of("adult") == "601" and debts_of("grown") == "601")
   })
 }
