@@ -15,6 +15,7 @@ import ./routes/history
 import ./routes/record_types
 import ./routes/records
 import ./routes/standings
+import ./silence
 import ./state { database }
 
 fn add_routes(edit router: http.Router<Text>) {

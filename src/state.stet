@@ -77,7 +77,7 @@ pub fn State.is_granted(self, client: Str, record_type: Str) -> Bool {
 }
 
 // The constraint with this name, unless it's retired.
-spec fn State.live(self, record_type: Str, name: Str) -> Constraint? {
+pub spec fn State.live(self, record_type: Str, name: Str) -> Constraint? {
   constraint = try @constraints.row((record_type, name))
   if constraint.retired is none { constraint } else { none }
 }
@@ -85,6 +85,7 @@ spec fn State.live(self, record_type: Str, name: Str) -> Constraint? {
 // The constraints that a record of this type is checked against, in the order of their names.
 pub fn State.in_force(self, record_type: Str) -> Map<Text, Constraint> {
   claim every name: Text { result.get(name) == @live(record_type, name) }
+  claim result.keys().strictly_sorted((a, b) => a < b)
 
   var found = Map<Text, Constraint>()
   keys = @constraints.keys_in(:under(record_type))
@@ -94,6 +95,8 @@ pub fn State.in_force(self, record_type: Str) -> Map<Text, Constraint> {
     }
 
     invariant every at in 0..done { found.get(keys[at].1) == @live(record_type, keys[at].1) }
+    invariant found.keys().strictly_sorted((a, b) => a < b)
+    invariant done == keys.size or every name in found.keys() { name < keys[done].1 }
 
     if @constraints.get(key) is some(constraint) and constraint.retired is none {
       found[key.1] = constraint

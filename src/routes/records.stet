@@ -1,11 +1,13 @@
-// Clients read and write records, and stewards may read them.
+// Clients read and write records, and stewards may read them. A handler only passes its inputs to
+// a function of the State, which silence.stet proves things about, so put any new logic there.
 import error
 import json { Json }
 import server/http { Request, Response, SignedIn }
+import server/store
 import server/verbs { Verbs }
 import ../access
 import ../fields { Edits, Fields, Name, RecordId }
-import ../state { database }
+import ../state { database, Record, State }
 import ../verdict { Applied, Verdict }
 import ./paging { Listing, Wanted }
 
@@ -17,13 +19,13 @@ pub fn add_routes(edit router: http.Router<Text>) {
   router.write("DELETE /types/:record_type/records/:id", delete)
 }
 
-data Notice { constraint: Text, message: Text }
+pub data Notice { constraint: Text, message: Text }
 
 fn notices(violated: [Applied]) -> List<Notice> {
   violated.map(it => Notice { constraint: it.constraint, message: it.check.message() })
 }
 
-data RecordView is Json { id: Text, fields: Fields, debts: List<Notice> }
+pub data RecordView is Json { id: Text, fields: Fields, debts: List<Notice> }
 
 // `known` is the constraints that the caller may know about.
 fn view_of(id: Str, record: Fields, known: [Applied]) -> RecordView {
@@ -36,22 +38,39 @@ fn list(
   record_type: Name,
   wanted: Wanted,
 ) -> Listing<RecordView> {
-  database.read(request, state => {
-    access.permit_reading(state, caller, record_type)
-    known = access.known_constraints(state, caller, record_type)
-    rows = state.records.all().under(record_type)
-    paging.listing(rows.page(wanted.from, wanted.limit, ((_, id), record) => {
-      view_of(id, record.fields, known)
-    }))
-  })
+  database.read(request, state => listing_for(state, caller, record_type, wanted))
+}
+
+pub fn listing_for(
+  state: State,
+  caller: SignedIn<Text>,
+  record_type: Str,
+  wanted: Wanted,
+) -> Listing<RecordView> {
+  access.permit_reading(state, caller, record_type)
+  page_of(state.records, record_type, access.known_constraints(state, caller, record_type), wanted)
+}
+
+fn page_of(
+  records: store.Table<(Text, Text), Record>,
+  record_type: Str,
+  known: [Applied],
+  wanted: Wanted,
+) -> Listing<RecordView> {
+  rows = records.all().under(record_type)
+  paging.listing(rows.page(wanted.from, wanted.limit, ((_, id), record) => {
+    view_of(id, record.fields, known)
+  }))
 }
 
 fn show(caller: SignedIn<Text>, request: Request, record_type: Name, id: RecordId) -> RecordView {
-  database.read(request, state => {
-    access.permit_reading(state, caller, record_type)
-    record = error.found(state.records.get((record_type, id)))
-    view_of(id, record.fields, access.known_constraints(state, caller, record_type))
-  })
+  database.read(request, state => record_for(state, caller, record_type, id))
+}
+
+pub fn record_for(state: State, caller: SignedIn<Text>, record_type: Str, id: Str) -> RecordView {
+  access.permit_reading(state, caller, record_type)
+  record = error.found(state.records.get((record_type, id)))
+  view_of(id, record.fields, access.known_constraints(state, caller, record_type))
 }
 
 data Sent is Json { fields: Edits }

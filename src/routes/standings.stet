@@ -2,6 +2,7 @@
 import error
 import json { Json }
 import server/http { Request, Response, SignedIn }
+import server/store
 import server/verbs { Verbs }
 import ../access { Staff, Steward }
 import ../fields { Name }
@@ -108,12 +109,33 @@ fn list_own(
   record_type: Name,
   wanted: Wanted,
 ) -> Listing<Applied> {
-  database.read(request, state => {
-    access.permit_writing(state, caller.id, record_type)
-    known = access.known_constraints(state, caller, record_type)
-    rows = state.constraints.all().under(record_type)
-    paging.listing(rows.page<Applied>(wanted.from, wanted.limit, ((_, name), _) => {
-      known.first_where(it => it.constraint == name)
-    }))
-  })
+  database.read(request, state => own_constraints(state, caller, record_type, wanted))
+}
+
+pub fn own_constraints(
+  state: State,
+  caller: SignedIn<Text>,
+  record_type: Str,
+  wanted: Wanted,
+) -> Listing<Applied> {
+  access.permit_writing(state, caller.id, record_type)
+  page_of(record_type, access.known_constraints(state, caller, record_type), wanted)
+}
+
+// This pages a table of its own and not the stored one, so that neither a page's end nor its cursor
+// can depend on a constraint that's left out.
+fn page_of(record_type: Str, take known: List<Applied>, wanted: Wanted) -> Listing<Applied> {
+  own = table_of(record_type, known)
+  rows = own.all().under(record_type)
+  paging.listing(rows.page<Applied>(wanted.from, wanted.limit, (_, applied) => applied))
+}
+
+fn table_of(record_type: Str, take known: List<Applied>) -> store.Table<(Text, Text), Applied> {
+  var rows = store.Table<(Text, Text), Applied>()
+  for applied in take known {
+    key: (Text, Text) = (record_type, applied.constraint)
+    rows.put(key, applied)
+  }
+
+  rows
 }

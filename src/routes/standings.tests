@@ -1,4 +1,4 @@
-import server/scenarios
+import server/scenarios { kill, start }
 import ../scenes {
   adult, auditor, constrain, debts_of, enroll, patch_person, put_person, set_up_register,
   standing_of, steward, with_server, write_adults,
@@ -94,5 +94,23 @@ test "a steward may move a client back, with a reason, and never forward" {
     expect put_person(tax, "a", `{"age":5}`).json_at("warnings") == "[]"
     expect auditor().get("{path}/history").json_at("items.2.reason")
       == `{"kind":"steward","by":"steward:kadri","note":"migration"}`
+  })
+}
+
+test "a client's own constraints come a page at a time, and leave out those that observe it" {
+  with_server(() => {
+    tax = set_up_register()
+    for name in ["b", "d"] { _ = constrain(name, adult) }
+    write_adults(tax, 2)
+    path = "/types/person/my-constraints?limit=1"
+    first = tax.get(path)
+    expect first.text_at("items.0.constraint") == "b"
+
+    for name in ["a", "c", "e"] { _ = constrain(name, adult) }
+    kill()
+    start([])
+    expect tax.get(path).body == first.body
+    second = tax.get("{path}&from={first.text_at("next")}")
+    expect second.text_at("items.0.constraint") == "d" and second.json_at("next") == "null"
   })
 }

@@ -1,0 +1,146 @@
+// Proves that a constraint that's only observing a client changes none of its replies. Nothing
+// calls this code. Each route that a client may use has a proof here, so add one with any new
+// route.
+import server/http { SignedIn }
+import ./access
+import ./routes/paging { Wanted }
+import ./routes/records
+import ./routes/standings
+import ./state { State }
+import ./verdict { Applied }
+
+// The constraint with this name, if it warns or refuses this client.
+spec fn shown(state: State, client: Str, record_type: Str, name: Str) -> Applied? {
+  constraint = try state.live(record_type, name)
+  stage = try state.standings.row((record_type, name, client))?.stage
+  if stage is :warn | :enforce {
+    Applied { constraint: name, stage, check: constraint.check }
+  } else {
+    none
+  }
+}
+
+// Two such states may differ in any number of constraints that are observing this client, whatever
+// those do to others, and in all of their counters, debts, sweeps and history.
+spec fn look_alike(one: State, other: State, client: Str, record_type: Str) -> Bool {
+  identical(one.record_types, other.record_types)
+    and identical(one.clients, other.clients)
+    and identical(one.records, other.records)
+    and every name: Text {
+      shown(one, client, record_type, name) == shown(other, client, record_type, name)
+    }
+}
+
+spec fn lists_the_shown(known: [Applied], state: State, client: Str, record_type: Str) -> Bool {
+  known.strictly_sorted((a, b) => a.constraint < b.constraint)
+    and (every it in known { shown(state, client, record_type, it.constraint) == it })
+    and every name: Text {
+      if shown(state, client, record_type, name) is some(it) { known.has(it) }
+    }
+}
+
+fn disclosed_to(state: State, client: Str, record_type: Str) -> List<Applied> {
+  claim lists_the_shown(result, state, client, record_type)
+
+  applied = state.applied_to(client, record_type)
+  prove applied.strictly_sorted((a, b) => a.constraint < b.constraint)
+  verdict.disclosed(applied)
+}
+
+proof fn same_lists(
+  first: [Applied],
+  second: [Applied],
+  one: State,
+  other: State,
+  client: Str,
+  record_type: Str,
+) {
+  require lists_the_shown(first, one, client, record_type)
+  require lists_the_shown(second, other, client, record_type)
+  require look_alike(one, other, client, record_type)
+  claim identical(first, second)
+
+  prove every it in first { second.has(it) }
+  prove every it in second { first.has(it) }
+
+  same_members_sorted(first, second, (a, b) => a.constraint < b.constraint)
+}
+
+fn discloses_the_same(one: State, other: State, client: Str, record_type: Str) {
+  claim if look_alike(one, other, client, record_type) {
+    identical(
+      verdict.disclosed(one.applied_to(client, record_type)),
+      verdict.disclosed(other.applied_to(client, record_type)),
+    )
+  }
+
+  (first, second) =
+    (disclosed_to(one, client, record_type), disclosed_to(other, client, record_type))
+  prove if look_alike(one, other, client, record_type) { identical(first, second) } by {
+    same_lists(first, second, one, other, client, record_type)
+  }
+}
+
+// A failure can give a constraint away too, so it's compared like any other answer.
+type Answer<T, E> = reply(T) | failure(E)
+
+fn answer<T, E>(respond: fn() -> T fails E) -> Answer<T, E> {
+  :reply(respond() catch e { return :failure(e) })
+}
+
+pub fn observing_changes_no_read(
+  one: State,
+  other: State,
+  caller: SignedIn<Text>,
+  record_type: Str,
+  id: Str,
+) -> ProofOnly<Bool> fails nothing {
+  claim result
+
+  discloses_the_same(one, other, caller.id, record_type)
+  first = answer(() => records.record_for(one, caller, record_type, id))
+  second = answer(() => records.record_for(other, caller, record_type, id))
+  proof_only(
+    if caller.role != access.steward_role and look_alike(one, other, caller.id, record_type) {
+      identical(first, second)
+    }
+  )
+}
+
+pub fn observing_changes_no_list(
+  one: State,
+  other: State,
+  caller: SignedIn<Text>,
+  record_type: Str,
+  wanted: Wanted,
+) -> ProofOnly<Bool> fails nothing {
+  claim result
+
+  discloses_the_same(one, other, caller.id, record_type)
+  first = answer(() => records.listing_for(one, caller, record_type, wanted))
+  second = answer(() => records.listing_for(other, caller, record_type, wanted))
+  proof_only(
+    if caller.role != access.steward_role and look_alike(one, other, caller.id, record_type) {
+      identical(first, second)
+    }
+  )
+}
+
+pub fn observing_changes_no_own_constraints(
+  one: State,
+  other: State,
+  caller: SignedIn<Text>,
+  record_type: Str,
+  wanted: Wanted,
+) -> ProofOnly<Bool> fails nothing {
+  claim result
+
+  discloses_the_same(one, other, caller.id, record_type)
+  first = answer(() => standings.own_constraints(one, caller, record_type, wanted))
+  second = answer(() => standings.own_constraints(other, caller, record_type, wanted))
+  proof_only(
+    if caller.role != access.steward_role and look_alike(one, other, caller.id, record_type) {
+      identical(first, second)
+    }
+  )
+}
