@@ -238,7 +238,7 @@ pub fn State.remove_record(edit self, record_type: Str, id: Str, now: Moment) {
 fn State.save_record(edit self, record_type: Str, id: Str, record: Record?, now: Moment) {
   claim if (old self).has_exact_debts() { @has_exact_debts() }
   claim identical(self, State { ..old self, records: @records, debts: @debts })
-  claim @records.row((record_type, id)) == record
+  claim identical(@records.row((record_type, id)), record)
     and @records.differs_only_at(old @records, (record_type, id))
 
   match record {

@@ -3,6 +3,7 @@
 // route.
 import server/http { SignedIn }
 import ./access
+import ./fields { Edits }
 import ./routes/paging { Wanted }
 import ./routes/records
 import ./routes/standings
@@ -143,4 +144,62 @@ pub fn observing_changes_no_own_constraints(
       identical(first, second)
     }
   )
+}
+
+spec fn have_same_records(one: State, other: State) -> Bool {
+  every key: (Text, Text) { identical(one.records.row(key), other.records.row(key)) }
+}
+
+// Whether both have this constraint in force, and the client has the same standing with it.
+spec fn stand_alike(one: State, other: State, client: Str, record_type: Str, name: Str) -> Bool {
+  one.live(record_type, name) is some(constraint)
+    and other.live(record_type, name) == constraint
+    and one.standing(record_type, name, client) == other.standing(record_type, name, client)
+}
+
+// A write also leaves the same records, and the same standing with any constraint `shared` that
+// both states have. Otherwise a later reply could differ.
+pub fn observing_changes_no_write(
+  edit one: State,
+  edit other: State,
+  client: Str,
+  record_type: Str,
+  id: Str,
+  edits: Edits,
+  mode: records.Mode,
+  now: Moment,
+  shared: Str,
+) -> ProofOnly<Bool> fails nothing {
+  claim result
+
+  spec were_alike = look_alike(one, other, client, record_type)
+  spec stood_alike = stand_alike(one, other, client, record_type, shared)
+  discloses_the_same(one, other, client, record_type)
+  first = answer(() => records.save(edit one, client, record_type, id, edits, mode, now))
+  second = answer(() => records.save(edit other, client, record_type, id, edits, mode, now))
+  prove if were_alike { identical(first, second) }
+  prove if were_alike { have_same_records(one, other) }
+  proof_only(
+    if were_alike {
+      identical(first, second)
+        and have_same_records(one, other)
+        and (not stood_alike or stand_alike(one, other, client, record_type, shared))
+    }
+  )
+}
+
+pub fn observing_changes_no_deletion(
+  edit one: State,
+  edit other: State,
+  client: Str,
+  record_type: Str,
+  id: Str,
+  now: Moment,
+) -> ProofOnly<Bool> fails nothing {
+  claim result
+
+  spec were_alike = look_alike(one, other, client, record_type)
+  first = answer(() => records.remove(edit one, client, record_type, id, now))
+  second = answer(() => records.remove(edit other, client, record_type, id, now))
+  proof_only(if were_alike { identical(first, second) and have_same_records(one, other) })
 }

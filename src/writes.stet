@@ -40,9 +40,15 @@ pub fn State.write_record(
     not (old self).blocks(client, record_type, name, id, proposed)
   }
 
+  // The verdict depends on nothing else, which silence.stet relies on.
+  claim identical(result, verdict.judge((old self).applied_to(client, record_type), Write {
+    stored: (old @records).row((record_type, id))?.fields,
+    proposed,
+  }))
+
   claim if (old self).has_exact_debts() { @has_exact_debts() }
   claim if result.is_accepted() {
-    @records.row((record_type, id)) == Record { fields: proposed }
+    identical(@records.row((record_type, id)), some(Record { fields: proposed }))
       and @records.differs_only_at(old @records, (record_type, id))
   } else {
     identical(@records, old @records)

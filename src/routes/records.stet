@@ -79,7 +79,7 @@ data Saved is Json { id: Text, fields: Fields, debts: List<Notice>, warnings: Li
 data Refused is Json { error: Text, message: Text, refusals: List<Notice>, warnings: List<Notice> }
 
 // Whether a write makes the whole record, or keeps the fields that it doesn't name.
-type Mode = whole | merge
+pub type Mode = whole | merge
 
 fn put(
   caller: SignedIn<Text>,
@@ -113,38 +113,50 @@ fn write(
   access.permit_writing(database.state(), caller.id, record_type)
 
   response = database.write(request, caller, (state, tx) => {
-    access.permit_writing(state, tx.user_id, record_type)
-    layout = error.found(state.record_types.get(record_type)).layout
-    if fields.misfit(layout, edits) is some(name) {
-      fail error.with_field(
-        error.bad_request("The record type has no such field, or it's of another kind."),
-        "fields.{name}",
-      )
-    }
-
-    stored = state.records.get((record_type, id))
-    base: Fields = match mode {
-      :whole => Map()
-      :merge => error.found(stored).fields
-    }
-
-    proposed = fields.edited(base, edits)
-    judged = state.write_record(tx.user_id, record_type, id, proposed, tx.now)
-    if not judged.is_accepted() { return refusal(judged) }
-
-    saved = Saved {
-      id,
-      fields: proposed,
-      debts: notices(judged.debts),
-      warnings: notices(judged.warnings),
-    }
-
-    http.json_of(if stored is none { 201 } else { 200 }, saved)
+    save(edit state, tx.user_id, record_type, id, edits, mode, tx.now)
   })
 
   if response.status != counted_refusal { return response }
   body = response.bytes()?.utf8() else panic("a refusal has a JSON body")
   http.json(422, body)
+}
+
+pub fn save(
+  edit state: State,
+  client: Str,
+  record_type: Str,
+  id: Str,
+  edits: Edits,
+  mode: Mode,
+  now: Moment,
+) -> Response {
+  access.permit_writing(state, client, record_type)
+  layout = error.found(state.record_types.get(record_type)).layout
+  if fields.misfit(layout, edits) is some(name) {
+    fail error.with_field(
+      error.bad_request("The record type has no such field, or it's of another kind."),
+      "fields.{name}",
+    )
+  }
+
+  stored = state.records.get((record_type, id))
+  base: Fields = match mode {
+    :whole => Map()
+    :merge => error.found(stored).fields
+  }
+
+  proposed = fields.edited(base, edits)
+  judged = state.write_record(client, record_type, id, proposed, now)
+  if not judged.is_accepted() { return refusal(judged) }
+
+  saved = Saved {
+    id,
+    fields: proposed,
+    debts: notices(judged.debts),
+    warnings: notices(judged.warnings),
+  }
+
+  http.json_of(if stored is none { 201 } else { 200 }, saved)
 }
 
 // The store discards a change that ends in a 4xx, but a refusal has to be counted in the change
@@ -165,9 +177,13 @@ fn refusal(judged: Verdict) -> Response {
 
 fn delete(caller: SignedIn<Text>, request: Request, record_type: Name, id: RecordId) -> Response {
   database.write(request, caller, (state, tx) => {
-    access.permit_writing(state, tx.user_id, record_type)
-    if not state.records.has((record_type, id)) { fail error.not_found() }
-    state.remove_record(record_type, id, tx.now)
-    http.empty(204)
+    remove(edit state, tx.user_id, record_type, id, tx.now)
   })
+}
+
+pub fn remove(edit state: State, client: Str, record_type: Str, id: Str, now: Moment) -> Response {
+  access.permit_writing(state, client, record_type)
+  if not state.records.has((record_type, id)) { fail error.not_found() }
+  state.remove_record(record_type, id, now)
+  http.empty(204)
 }
