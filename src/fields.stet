@@ -46,6 +46,11 @@ pub fn misfit(layout: Layout, edits: Edits) -> Text? {
 }
 
 pub fn edited(take fields: Fields, edits: Edits) -> Fields {
+  // A field that isn't named stays as it was, so an old violation in it can't block the write.
+  claim every name: Text {
+    result.get(name) == if edits.get(name) is some(sent) { sent } else { (old fields).get(name) }
+  }
+
   for name, value in edits {
     match value {
       some(sent) => fields[name] = sent
