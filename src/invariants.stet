@@ -1,5 +1,6 @@
 // The rules that every change has to follow, whichever route or job makes it. A change that breaks
-// one isn't saved. Those with a `proved require` are also proved of every route and job.
+// a `guard_rule` or a `keeps_rule` isn't saved. Each `proved require` is proved of every route and
+// job.
 part of state
 
 pub State is saved_state.Stored {
@@ -48,48 +49,16 @@ pub State is saved_state.Stored {
     kept_earned = tx.keeps_rule("a client advances only after its run of clean writes", earned)
     proved require kept_earned
 
-    tallied = standings.all_changes(before.standings, (key, was, now) => {
-      before.policy_for(key) is some(policy)
-        and now is some(standing)
-        and is_tallied(policy, was else Standing {}, standing, key.2 == tx.user_id)
-    })
-
-    kept_tallied = tx.keeps_rule("a standing's counters take one write at a time", tallied)
-    proved require kept_tallied
-
-    counted = records.all_changes(before.records, (key, was, now) => {
-      saved = now else return true
-
-      // A change counts one write, so a second record would share the first one's count.
-      is_alone = records.all_changes(before.records, (other, _, row) => other == key or row is none)
-      is_alone and after.has_counted_save(before, tx.user_id, key.0, was, saved)
-    })
-
-    kept_counted = tx.keeps_rule("every saved write is counted for what it shows", counted)
-    proved require kept_counted
-
-    // With the rule above, this means that a clean write tested its constraint and passed.
-    backed = standings.all_changes(before.standings, (key, was, now) => {
-      clean_writes(now) == clean_writes(was) or after.has_saved(before, key.0)
-    })
-
-    kept_backed = tx.keeps_rule("only a saved write counts as clean", backed)
-    proved require kept_backed
-
-    eased_fairly = standings.all_changes(before.standings, (key, was, now) => {
-      before.policy_for(key) is some(policy)
-        and now is some(standing)
-        and is_fair_move_back(
-          policy,
-          was else Standing {},
-          standing,
-          key.2 == tx.user_id,
-          is_steward,
-        )
-    })
-
-    kept_eased_fairly = tx.keeps_rule("only a surge or a steward moves a client back", eased_fairly)
-    proved require kept_eased_fairly
+    // Testing these four would slow each write by a tenth. So they're proved, and only tested in a
+    // change that skips its proof, as those in state.tests do.
+    if tx.skips_proof {
+      after.guard_counting(before, is_steward, edit tx)
+    } else {
+      proved require after.has_tallied(before, tx.user_id)
+      proved require after.has_counted_every_save(before, tx.user_id)
+      proved require after.has_saved_every_clean_write(before)
+      proved require after.has_eased_fairly(before, tx.user_id, is_steward)
+    }
 
     explained = standings.all_changes(before.standings, (key, was, now) => {
       after.explains(before, key, was else Standing {}, now else Standing {}, tx.user_id, tx.now)

@@ -72,11 +72,6 @@ fn clean_writes(standing: Standing?) -> Int {
   if standing is some(it) { it.checked - it.failures } else { 0 }
 }
 
-// Whether a record of this type has been created or changed since `before`.
-fn State.has_saved(self, before: State, record_type: Str) -> Bool {
-  not @records.all_changes(before.records, (key, _, now) => key.0 != record_type or now is none)
-}
-
 // A steward moves a client back without a write. Otherwise it takes the client's own refused write,
 // which has to complete a surge.
 fn is_fair_move_back(
