@@ -477,3 +477,8 @@ test "they agree through a surge, a step back and a retirement, with a restart a
   interrupted = actions.flat_map(action => [action, :restart(stop)])
   play(enforcing(register, [:adult, :born_first]) + steps_in(register, interrupted))
 }
+
+test "they agree when one constraint refuses a write that another passes" with scenarios {
+  actions: List<Action> = [:add(:named), :put(:tax, :a, Person { age: :five })]
+  play(enforcing(:person, [:adult]) + steps_in(:person, actions))
+}
