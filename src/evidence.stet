@@ -67,14 +67,8 @@ pub fn counting_follows_the_writes(
   spec was = standing
   move = standing.count(policy, outcome)
   spec failed = earlier + [outcome is :failed(_)]
-  prove failed[..failed.size - 1] == earlier
-  prove clean_writes_at_end(failed)
-    == if outcome is :clean { clean_writes_at_end(earlier) + 1 } else { 0 }
-  prove every writes in 1..=policy.surge_window {
-    failures_in_last(failed, writes)
-      == failures_in_last(earlier, writes - 1) + if outcome is :clean { 0 } else { 1 }
-  }
 
+  // Each window is the one that was a write shorter, plus this write.
   prove every writes in 1..=policy.surge_window {
     if was.stage == :enforce and move is none {
       standing.refusals_in_last(writes)
@@ -86,14 +80,6 @@ pub fn counting_follows_the_writes(
     standing.refusals_in_last(0) == 0
   }
 
-  prove if was.sums_up(policy, earlier) and was.stage == :enforce {
-    was.refusals_in_last(policy.surge_window - 1)
-      == failures_in_last(earlier, policy.surge_window - 1)
-  }
-
-  prove if was.sums_up(policy, earlier) { calls_for(policy, was.stage, failed, move) }
-  prove if was.sums_up(policy, earlier) and move is none { standing.sums_up(policy, failed) }
-  prove if move is not none { standing.sums_up(policy, []) }
   proof_only(
     if was.sums_up(policy, earlier) {
       calls_for(policy, was.stage, failed, move)

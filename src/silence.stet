@@ -4,6 +4,7 @@
 import server/http { SignedIn }
 import ./access
 import ./fields { Edits }
+import ./probation { Standing }
 import ./routes/paging { Wanted }
 import ./routes/records
 import ./routes/standings
@@ -60,9 +61,6 @@ proof fn same_lists(
   require lists_the_shown(second, other, client, record_type)
   require look_alike(one, other, client, record_type)
   claim identical(first, second)
-
-  prove every it in first { second.has(it) }
-  prove every it in second { first.has(it) }
 
   same_members_sorted(first, second, (a, b) => a.constraint < b.constraint)
 }
@@ -152,9 +150,10 @@ spec fn have_same_records(one: State, other: State) -> Bool {
 
 // Whether both have this constraint in force, and the client has the same standing with it.
 spec fn stand_alike(one: State, other: State, client: Str, record_type: Str, name: Str) -> Bool {
+  key = (record_type, name, client)
   one.live(record_type, name) is some(constraint)
     and other.live(record_type, name) == constraint
-    and one.standing(record_type, name, client) == other.standing(record_type, name, client)
+    and (one.standings.row(key) else Standing {}) == (other.standings.row(key) else Standing {})
 }
 
 // A write also leaves the same records, and the same standing with any constraint `shared` that

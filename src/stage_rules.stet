@@ -1,4 +1,4 @@
-// What the rules in invariants.stet ask of a change to a standing. None of this calls the code in
+// What the rules on the data ask of a change to a standing. None of this calls the code in
 // probation.stet that makes those changes, so that one slip can't be in both.
 part of state
 

@@ -147,6 +147,10 @@ pub fn save(
 
   proposed = fields.edited(base, edits)
   judged = state.write_record(client, record_type, id, proposed, now)
+  reply_to_write(judged, id, proposed, is_new: stored is none)
+}
+
+fn reply_to_write(judged: Verdict, id: Str, take proposed: Fields, is_new: Bool) -> Response {
   if not judged.is_accepted() { return refusal(judged) }
 
   saved = Saved {
@@ -156,7 +160,7 @@ pub fn save(
     warnings: notices(judged.warnings),
   }
 
-  http.json_of(if stored is none { 201 } else { 200 }, saved)
+  http.json_of(if is_new { 201 } else { 200 }, saved)
 }
 
 // The store discards a change that ends in a 4xx, but a refusal has to be counted in the change
