@@ -5,6 +5,7 @@
 - **May a client get round enforcement by being refused on purpose?** Yes, since the spec moves a client back when refusals surge, and nothing tells a deliberate surge from an honest one. The move is in the history, and what the client then writes is listed as debt.
 - **Which writes are "checked"?** For each constraint, those that create a record or change a field that it reads. Unrelated edits and resent values say nothing about a client, so they don't count.
 - **Who moves a client by hand?** A steward may move one back, and it then earns its way forward again. Nobody may move one forward.
+- **Is a constraint still silent to me if it refuses someone else?** Yes. Their refused write isn't saved, so I read the record as it was, just as if they had never sent it.
 
 ## What must always hold
 1. A constraint that's only observing me never changes a reply that I get.
@@ -12,8 +13,11 @@
 3. Once a constraint is enforced on me, no write of mine brings in a new violation of it.
 4. An old violation never blocks an edit that leaves its fields alone.
 5. A constraint's debt count is exactly the number of stored records that violate it.
-6. Every change of stage is in the history with its reason, and the history is never rewritten.
+6. Every change of stage is in the history with its true reason, nothing else is, and the history is never rewritten.
 7. Only stewards define things, and only the clients that they name write to a register.
+8. A checked write of mine counts as failed if it violates the constraint, and as clean exactly when it passes and is saved.
+9. I only move to a milder stage after a real surge of my own refusals, or because a steward says so.
+10. The counting of a new constraint's debts always moves forward.
 
 ## Other rules
 - A 422 has the header `x-partly-done`, because the refusal was counted. The record itself is unchanged.

@@ -61,15 +61,38 @@ A constraint's `policy` has `writes_to_warn` (100) and `writes_to_enforce` (1,00
 
 ## What's proved, and what isn't
 
-These are proved, taking the store's library at its word. src/invariants.stet has those that hold for every route and job.
+The proofs take the store's library at its word, and say nothing of a call that panics or runs out of memory or time. src/invariants.stet lists the rules that are proved of every route and job.
 
-- Observing constraints make no difference to a write's verdict: its refusals, warnings and debts. That whole replies are the same, including reads, is only tested.
-- A write is refused by a constraint exactly when it's enforced on that client, the result violates it, and the write creates the record or changes a field that it reads. No route lets a new violation in under enforcement.
-- A client's stage tightens only by one step, and only when its own counted run of clean writes reaches the policy's number. Which writes are counted, and how long a refusal stays in the surge window, are only tested.
-- Whenever a constraint has a debt count, its debts are exactly the stored records that violate it. That the count of a new constraint does finish is only tested.
-- Every change of stage gets a history entry with the right stages, and no entry is edited or removed. The entry's reason is only tested.
-- Only a register's clients change its records, and a constraint can be retired but never edited.
+**Observing is silent** (src/silence.stet).
+- Proved: constraints that are only observing a client make no difference to its reply to a read, a list, `my-constraints`, a write or a deletion, or to the error that it gets instead. That holds if the client was stepped back to observe, and whatever stage other clients are at. Its write also leaves the same records, and the same standing with its other constraints.
+- The proof stops at the function that each handler calls. What the handler and the library do around it is only tested: headers, stored replies to retries, and sending a refusal as a 422. Nothing covers how long a reply takes.
 
-That only stewards define things is checked on every change. What each check accepts, sign-in, who may read what, and behavior under crashes, disk faults, races and retries are tested, and the whole server is compared with a plain model.
+**Enforcement.**
+- Proved: a write is refused by a constraint exactly when it's enforced on that client, the result violates it, and the write creates the record or changes a field that it reads. No route lets a new violation in under enforcement. Merging leaves alone the fields that aren't named.
+- What each kind of check accepts is only tested.
+
+**Counting, and moving forward.**
+- Proved: every write that's judged is counted once by each constraint that it tests, as failed if it violates that one and as clean if it passed and was saved. Nothing else counts as clean, and no route saves a write without counting it.
+- Proved: a client's run is the number of its clean writes in a row at that stage. Its stage tightens by one step, exactly when that run reaches the policy's number.
+- That the store keeps a refusal's count, and that a retry with the same key isn't counted again, are only tested.
+
+**Moving back.**
+- Proved: a client only moves back by a steward's change, or from enforce to warn with its own refusal that completes a surge. It's a surge exactly when enough of its last checked writes under enforcement were refused (src/evidence.stet).
+- A refused write leaves no record, so the rules on the data can't tell it from an invented one. That each counted refusal was real is proved of `write_record`, which is all that counts them today.
+
+**The history.**
+- Proved: there's one entry for each change of stage and no other, and none is edited or removed. An entry has the right stages, time and reason, with the true run, the true number of refusals, or the steward who made the change. A client's entries lead from observe to its stage without a gap.
+- The steward's note, the numbering across clients and how entries are shown are only tested.
+
+**Debts.**
+- Proved: whenever a constraint has a debt count, its debts are exactly the stored records that violate it. One that's in force has a count unless it's being swept.
+- Proved: each batch of a sweep ends it or leaves fewer records to go, the next is due a millisecond later, and only retiring the constraint starts it again. So a sweep ends if its batches are run, unless records are added ahead of it faster than it goes.
+- That the batches are run, even after a crash, and that each takes a full batch of records, are only tested.
+
+**Access.**
+- Proved: only a register's clients change its records, and a constraint can be retired but never edited.
+- That only stewards define things is checked on every change. Sign-in, and who may read what, are tested.
+
+Behavior under crashes, disk faults, races and retries is tested. The whole server is also compared with a plain model, which has two registers, every kind of check, retirement, steps back and restarts.
 
 The data is kept in memory and journaled to disk. On four cores, 1.3 million small records took 530 MB, were written at 15,000 a second, and had a new constraint's debts counted in 7 seconds while writes went on.
