@@ -1,5 +1,7 @@
 // Plays each scene with and without a constraint that's only observing tax, and compares all that
-// tax is sent.
+// tax is sent. The run with the constraint has more requests, so the fakes are made to take no
+// time. Otherwise the two runs' `date` headers would drift apart.
+import sim
 import server/scenarios { Reply, TestClient }
 import ./scenes {
   adult, constrain, enroll, patch_person, put_person, set_up_register, standing_of, steward,
@@ -72,6 +74,7 @@ fn transcript(calls: [Call], is_observed: Bool) -> List<Text> {
 
 test "a client gets the same replies with an observing constraint as without" (calls: List<Call>) {
   set_time_limit(5m)
+  sim.set_max_delay(0ms)
   expect transcript(calls, is_observed: true) == transcript(calls, is_observed: false)
 }
 
@@ -123,6 +126,7 @@ fn stepped_back_transcript(turns: [Turn], is_observed: Bool) -> List<Text> {
 
 test "so does one that was stepped back to observe, while another is refused" (turns: List<Turn>) {
   set_time_limit(5m)
+  sim.set_max_delay(0ms)
 
   // These come first, so that every run has each kind of reply, and a write that earns a stage.
   calls: List<Call> = [
