@@ -1,8 +1,6 @@
 // Plays each scene with and without a constraint that's only observing tax, and compares all that
-// tax is sent. The run with the constraint has more requests, so the fakes are made to take no
-// time. Otherwise the two runs' `date` headers would drift apart.
-import sim
-import server/scenarios { Reply, TestClient }
+// tax is sent.
+import server/scenarios { Reply, TestClient, wait }
 import ./scenes {
   adult, constrain, enroll, patch_person, put_person, set_up_register, standing_of, steward,
   with_server, write_adults,
@@ -47,6 +45,10 @@ fn send(client: TestClient, call: Call) -> Reply {
 
 fn whole(reply: Reply) -> Text { "{reply.status()}\n{reply.header_text}\n{reply.body}" }
 
+// The run with the constraint has more requests, which take time. So both runs take each turn at
+// the same second, or their `date` headers would drift apart.
+fn wait_for_turn(began: Moment, turn: Int) { wait(began + 10s + 1s * turn - Clock.now()) }
+
 const code_check = `{"kind":"personal_code","field":"code"}`
 
 // Returns tax, on which "adult" is enforced. Record 0 has a bad code.
@@ -61,12 +63,16 @@ fn set_up() -> TestClient {
 fn transcript(calls: [Call], is_observed: Bool) -> List<Text> {
   var replies = List<Text>()
   with_server(() => {
+    began = Clock.now()
     tax = set_up()
     if is_observed {
       expect constrain("code", code_check, `{"writes_to_warn":1000000}`).int_at("debts") == 1
     }
 
-    for call in calls { replies.push(whole(send(tax, call))) }
+    for at, call in calls {
+      wait_for_turn(began, at)
+      replies.push(whole(send(tax, call)))
+    }
   })
 
   replies
@@ -74,7 +80,6 @@ fn transcript(calls: [Call], is_observed: Bool) -> List<Text> {
 
 test "a client gets the same replies with an observing constraint as without" (calls: List<Call>) {
   set_time_limit(5m)
-  sim.set_max_delay(0ms)
   expect transcript(calls, is_observed: true) == transcript(calls, is_observed: false)
 }
 
@@ -92,6 +97,7 @@ fn step_tax_back() {
 fn stepped_back_transcript(turns: [Turn], is_observed: Bool) -> List<Text> {
   var replies = List<Text>()
   with_server(() => {
+    began = Clock.now()
     (tax, police) = (set_up(), enroll("police"))
     policy = `{"writes_to_warn":2,"writes_to_enforce":1,"surge_refusals":1000,"surge_window":1000}`
     if is_observed { _ = constrain("code", code_check, policy) }
@@ -104,7 +110,8 @@ fn stepped_back_transcript(turns: [Turn], is_observed: Bool) -> List<Text> {
       step_tax_back()
     }
 
-    for turn in turns {
+    for at, turn in turns {
+      wait_for_turn(began, at)
       match turn {
         :tax(call) => {
           replies.push(whole(send(tax, call)))
@@ -126,7 +133,6 @@ fn stepped_back_transcript(turns: [Turn], is_observed: Bool) -> List<Text> {
 
 test "so does one that was stepped back to observe, while another is refused" (turns: List<Turn>) {
   set_time_limit(5m)
-  sim.set_max_delay(0ms)
 
   // These come first, so that every run has each kind of reply, and a write that earns a stage.
   calls: List<Call> = [
