@@ -69,10 +69,10 @@ The proofs take the store's library at its word, and say nothing of a call that 
 
 **Enforcement.**
 - Proved: a write is refused by a constraint exactly when it's enforced on that client, the result violates it, and the write creates the record or changes a field that it reads. No route lets a new violation in under enforcement. Merging leaves alone the fields that aren't named.
-- What each kind of check accepts is only tested.
+- What each kind of check accepts, and that a `PATCH` merges into the stored record, are only tested.
 
 **Counting, and moving forward.**
-- Proved: every write that's judged is counted once by each constraint that it tests, as failed if it violates that one and as clean if it passed and was saved. Nothing else counts as clean, and no route saves a write without counting it.
+- Proved: each constraint that a write tests counts it once as failed if it violates that one, and once as clean if it passed and was saved. Nothing else counts as clean, and no route saves a write without counting it.
 - Proved: a client's run is the number of its clean writes in a row at that stage. Its stage tightens by one step, exactly when that run reaches the policy's number.
 - That the store keeps a refusal's count, and that a retry with the same key isn't counted again, are only tested.
 
