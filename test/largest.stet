@@ -1,33 +1,8 @@
 // Sends the built server the largest things that its limits allow, and then kills it.
 import exec
 import json
-import settings
 import web
-
-const steward_token: Literal = "a-steward-token-for-this-script"
-
-// Starts the server, and waits until it says that it's ready.
-fn start() -> exec.Child {
-  program = settings.program("PROGRAM") else panic("PROGRAM isn't set")
-  options = exec.Start {
-    output: :pipe,
-    error: :inherit,
-    overrides: exec.any_environment(),
-    settings: [
-      exec.EnvVar { name: "STEWARD_TOKENS", value: "kadri:{steward_token}" },
-      exec.EnvVar { name: "AUDITOR_TOKENS", value: "mart:an-auditor-token-for-this-script" },
-    ],
-  }
-
-  :started(server) = exec.start(program, options) else panic("the server didn't start")
-  if Exec.stream(server, :output)?.next() is none { panic("the server didn't start") }
-  server
-}
-
-fn call(api: web.Client, method: Str, path: Url, body: Str = "") -> json.Doc {
-  request = if method == "GET" { web.Request {} } else { web.Request { method, body: :json(body) } }
-  json.parse(api.request(path, request).body)
-}
+import ./built { call }
 
 // An object with 100 fields, which all have this value.
 fn all_fields(value: Str) -> Text {
@@ -44,17 +19,8 @@ fn write(agency: web.Client, id: Int, value: Int) -> json.Doc {
 }
 
 fn main() {
-  url = settings.url("URL") else panic("URL isn't set")
-  var server = start()
-  steward = web.Client { site: web.site(url), auth: web.bearer_from_secret(steward_token, url) }
-  _ = call(
-    steward,
-    "POST",
-    "/types",
-    json.object().put("name", "wide").raw("fields", all_fields("text")).finish(),
-  )
-  key = call(steward, "POST", "/clients", `{"name":"tax","types":["wide"]}`).at("key").text()
-  agency = web.Client { site: web.site(url), auth: web.bearer_from_secret(key, url) }
+  var server = built.start()
+  (steward, agency) = (built.steward(), built.set_up_register("wide", all_fields("text")))
 
   // These are more than one batch of a sweep, and they violate every constraint.
   for id in 0..250 { _ = write(agency, id, 999) }
@@ -73,7 +39,7 @@ fn main() {
   for id in 0..2 { _ = write(agency, id, 299) }
 
   _ = exec.stop(server, :kill, 0s)
-  server = start()
+  server = built.start()
   _ = call(steward, "GET", "/types/wide/records?limit=200")
   _ = call(steward, "GET", "/types/wide/constraints?limit=200")
   _ = call(steward, "GET", "/types/wide/constraints/c0/debts?limit=200")
@@ -88,5 +54,5 @@ fn main() {
     panic("a stage change is lost")
   }
 
-  if exec.stop(server, :term, 10s) is not :exited(0) { panic("the server didn't stop cleanly") }
+  built.stop(server)
 }

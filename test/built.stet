@@ -1,0 +1,55 @@
+// Helpers for the scripts that run the built server.
+import exec
+import json
+import settings
+import web
+
+const steward_token: Literal = "a-steward-token-for-this-script"
+
+// Starts the server with this memory limit, and waits until it says that it's ready.
+pub fn start(memory: Setting = "2G") -> exec.Child {
+  program = settings.program("PROGRAM") else panic("PROGRAM isn't set")
+  options = exec.Start {
+    output: :pipe,
+    error: :inherit,
+    overrides: exec.any_environment(),
+    settings: [
+      exec.EnvVar { name: "STEWARD_TOKENS", value: "kadri:{steward_token}" },
+      exec.EnvVar { name: "AUDITOR_TOKENS", value: "mart:an-auditor-token-for-this-script" },
+      exec.EnvVar { name: "STET_MEMORY", value: memory },
+    ],
+  }
+
+  :started(server) = exec.start(program, options) else panic("the server didn't start")
+  if Exec.stream(server, :output)?.next() is none { panic("the server didn't start") }
+  server
+}
+
+pub fn stop(server: exec.Child) {
+  if exec.stop(server, :term, 10s) is not :exited(0) { panic("the server didn't stop cleanly") }
+}
+
+pub fn steward() -> web.Client {
+  url = settings.url("URL") else panic("URL isn't set")
+  web.Client { site: web.site(url), auth: web.bearer_from_secret(steward_token, url) }
+}
+
+// Fails unless the reply is a 2xx.
+pub fn call(api: web.Client, method: Str, path: Url, body: Str = "") -> json.Doc {
+  request = if method == "GET" { web.Request {} } else { web.Request { method, body: :json(body) } }
+  json.parse(api.request(path, request).body)
+}
+
+// Defines a record type, and returns a client that may write it.
+pub fn set_up_register(name: Str, fields: Str) -> web.Client {
+  _ = call(
+    steward(),
+    "POST",
+    "/types",
+    json.object().put("name", name).raw("fields", fields).finish(),
+  )
+  enrolling = json.object().put("name", "tax").put("types", [name]).finish()
+  key = call(steward(), "POST", "/clients", enrolling).at("key").text()
+  url = settings.url("URL") else panic("URL isn't set")
+  web.Client { site: web.site(url), auth: web.bearer_from_secret(key, url) }
+}
