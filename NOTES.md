@@ -31,4 +31,5 @@
 - A retired constraint keeps its name, its clients' last stages and its history. Who retired it and why is shown on the constraint, and isn't a change of stage.
 - A field that the type doesn't have, or a value of the wrong kind, gets 400 with no probation. So fields can be added, but never changed or removed.
 - A type has at most 100 fields and 100 constraints in force. A text value or a note takes at most 1,000 bytes, a record id 128, and a `one_of` has at most 300 values. Names are 1 to 64 of a-z, 0-9, _ and -.
-- Clients have no quota. When memory or the disk is full, writes get 507, and an observing constraint's debts take up room like any others.
+- Clients have no quota, of records or of idempotency keys. Keys are kept in memory for a day, and once it's 70% full, a client with 1,000 of them gets 507 for a write with a new one.
+- When memory or the disk is full, writes get 507, and an observing constraint's debts take up room like any others.

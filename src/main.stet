@@ -18,6 +18,10 @@ import ./routes/standings
 import ./silence
 import ./state { database }
 
+// Clients have no quota, and an import may use a key for each of millions of writes. When memory
+// runs short, the store stops taking new keys from busy clients before it refuses other writes.
+const store_options = saved_state.Options { max_idempotency_keys_per_caller: system.no_limit }
+
 fn add_routes(edit router: http.Router<Text>) {
   record_types.add_routes(edit router)
   clients.add_routes(edit router)
@@ -38,7 +42,7 @@ pub fn main() {
 
   // Check the settings first, since opening the data may upgrade it, and that can't be undone.
   http_config.validate(host)
-  with saved_state.Store = database.open() {
+  with saved_state.Store = database.open(store_options) {
     cores.each(config.core_count(port), _ => {
       http.serve(
         host,
