@@ -23,7 +23,9 @@ pub data TwoFields { earlier: Name, later: Name }
 pub data Bounds { field: Name, min: Int? = none, max: Int? = none }
 
 pub type Allowed = List<FieldText> where 1 <= it.size <= 300, "must have 1 to 300 values"
-pub data Choices { field: Name, values: Allowed }
+
+// Each request copies its register's checks several times, so the copies share this list.
+pub data Choices { field: Name, values: Frozen<Allowed> }
 
 pub fn Check.is_violated_by(self, record: Fields) -> Bool {
   match self {
@@ -34,7 +36,7 @@ pub fn Check.is_violated_by(self, record: Fields) -> Bool {
     }
     :length(on) => text_at(record, on.field) is some(text) and not on.has(text.char_count())
     :range(on) => record.get(on.field) is some(:integer(number)) and not on.has(number)
-    :one_of(on) => text_at(record, on.field) is some(text) and not on.values.has(text)
+    :one_of(on) => text_at(record, on.field) is some(text) and not on.values.value.has(text)
     :date(on) => text_at(record, on.field) is some(text) and Date.parse(text) is none
     :date_order(on) => text_at(record, on.earlier) is some(earlier)
       and text_at(record, on.later) is some(later)
