@@ -53,18 +53,40 @@ fn fill_half_of_memory(agency: web.Client) {
   panic("the store kept every reply")
 }
 
+// Whether a retry gets the first reply, or else says nothing of how the write ended.
+fn is_truthful(first: web.Response, retry: web.Response) -> Bool {
+  is_same = retry.status == first.status and retry.body == first.body
+  is_same or (retry.status == 409 and not retry.shows_done() and not retry.shows_not_done())
+}
+
+fn refusals_counted() -> Int {
+  path: Url = "/types/person/constraints/has_field_{field_count - 1}/clients/tax"
+  call(built.steward(), "GET", path).at("refusals").int()
+}
+
+// Retries refusals of every length, and saved writes with short and long replies.
+fn retry_each_kind_of_write(agency: web.Client, round: Str) {
+  refusals_before = refusals_counted()
+  for count in 0..=field_count {
+    for size in [1, 1_000] {
+      id = "{round}-{count}-{size}"
+      replies = send_twice(agency, id, fields_of(count, "x".repeat(size)))
+      status = if count == field_count { 201 } else { 422 }
+      if replies[0].status != status { panic("a write was misjudged") }
+      if not is_truthful(replies[0], replies[1]) { panic("a retry was misled") }
+    }
+  }
+
+  if refusals_counted() != refusals_before + 2 * field_count { panic("a retry was counted") }
+}
+
 fn main() {
   server = built.start(memory: "64M")
   agency = built.set_up_register("person", fields_of(field_count, "text"))
   require_every_field(agency)
+
+  retry_each_kind_of_write(agency, "roomy")
   fill_half_of_memory(agency)
-
-  [first, retry] =
-    send_twice(agency, "empty", fields_of(0, "x")) else panic("there are two replies")
-  if first.status != 422 { panic("an empty record wasn't refused") }
-  if retry.shows_done() {
-    panic("the retry of a refused write was told that it's done")
-  }
-
+  retry_each_kind_of_write(agency, "crowded")
   built.stop(server)
 }
