@@ -20,12 +20,13 @@
 10. The counting of a new constraint's debts always moves forward.
 
 ## Other rules
-- A 422 has the header `x-partly-done`, because the refusal was counted. The record itself is unchanged.
+- A 422 has the header `x-partly-done`, because the refusal was counted. Its retry counts nothing, and hasn't. The record itself is unchanged.
 - Each client starts every constraint at observe, even if the client is new and the constraint is old.
 - A failed write starts the client's run again, and so does any change of stage.
 - A write that's refused counts as a failure for each constraint that it fails, and as clean for none. Deletions and malformed requests aren't counted.
 - A write is judged at the stages that its client had before it, so the refusal that completes a surge is still a refusal.
-- A retry with the same `idempotency-key` gets the first reply, even a refusal, and isn't counted again. Without the key, each refused retry counts toward a surge.
+- For a day, a retry with the same `idempotency-key` gets the first reply, even a refusal, and isn't counted again. A `PUT` or a `PATCH` gets 403 instead if the client has since lost the register. Without the key, each refused retry counts toward a surge.
+- Once memory is half full, a reply of over 2,000 bytes isn't kept. The retry of such a `PUT` or `PATCH` gets 409 `reply_not_kept`, and the client has to read the record to see whether it was saved.
 - A client is shown only the debts of constraints that warn or refuse it. Auditors see record ids, but never a record's fields.
 - While a new constraint's debts are being counted in a register of over 200 records, its `debts` is null and its list gets 409. Both stay that way once it's retired.
 - A retired constraint keeps its name, its clients' last stages and its history. Who retired it and why is shown on the constraint, and isn't a change of stage.

@@ -77,6 +77,7 @@ data Sent is Json { fields: Edits }
 data Saved is Json { id: Text, fields: Fields, debts: List<Notice>, warnings: List<Notice> }
 
 data Refused is Json { error: Text, message: Text, refusals: List<Notice>, warnings: List<Notice> }
+data Unsure is Json { error: Text, message: Text }
 
 // Whether a write makes the whole record, or keeps the fields that it doesn't name.
 pub type Mode = whole | merge
@@ -114,7 +115,9 @@ fn write(
 
   response = database.write(request, caller, (state, tx) => {
     save(edit state, tx.user_id, record_type, id, edits, mode, tx.now)
-  })
+  }) catch error.Error { cause: :already_done, .. } {
+    return reply_not_kept()
+  }
 
   if response.status != counted_refusal { return response }
   body = response.bytes()?.utf8() else panic("a refusal has a JSON body")
@@ -177,6 +180,17 @@ fn refusal(judged: Verdict) -> Response {
   }
 
   http.json_of(counted_refusal, refused)
+}
+
+// When memory is short, the store remembers a key without its reply, and would tell a retry that
+// the write is done. But it may have been a refusal. The header says that it may have been saved.
+fn reply_not_kept() -> Response {
+  unsure = Unsure {
+    error: "reply_not_kept",
+    message: "This write was either saved or refused. Read the record to find out which.",
+  }
+
+  http.json(409, json.encode(unsure)).header("x-key-conflict", "reply_not_kept")
 }
 
 fn delete(caller: SignedIn<Text>, request: Request, record_type: Name, id: RecordId) -> Response {
