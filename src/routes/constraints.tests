@@ -35,6 +35,14 @@ test "a check that doesn't suit the type, or a policy that makes no sense, is re
   })
 }
 
+test "a length that no text may have is refused" {
+  with_server(() => {
+    _ = set_up_register()
+    expect constrain("a", `{"kind":"length","field":"name","min":1001}`).status() == 400
+    expect constrain("a", `{"kind":"length","field":"name","min":1000,"max":2000}`).status() == 201
+  })
+}
+
 test "a record type has at most 100 constraints in force" {
   with_server(() => {
     _ = set_up_register()
