@@ -79,6 +79,26 @@ test "a check has to name fields of the right kind, and bounds that can be met" 
   )
 }
 
+// Whether a check of one field passes any of these values in it.
+fn passes_any(check: Check, field: Str, values: [Value]) -> Bool {
+  values.any(value => not check.is_violated_by(Map.of_pairs([("{field}", value)])))
+}
+
+test "bounds are accepted exactly when a value that can be stored meets them" (on: Bounds) {
+  has_a_bound = on.min is not none or on.max is not none
+  edges = [on.min else 0, on.max else 0, 0]
+
+  numbers = edges.map(number => Value.integer(number))
+  expect Check.range(on).suits(Map.of_pairs([("{on.field}", :integer)]))
+    == (has_a_bound and passes_any(:range(on), on.field, numbers))
+
+  // It's left to FieldText to say which of these can be stored.
+  sizes = edges.filter(size => 0 <= size <= 100_000)
+  texts = sizes.filter_map(size => some(Value.text(try FieldText.of("x".repeat(size)))))
+  expect Check.length(on).suits(Map.of_pairs([("{on.field}", :text)]))
+    == (has_a_bound and passes_any(:length(on), on.field, texts))
+}
+
 test "a message names the field and its limits" {
   expect Check.length(Bounds { field: "name", min: 1, max: 9 }).message()
     == "the length of name must be at least 1 and at most 9"
