@@ -74,7 +74,10 @@ pub fn Check.is_affected(self, before: Fields, after: Fields) -> Bool {
 pub fn Check.suits(self, layout: Layout) -> Bool {
   match self {
     :required(on) => layout.has(on.field)
-    :length(on) => layout.get(on.field) == :text and on.is_sensible() and (on.max else 0) >= 0
+    :length(on) => layout.get(on.field) == :text
+      and on.is_sensible()
+      and (on.max else 0) >= 0
+      and (on.min else 0) <= fields.max_text_bytes
     :range(on) => layout.get(on.field) == :integer and on.is_sensible()
     :one_of(on) => layout.get(on.field) == :text
     :date(on) | :personal_code(on) => layout.get(on.field) == :text

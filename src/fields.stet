@@ -18,7 +18,8 @@ pub type Layout = Map<Text, Kind>
 
 pub type RecordId = Text where 1 <= it.size <= 128
 
-pub type FieldText = Text where it.size <= 1_000, "must be at most 1,000 bytes"
+pub const max_text_bytes = 1_000
+pub type FieldText = Text where it.size <= max_text_bytes, "must be at most 1,000 bytes"
 
 pub type Value = text(FieldText) | integer(Int) | boolean(Bool)
 pub Value is Json { tag = :untagged }
