@@ -69,7 +69,8 @@ The proofs take the store's library at its word, and say nothing of a call that 
 
 **Enforcement.**
 - Proved: a write is refused by a constraint exactly when it's enforced on that client, the result violates it, and the write creates the record or changes a field that it reads. No route lets a new violation in under enforcement. Merging leaves alone the fields that aren't named.
-- What each kind of check accepts, and that a `PATCH` merges into the stored record, are only tested.
+- Proved: a write's verdict names just the constraints that refuse it, just those that warn of it, and just the debts that its client may know of.
+- What each kind of check accepts, putting the verdict in the reply, and that a `PATCH` merges into the stored record, are only tested.
 
 **Counting, and moving forward.**
 - Proved: each constraint that a write tests counts it once as failed if it violates that one, and once as clean if it passed and was saved. Nothing else counts as clean, and no route saves a write without counting it.

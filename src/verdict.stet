@@ -34,6 +34,15 @@ pub fn judge(applied: [Applied], write: Write) -> Verdict {
     not (it.stage == :enforce and write.tests(it.check) and it.check.is_violated_by(write.proposed))
   }
 
+  // The client is told of just the constraints that refuse or warn, and of just the true debts.
+  claim every it: Applied {
+    is_broken = applied.has(it) and it.check.is_violated_by(write.proposed)
+    is_new = is_broken and write.tests(it.check)
+    result.refusals.has(it) == (is_new and it.stage == :enforce)
+      and result.warnings.has(it) == (is_new and it.stage == :warn)
+      and result.debts.has(it) == (is_broken and it.stage is :warn | :enforce)
+  }
+
   debts = violated(disclosed(applied), write.proposed)
   Verdict {
     refusals: debts.filter(it => it.stage == :enforce and write.tests(it.check)),
