@@ -1,10 +1,13 @@
 # Notes
 
 ## Open questions
+- **May an observing constraint's debts fill the memory?** Today they may, and then every agency's writes that add data get 507 until a steward retires it, which breaks rule 1. With 128 MB and 100,000 records, it took 14 constraints that every record failed. The alternatives are to keep debts on disk, which is experimental and hard to undo, or to refuse a constraint whose debts might not fit.
+- **Is a write clean if it doesn't have the field?** Today a new record is, so an agency that creates 1,100 records without a code is enforced without ever having sent one, and its first bad code is refused with no warning. The alternative is to count only writes that have the field, and then such an agency stays at observe.
 - **May a bad value be replaced by a less bad one?** Not under enforcement. A write that changes any field that a constraint reads has to satisfy it, so a record improves by one whole debt at a time.
-- **May a client get round enforcement by being refused on purpose?** Yes, since the spec moves a client back when refusals surge, and nothing tells a deliberate surge from an honest one. The move is in the history, and what the client then writes is listed as debt.
+- **May a client get round enforcement by being refused on purpose?** Yes, since the spec moves a client back when refusals surge, and nothing tells a deliberate surge from an honest one. The move is in the history, and what the client then writes is listed as debt. It can happen by accident too: a client that resends one bad record with no key gets it in on the 11th try. The alternative is to count each record once toward a surge.
 - **Which writes are "checked"?** For each constraint, those that create a record or change a field that it reads. Unrelated edits and resent values say nothing about a client, so they don't count.
-- **Who moves a client by hand?** A steward may move one back, and it then earns its way forward again. Nobody may move one forward.
+- **Who moves a client by hand?** A steward may move one back, and it then earns its way forward again. Nobody may move one forward. But a steward can replace a client's key and write as that client, and the history wouldn't show it. The alternative is to put changes of key in the history.
+- **May a personal code have a birthday in the future?** Today it may, even in the 2100s, since a check that depended on the date would change the debts with no write.
 - **Is a constraint still silent to me if it refuses someone else?** Yes. Their refused write isn't saved, so I read the record as it was, just as if they had never sent it.
 
 ## What must always hold
@@ -31,6 +34,7 @@
 - While a new constraint's debts are being counted in a register of over 200 records, its `debts` is null and its list gets 409. Both stay that way once it's retired.
 - A retired constraint keeps its name, its clients' last stages and its history. Who retired it and why is shown on the constraint, and isn't a change of stage.
 - A field that the type doesn't have, or a value of the wrong kind, gets 400 with no probation. So fields can be added, but never changed or removed.
-- A type has at most 100 fields and 100 constraints in force. A text value or a note takes at most 1,000 bytes, a record id 128, and a `one_of` has at most 300 values. Names are 1 to 64 of a-z, 0-9, _ and -.
+- The last write to a record wins. `If-Match` and `If-None-Match` are ignored.
+- A type has at most 100 fields and 100 constraints in force. A text value or a note takes at most 1,000 bytes, a record id 128, and a `one_of` has at most 300 values. An id can't have a slash or a control character, or be `.` or `..`. A `length` can't ask for more than a text may take. Names are 1 to 64 of a-z, 0-9, _ and -.
 - Clients have no quota, of records or of idempotency keys. Keys are kept in memory for a day, and once it's 70% full, a client with 1,000 of them gets 507 for a write with a new one.
 - When memory or the disk is full, writes get 507, and an observing constraint's debts take up room like any others.

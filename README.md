@@ -7,7 +7,7 @@ An HTTP service for registers that many agencies write to. A steward adds a cons
     stet build
     STEWARD_TOKENS=kadri:a-long-steward-token AUDITOR_TOKENS=mart:a-long-auditor-token tmp/main
 
-Both settings are comma-separated `name:token` pairs. `HOST` (127.0.0.1), `PORT` (8080) and `DATA` (data) are optional, and `HOSTS` lists the names that it answers to. In another shell:
+Both settings are comma-separated `name:token` pairs. `HOST` (127.0.0.1), `PORT` (8080), `DATA` (data) and the memory limit `STET_MEMORY` are optional, and `HOSTS` lists the names that it answers to. In another shell:
 
     api() { curl -s -H "Authorization: Bearer $1" -X "$2" "127.0.0.1:8080$3" ${4:+--json "$4"}; echo; }
     steward=a-long-steward-token
@@ -65,7 +65,8 @@ The proofs take the store's library at its word, and say nothing of a call that 
 
 **Observing is silent** (src/silence.stet).
 - Proved: constraints that are only observing a client make no difference to its reply to a read, a list, `my-constraints`, a write or a deletion, or to the error that it gets instead. That holds if the client was stepped back to observe, and whatever stage other clients are at. Its write also leaves the same records, and the same standing with its other constraints.
-- The proof stops at the function that each handler calls. What the handler and the library do around it is only tested: headers, stored replies to retries, and sending a refusal as a 422. Nothing covers how long a reply takes.
+- The proof stops at the function that each handler calls. What the handler and the library do around it is only tested: headers, stored replies to retries, and sending a refusal as a 422. So is that a request takes little memory, however large the constraints are.
+- An observing constraint does take time, about 2.5 µs a write, and room. If its debts fill the memory, every client's writes that add data get 507 until it's retired or the server has more.
 
 **Enforcement.**
 - Proved: a write is refused by a constraint exactly when it's enforced on that client, the result violates it, and the write creates the record or changes a field that it reads. No route lets a new violation in under enforcement. Merging leaves alone the fields that aren't named.
@@ -88,7 +89,7 @@ The proofs take the store's library at its word, and say nothing of a call that 
 **Debts.**
 - Proved: whenever a constraint has a debt count, its debts are exactly the stored records that violate it. One that's in force has a count unless it's being swept.
 - Proved: each batch of a sweep ends it or leaves fewer records to go, the next is due a millisecond later, and only retiring the constraint starts it again. So a sweep ends if its batches are run, unless records are added ahead of it faster than it goes.
-- That the batches are run, even after a crash, and that each takes a full batch of records, are only tested.
+- That the batches are run, even after a crash, and that each takes a full batch of records, are only tested. They wait while memory is full.
 
 **Access.**
 - Proved: only a register's clients change its records, and a constraint can be retired but never edited.
