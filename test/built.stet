@@ -2,6 +2,7 @@
 import exec
 import json
 import settings
+import tasks
 import web
 
 const steward_token: Literal = "a-steward-token-for-this-script"
@@ -41,15 +42,35 @@ pub fn call(api: web.Client, method: Str, path: Url, body: Str = "") -> json.Doc
 }
 
 // Defines a record type, and returns a client that may write it.
-pub fn set_up_register(name: Str, fields: Str) -> web.Client {
+pub fn set_up_register(name: Str, fields: Str, client: Str = "tax") -> web.Client {
   _ = call(
     steward(),
     "POST",
     "/types",
     json.object().put("name", name).raw("fields", fields).finish(),
   )
-  enrolling = json.object().put("name", "tax").put("types", [name]).finish()
+  enrolling = json.object().put("name", client).put("types", [name]).finish()
   key = call(steward(), "POST", "/clients", enrolling).at("key").text()
   url = settings.url("URL") else panic("URL isn't set")
   web.Client { site: web.site(url), auth: web.bearer_from_secret(key, url) }
+}
+
+// Asks for a constraint that requires the field `code`, and returns the reply, whatever its status.
+pub fn require_code(register: Str, name: Str) -> web.Response {
+  body = json.object().put("name", name).raw("check", `{"kind":"required","field":"code"}`).finish()
+  request = web.Request { method: "POST", body: :json(body) }
+  :response(reply) = steward().send("/types/{register}/constraints", request) else panic("no reply")
+  reply
+}
+
+// Waits until each of a register's constraints has a count of debts, and returns those counts.
+pub fn debt_counts(register: Str) -> List<Int> {
+  for _ in 0..600 {
+    listed = call(steward(), "GET", "/types/{register}/constraints?limit=200")
+    counts = listed.at("items").list(f: constraint => constraint.at("debts").opt_int())
+    if not counts.has(none) { return counts.filter_map(count => count) }
+    _ = tasks.sleep(100ms)
+  }
+
+  panic("the debts were never counted")
 }
