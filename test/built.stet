@@ -65,11 +65,11 @@ pub fn require_code(register: Str, name: Str) -> web.Response {
 
 // Waits until each of a register's constraints has a count of debts, and returns those counts.
 pub fn debt_counts(register: Str) -> List<Int> {
-  for _ in 0..600 {
+  for _ in 0..6_000 {
     listed = call(steward(), "GET", "/types/{register}/constraints?limit=200")
     counts = listed.at("items").list(f: constraint => constraint.at("debts").opt_int())
     if not counts.has(none) { return counts.filter_map(count => count) }
-    _ = tasks.sleep(100ms)
+    _ = tasks.sleep(20ms)
   }
 
   panic("the debts were never counted")
