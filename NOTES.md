@@ -1,7 +1,6 @@
 # Notes
 
 ## Open questions
-- **May an observing constraint's debts fill the memory?** Today they may, and then every agency's writes that add data get 507 until a steward retires it, which breaks rule 1. With 128 MB and 100,000 records, it took 14 constraints that every record failed. The alternatives are to keep debts on disk, which is experimental and hard to undo, or to refuse a constraint whose debts might not fit.
 - **Is a write clean if it doesn't have the field?** Today a new record is, so an agency that creates 1,100 records without a code is enforced without ever having sent one, and its first bad code is refused with no warning. The alternative is to count only writes that have the field, and then such an agency stays at observe.
 - **May a bad value be replaced by a less bad one?** Not under enforcement. A write that changes any field that a constraint reads has to satisfy it, so a record improves by one whole debt at a time.
 - **May a client get round enforcement by being refused on purpose?** Yes, since the spec moves a client back when refusals surge, and nothing tells a deliberate surge from an honest one. The move is in the history, and what the client then writes is listed as debt. It can happen by accident too: a client that resends one bad record with no key gets it in on the 11th try. The alternative is to count each record once toward a surge.
@@ -21,6 +20,7 @@
 8. A checked write of mine counts as failed if it violates the constraint, and as clean exactly when it passes and is saved.
 9. I only move to a milder stage after a real surge of my own refusals, or because a steward says so.
 10. The counting of a new constraint's debts always moves forward.
+11. Counting a new constraint's debts never takes the room that agencies need for their writes.
 
 ## Other rules
 - A 422 has the header `x-partly-done`, because the refusal was counted. Its retry counts nothing, and hasn't. The record itself is unchanged.
@@ -37,4 +37,5 @@
 - The last write to a record wins. `If-Match` and `If-None-Match` are ignored.
 - A type has at most 100 fields and 100 constraints in force. A text value or a note takes at most 1,000 bytes, a record id 128, and a `one_of` has at most 300 values. An id can't have a slash or a control character, or be `.` or `..`. A `length` can't ask for more than a text may take. Names are 1 to 64 of a-z, 0-9, _ and -.
 - Clients have no quota, of records or of idempotency keys. Keys are kept in memory for a day, and once it's 70% full, a client with 1,000 of them gets 507 for a write with a new one.
-- When memory or the disk is full, writes get 507, and an observing constraint's debts take up room like any others.
+- Once memory is half full, every new constraint gets `no_room`, even in an empty register. A retired constraint's room comes back as its debts are cleared, in the background.
+- When memory or the disk is full, writes get 507.

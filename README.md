@@ -59,6 +59,14 @@ A list is `{items, next}`, and takes `?from=NEXT&limit=50`. A write may carry an
 
 A constraint's `policy` has `writes_to_warn` (100) and `writes_to_enforce` (1,000), which are clean writes in a row. A client goes back from enforce to warn when `surge_refusals` (10) of its last `surge_window` (50) checked writes were refused by that constraint.
 
+## Room for debts
+
+Debts are kept in memory. A new constraint gets 409 `no_room`, and nothing changes, if its debts might take memory to half full, which is where a client's replies first change. Its other refusals come first. To make room, raise `STET_MEMORY` or retire a constraint.
+
+The estimate assumes the worst: that every stored record of the register violates it and has the longest id, and likewise for each constraint that's still being counted. That's 192 bytes a record plus the names of the type and the constraint, and 2 MB is kept spare. A debt with a short id really takes about 25 bytes, so a constraint that's refused may fit once the others have been counted.
+
+The rule only covers what's stored when the constraint is added, under the limit at that time. Clients have no quota, and records written later bring debts with them, which can still fill memory.
+
 ## What's proved, and what isn't
 
 The proofs take the store's library at its word, and say nothing of a call that panics or runs out of memory or time. src/invariants.stet lists the rules that are proved of every route and job.
@@ -66,7 +74,7 @@ The proofs take the store's library at its word, and say nothing of a call that 
 **Observing is silent** (src/silence.stet).
 - Proved: constraints that are only observing a client make no difference to its reply to a read, a list, `my-constraints`, a write or a deletion, or to the error that it gets instead. That holds if the client was stepped back to observe, and whatever stage other clients are at. Its write also leaves the same records, and the same standing with its other constraints.
 - The proof stops at the function that each handler calls. What the handler and the library do around it is only tested: headers, stored replies to retries, and sending a refusal as a 422. So is that a request takes little memory, however large the constraints are.
-- An observing constraint does take time, about 2.5 µs a write, and room. If its debts fill the memory, every client's writes that add data get 507 until it's retired or the server has more.
+- An observing constraint does take time, about 2.5 µs a write, and room. That counting a new one's debts leaves clients their room is only tested, on the built server. If later records' debts fill the memory, every client's writes that add data get 507 until it's retired or the server has more.
 
 **Enforcement.**
 - Proved: a write is refused by a constraint exactly when it's enforced on that client, the result violates it, and the write creates the record or changes a field that it reads. No route lets a new violation in under enforcement. Merging leaves alone the fields that aren't named.

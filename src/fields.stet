@@ -16,7 +16,8 @@ pub type Layout = Map<Text, Kind>
   where 1 <= it.size <= 100 and it.all((name, _) => Name.of(name) is not none),
     "must have 1 to 100 fields, with names of a-z, 0-9, _ and -"
 
-pub type RecordId = Text where 1 <= it.size <= 128
+pub const max_id_bytes = 128
+pub type RecordId = Text where 1 <= it.size <= max_id_bytes
 
 pub const max_text_bytes = 1_000
 pub type FieldText = Text where it.size <= max_text_bytes, "must be at most 1,000 bytes"

@@ -1,8 +1,9 @@
 // The stored data. invariants.stet has the rules that every change to it has to follow.
-part counting_rules, debts, invariants, stage_rules, writes
+part counting_rules, debts, invariants, room, stage_rules, writes
 
 import error
 import json { Json }
+import runtime
 import server/saved_state { Tx }
 import server/store { InMemory }
 import ./access

@@ -7,7 +7,7 @@ import ../access { Staff, Steward }
 import ../checks { Check }
 import ../fields { Name }
 import ../probation { Note, Policy }
-import ../state { Constraint, database, Retirement, State }
+import ../state { Constraint, database, measure_memory, Retirement, State }
 import ./paging { Listing, Wanted }
 
 pub fn add_routes(edit router: http.Router<Text>) {
@@ -49,6 +49,7 @@ fn view_of(state: State, record_type: Str, name: Str) -> ConstraintView {
 data NewConstraint is Json { name: Name, check: Check, policy: Policy = Policy {} }
 
 fn create(steward: Steward, request: Request, record_type: Name, new: NewConstraint) -> Response {
+  memory = measure_memory()
   database.write(request, steward.caller, (state, tx) => {
     if not new.check.suits(error.found(state.record_types.get(record_type)).layout) {
       problem =
@@ -72,6 +73,13 @@ fn create(steward: Steward, request: Request, record_type: Name, new: NewConstra
     }
 
     state.add_constraint(record_type, new.name, constraint)
+    if memory is some(reading) and not reading.has_room_for(state) {
+      fail error.conflict(
+        "Its debts might not fit in memory. Raise the memory limit or retire a constraint.",
+        code: "no_room",
+      )
+    }
+
     Created(view_of(state, record_type, new.name)).respond()
   })
 }

@@ -1,3 +1,4 @@
+import runtime
 import server/scenarios
 import ../scenes {
   adult, auditor, constrain, debts_of, put_person, set_up_register, standing_of, steward,
@@ -50,6 +51,38 @@ test "a record type has at most 100 constraints in force" {
     expect constrain("more", adult).text_at("error") == "too_many"
     _ = steward().post("/types/person/constraints/c1/retire", `{"note":"a mistake"}`)
     expect constrain("more", adult).status() == 201
+  })
+}
+
+test "a constraint that there's no room for changes nothing, and may be asked for again" {
+  with_server(() => {
+    _ = put_person(set_up_register(), "a", `{"age":5}`)
+    runtime.simulate_memory_shortage(true)
+    refused = constrain("adult", adult)
+    expect refused.status() == 409 and refused.text_at("error") == "no_room"
+    expect refused.text_at("message").contains("Raise the memory limit or retire a constraint")
+    expect auditor().get("/types/person/constraints").json_at("items") == "[]"
+
+    runtime.simulate_memory_shortage(false)
+    expect constrain("adult", `{"kind":"range","field":"age","min":1}`).int_at("debts") == 0
+  })
+}
+
+test "a lack of room comes after every other refusal, and doesn't change a retry's reply" {
+  with_server(() => {
+    tax = set_up_register()
+    body = `{"name":"named","check":{"kind":"required","field":"name"}}`
+    keyed = steward().with_header("idempotency-key", "k")
+    expect keyed.post("/types/person/constraints", body).status() == 201
+    for number in 2..=100 { _ = constrain("c{number}", adult) }
+
+    runtime.simulate_memory_shortage(true)
+    expect tax.post("/types/person/constraints", body).status() == 403
+    expect steward().post("/types/vehicle/constraints", body).status() == 404
+    expect constrain("more", `{"kind":"date","field":"age"}`).status() == 400
+    expect constrain("named", adult).text_at("error") == "taken"
+    expect constrain("more", adult).text_at("error") == "too_many"
+    expect keyed.post("/types/person/constraints", body).status() == 201
   })
 }
 

@@ -1,0 +1,46 @@
+// The large register takes two batches to count, and the small one is counted at once.
+fn registers_of_adults() -> State {
+  var state = State {}
+  for (record_type, records) in [("large", 300), ("small", 10)] {
+    for id in 0..records {
+      state.save_record(record_type, "{id}", Record { fields: aged(30) }, now())
+    }
+  }
+
+  state
+}
+
+// How many debts a reading of `seen` leaves room for in `state`.
+fn debts_allowed_for(seen: State, state: State) -> Int {
+  largest_debt = "large".size + "a".size + 128 + debt_overhead
+  MemoryReading { seen: Frozen.of(copy seen), in_use: 0, limit: 0 }.unmeasured_debt_bytes(state)
+    / largest_debt
+}
+
+test "a new constraint needs room for every record of its register, even if none violates it" {
+  (record_type, records) = each(("large", 300), ("small", 10), ("empty", 0))
+  var state = registers_of_adults()
+  state.add_constraint(record_type, "a", adult())
+  expect debts_allowed_for(registers_of_adults(), state) == records
+}
+
+test "so does one that's being counted in any register, until a reading has seen it end" {
+  var counting = registers_of_adults()
+  counting.add_constraint("large", "a", adult())
+
+  var state = copy counting
+  state.add_constraint("small", "b", adult())
+  expect debts_allowed_for(counting, state) == 310
+
+  state.sweep("large", "a", now())
+  expect debts_allowed_for(counting, state) == 310 and debts_allowed_for(state, state) == 0
+}
+
+test "a retired constraint needs none" {
+  var counting = registers_of_adults()
+  counting.add_constraint("large", "a", adult())
+
+  var state = copy counting
+  state.retire_constraint("large", "a", Retirement { by: "kadri", at: now(), note: "no" })
+  expect debts_allowed_for(counting, state) == 0
+}
