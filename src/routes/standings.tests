@@ -1,4 +1,4 @@
-import server/scenarios { kill, start }
+import server/scenarios { TestClient, kill, start }
 import ../scenes {
   adult, auditor, constrain, debts_of, enroll, patch_person, put_person, set_up_register,
   standing_of, steward, with_server, write_adults,
@@ -112,5 +112,65 @@ test "a client's own constraints come a page at a time, and leave out those that
     expect tax.get(path).body == first.body
     second = tax.get("{path}&from={first.text_at("next")}")
     expect second.text_at("items.0.constraint") == "d" and second.json_at("next") == "null"
+  })
+}
+
+const good_code = `{"code":"37605030299"}`
+
+// Defines a register with the constraint "valid-code", and returns its client tax.
+fn set_up_valid_code() -> TestClient {
+  person = `{"name":"person","fields":{"name":"text","code":"text","born":"text","died":"text"}}`
+  expect steward().post("/types", person).status() == 201
+  policy = `{"writes_to_warn":2,"writes_to_enforce":2,"surge_refusals":3,"surge_window":5}`
+  expect constrain("valid-code", `{"kind":"personal_code","field":"code"}`, policy).status() == 201
+  enroll("tax")
+}
+
+fn put_each(client: TestClient, ids: Str, fields: Str, status: Int) {
+  for id in ids.words() { expect put_person(client, id, fields).status() == status }
+}
+
+fn progress(constraint: Str, client: Str) -> Text {
+  standing = standing_of(constraint, client)
+  counters = ["clean_run", "checked", "failures"].map(name => "{name}={standing.int_at(name)}")
+  "{standing.text_at("stage")} {counters.join(" ")}"
+}
+
+test "records without a code don't move a client forward, and don't break its run" {
+  with_server(() => {
+    tax = set_up_valid_code()
+    put_each(tax, "1 2 3 4", `{"name":"Mari"}`, 201)
+    expect progress("valid-code", "tax") == "observe clean_run=0 checked=0 failures=0"
+
+    put_each(tax, "a b c", good_code, 201)
+    expect progress("valid-code", "tax") == "warn clean_run=1 checked=3 failures=0"
+    expect patch_person(tax, "a", `{"code":null}`).status() == 200
+    expect progress("valid-code", "tax") == "warn clean_run=1 checked=3 failures=0"
+    put_each(tax, "d", good_code, 201)
+    expect progress("valid-code", "tax") == "enforce clean_run=0 checked=4 failures=0"
+  })
+}
+
+test "removing a bad value pays its debt, and isn't counted" {
+  with_server(() => {
+    tax = set_up_valid_code()
+    put_each(tax, "a", `{"code":"123"}`, 201)
+    expect debts_of("valid-code") == "1"
+    expect patch_person(tax, "a", `{"code":null}`).status() == 200 and debts_of("valid-code") == "0"
+    expect progress("valid-code", "tax") == "observe clean_run=0 checked=1 failures=1"
+  })
+}
+
+test "a missing field counts against `required`, and a `date_order` waits for both dates" {
+  with_server(() => {
+    tax = set_up_valid_code()
+    _ = constrain("has-code", `{"kind":"required","field":"code"}`)
+    _ = constrain("dates", `{"kind":"date_order","earlier":"born","later":"died"}`)
+    put_each(tax, "e", `{"born":"1950-01-01"}`, 201)
+    expect progress("has-code", "tax") == "observe clean_run=0 checked=1 failures=1"
+    expect progress("dates", "tax") == "observe clean_run=0 checked=0 failures=0"
+
+    expect patch_person(tax, "e", `{"died":"2020-01-01"}`).status() == 200
+    expect progress("dates", "tax") == "observe clean_run=1 checked=1 failures=0"
   })
 }
