@@ -54,6 +54,22 @@ spec fn Check.field_names(self) -> [Text] {
   }
 }
 
+// Whether a record gives this check something to judge. For `required`, a missing field does.
+pub fn Check.has_input(self, record: Fields) -> Bool {
+  claim result == (self is :required(_) or every name in @field_names() { record.has(name) })
+
+  // So leaving such a record unchecked can't let a violation in.
+  claim result or not @is_violated_by(record)
+
+  match self {
+    :required(_) => true
+    :date(on) | :personal_code(on) => record.has(on.field)
+    :length(on) | :range(on) => record.has(on.field)
+    :one_of(on) => record.has(on.field)
+    :date_order(on) => record.has(on.earlier) and record.has(on.later)
+  }
+}
+
 // Whether two versions of a record differ in a field that this check reads.
 pub fn Check.is_affected(self, before: Fields, after: Fields) -> Bool {
   claim result == any name in @field_names() { before.get(name) != after.get(name) }

@@ -162,6 +162,17 @@ fn touches(rule: Rule, stored: Person?, person: Person) -> Bool {
   }
 }
 
+fn has_values(rule: Rule, person: Person) -> Bool {
+  match rule {
+    :adult => person.age != :unknown
+    :born_first => person.born != :unknown and person.died != :unknown
+    :coded => person.code != :unknown
+    :dated => person.born != :unknown
+    :listed | :short => person.called != :unknown
+    :named => true
+  }
+}
+
 type Level = observe | warn | enforce
 
 // `failed` has this stage's checked writes.
@@ -243,7 +254,8 @@ fn Model.known(self, register: Register, who: Who) -> List<Rule> {
 // Makes a write in the model, and expects the server's reply to agree.
 fn Model.write(edit self, register: Register, who: Who, id: Id, person: Person, reply: Reply) {
   was: Person? = @people.get((register, id))
-  touched = @in_force(register).filter(rule => touches(rule, was, person))
+  touched =
+    @in_force(register).filter(rule => touches(rule, was, person) and has_values(rule, person))
   brought = touched.filter(rule => breaks(rule, person))
   refusing = brought.filter(rule => @track(register, who, rule).level == :enforce)
   warning = brought.filter(rule => @track(register, who, rule).level == :warn)
@@ -450,6 +462,23 @@ test "they agree when either field of a check of two fields is edited" with scen
       + enforcing(:person, [:born_first])
       + steps_in(:person, [:patch(:tax, :a, change)])
   )
+}
+
+test "they agree when any field is left out or removed, at every stage" with scenarios {
+  set_time_limit(5m)
+  removal: Edit =
+    each(:age(:unknown), :called(:unknown), :code(:unknown), :born(:unknown), :died(:unknown))
+  var lacking = Person {}
+  _ = lacking.apply(removal)
+
+  round: List<Action> = [
+    :put(:tax, :a, lacking),
+    :put(:tax, :a, Person {}),
+    :patch(:tax, :a, removal),
+    :delete(:tax, :a),
+  ]
+  rounds = List.filled(4, round).flat_map(actions => actions)
+  play(steps_in(:person_abroad, Rule.all.map(rule => Action.add(rule)) + rounds))
 }
 
 test "they agree through a surge, a step back and a retirement, with a restart after each step"

@@ -61,8 +61,8 @@ fn State.has_counted_save(
   before.in_force(record_type).all((name, constraint) => {
     check = constraint.check
     (was, now) = (before.standing(record_type, name, client), @standing(record_type, name, client))
-    is_tested =
-      not (stored is some(earlier) and not check.is_affected(earlier.fields, saved.fields))
+    is_tested = check.has_input(saved.fields)
+      and not (stored is some(earlier) and not check.is_affected(earlier.fields, saved.fields))
     (now.checked > was.checked) == is_tested
       and (now.failures > was.failures) == (is_tested and check.is_violated_by(saved.fields))
   })
