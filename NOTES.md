@@ -1,7 +1,6 @@
 # Notes
 
 ## Open questions
-- **Is a write clean if it doesn't have the field?** Today a new record is, so an agency that creates 1,100 records without a code is enforced without ever having sent one, and its first bad code is refused with no warning. The alternative is to count only writes that have the field, and then such an agency stays at observe.
 - **May a bad value be replaced by a less bad one?** Not under enforcement. A write that changes any field that a constraint reads has to satisfy it, so a record improves by one whole debt at a time.
 - **May a client get round enforcement by being refused on purpose?** Yes, since the spec moves a client back when refusals surge, and nothing tells a deliberate surge from an honest one. The move is in the history, and what the client then writes is listed as debt. It can happen by accident too: a client that resends one bad record with no key gets it in on the 11th try. The alternative is to count each record once toward a surge.
 - **Which writes are "checked"?** For each constraint, those that create a record or change a field that it reads. Unrelated edits and resent values say nothing about a client, so they don't count.
@@ -21,6 +20,7 @@
 9. I only move to a milder stage after a real surge of my own refusals, or because a steward says so.
 10. The counting of a new constraint's debts always moves forward.
 11. Counting a new constraint's debts never takes the room that agencies need for their writes.
+12. Unless the check is `required`, I only move forward on writes that gave it values to check.
 
 ## Other rules
 - A 422 has the header `x-partly-done`, because the refusal was counted. Its retry counts nothing, and hasn't. The record itself is unchanged.

@@ -57,6 +57,8 @@ A list is `{items, next}`, and takes `?from=NEXT&limit=50`. A write may carry an
 | `date_order` | `earlier`, `later` | Both are dates, in order or equal |
 | `personal_code` | `field` | It's an Estonian personal code, with a real birthday and the right check digit |
 
+A write is *checked* for a constraint if it creates the record or changes a field that the check reads, and leaves the record with every such field. `required` also checks one that leaves its field missing, which is its failure. Any other write changes no counter, run or surge window, though removing a bad value pays its debt.
+
 A constraint's `policy` has `writes_to_warn` (100) and `writes_to_enforce` (1,000), which are clean writes in a row. A client goes back from enforce to warn when `surge_refusals` (10) of its last `surge_window` (50) checked writes were refused by that constraint.
 
 ## Room for debts
@@ -82,7 +84,7 @@ The proofs take the store's library at its word, and say nothing of a call that 
 - What each kind of check accepts, putting the verdict in the reply, and that a `PATCH` merges into the stored record, are only tested.
 
 **Counting, and moving forward.**
-- Proved: each constraint that a write tests counts it once as failed if it violates that one, and once as clean if it passed and was saved. Nothing else counts as clean, and no route saves a write without counting it.
+- Proved: each constraint that a write is checked for counts it once as failed if it violates that one, and once as clean if it passed and was saved. Nothing else counts as clean, such as a record without the field, and no route saves a write without counting it.
 - Proved: a client's run is the number of its clean writes in a row at that stage. Its stage tightens by one step, exactly when that run reaches the policy's number.
 - That the store keeps a refusal's count, and that a retry with the same key isn't counted again, are only tested.
 

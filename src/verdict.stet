@@ -16,8 +16,10 @@ pub data Verdict { refusals: List<Applied>, warnings: List<Applied>, debts: List
 
 pub fn Verdict.is_accepted(self) -> Bool { @refusals.is_empty() }
 
-// Whether this write is evidence about the check. An unrelated edit isn't, and nor is a repeat.
+// Whether this write is evidence about the check. An unrelated edit isn't, and nor is a resent
+// value, or a record that lacks a field for it to check.
 pub fn Write.tests(self, check: Check) -> Bool {
+  if not check.has_input(@proposed) { return false }
   stored = @stored else return true
   check.is_affected(stored, @proposed)
 }

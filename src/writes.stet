@@ -59,7 +59,8 @@ pub fn State.write_record(
     if (old self).live(record_type, name) is some(constraint) {
       (was, standing) =
         ((old self).standing(record_type, name, client), @standing(record_type, name, client))
-      if (old self).is_unrelated(constraint.check, record_type, id, proposed) {
+      if (old self).is_unrelated(constraint.check, record_type, id, proposed)
+          or not constraint.check.has_input(proposed) {
         standing == was
       } else if constraint.check.is_violated_by(proposed) {
         standing.has_counted(was, constraint.policy, :failed(Failure { record: id, at: now }))
