@@ -174,3 +174,44 @@ test "a missing field counts against `required`, and a `date_order` waits for bo
     expect progress("dates", "tax") == "observe clean_run=1 checked=1 failures=0"
   })
 }
+
+const bad_code = `{"code":"123"}`
+
+test "a surge takes different records, however often each is resent, even across a restart" {
+  with_server(() => {
+    tax = set_up_valid_code()
+    put_each(tax, "a b c d", good_code, 201)
+    put_each(tax, "x ".repeat(11), bad_code, 422)
+    put_each(tax, "x", `{"code":"456"}`, 422)
+    expect progress("valid-code", "tax") == "enforce clean_run=0 checked=16 failures=12"
+    expect standing_of("valid-code", "tax").int_at("refusals") == 12
+
+    put_each(tax, "y ".repeat(6), bad_code, 422)
+    kill()
+    start([])
+    put_each(tax, "x", bad_code, 422)
+    expect progress("valid-code", "tax") == "enforce clean_run=0 checked=23 failures=19"
+    expect standing_of("valid-code", "tax").text_at("last_failure.record") == "x"
+
+    put_each(tax, "z", bad_code, 422)
+    expect standing_of("valid-code", "tax").text_at("stage") == "warn"
+    expect auditor().get("/history").json_at("items.2.reason")
+      == `{"kind":"surge","refusals":3,"within_writes":5}`
+    warned = put_person(tax, "z", bad_code)
+    expect warned.status() == 201 and warned.text_at("warnings.0.constraint") == "valid-code"
+  })
+}
+
+test "a record counts toward a surge again once its first refusal has left the window" {
+  with_server(() => {
+    _ = set_up_valid_code()
+    police = enroll("police")
+    put_each(police, "1 2 3 4", good_code, 201)
+    put_each(police, "p", bad_code, 422)
+    put_each(police, "5 6 7 8 9", good_code, 201)
+    put_each(police, "p q", bad_code, 422)
+    expect standing_of("valid-code", "police").text_at("stage") == "enforce"
+    put_each(police, "r", bad_code, 422)
+    expect standing_of("valid-code", "police").text_at("stage") == "warn"
+  })
+}
