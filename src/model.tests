@@ -123,8 +123,8 @@ fn body_of(fields: [(Str, Str)]) -> Text {
 type Action =
   | put(Who, Id, Person)
   | patch(Who, Id, Edit)
-  | behave(Who)     // two clean writes, so that runs reach enforcement
-  | misbehave(Who)  // a write that breaks most rules, so that refusals surge
+  | behave(Who)         // two clean writes, so that runs reach enforcement
+  | misbehave(Who, Id)  // a write that breaks most rules, so that refusals surge
   | delete(Who, Id)
   | add(Rule)
   | retire(Rule)
@@ -175,10 +175,12 @@ fn has_values(rule: Rule, person: Person) -> Bool {
 
 type Level = observe | warn | enforce
 
-// `failed` has this stage's checked writes.
+// `failed` has this stage's checked writes. `places` has those that weren't repeats, each as the
+// record that failed, or none if it was clean.
 data Track {
   level: Level = :observe,
   failed: List<Bool> = [],
+  places: List<Id?> = [],
   checked: Int = 0,
   failures: List<(Id, Level)> = [],
 }
@@ -204,18 +206,25 @@ fn Model.track(self, register: Register, who: Who, rule: Rule) -> Track {
 fn Model.move(edit self, register: Register, who: Who, rule: Rule, level: Level, reason: Str) {
   track = @track(register, who, rule)
   @history.push("{register.name} {rule.name} {who.name} {track.level.name} {level.name} {reason}")
-  @tracks[(register, who, rule)] = Track { ..track, level, failed: [] }
+  @tracks[(register, who, rule)] = Track { ..track, level, failed: [], places: [] }
 }
 
 fn Model.note(edit self, register: Register, who: Who, rule: Rule, id: Id, has_failed: Bool) {
   var track = @track(register, who, rule)
+  is_repeat = has_failed
+    and track.level == :enforce
+    and track.places.last_items(register.window).has(some(id))
+  if not is_repeat {
+    track.places.push(if has_failed { some(id) } else { none })
+  }
+
   track.failed.push(has_failed)
   track.checked += 1
   if has_failed { track.failures.push((id, track.level)) }
   @tracks[(register, who, rule)] = track
 
   if track.level == :enforce {
-    refused = track.failed.last_items(register.window).count(it => it)
+    refused = Set.of(track.places.last_items(register.window).filter_map(it => it)).size
     reason = json.object()
       .put("kind", "surge")
       .put("refusals", refused)
@@ -302,9 +311,9 @@ fn Model.run(edit self, clients: [TestClient], register: Register, action: Actio
       other = Person { age: :forty, called: :jaan, code: :his, born: :late }
       for person in [other, Person {}] { @run(clients, register, :put(who, :c, person)) }
     }
-    :misbehave(who) => {
+    :misbehave(who, id) => {
       person = Person { age: :five, called: :juri, code: :mistyped, born: :unreal }
-      @run(clients, register, :put(who, :c, person))
+      @run(clients, register, :put(who, id, person))
     }
     :delete(who, id) => {
       expect clients[Int(who)].delete("{records}/{id.name}").status()
@@ -485,21 +494,22 @@ test "they agree through a surge, a step back and a retirement, with a restart a
     with scenarios {
   set_time_limit(5m)
   actions: List<Action> = [
-    :misbehave(:tax),
+    :misbehave(:tax, :a),
     :behave(:tax),
-    :misbehave(:tax),
-    :misbehave(:tax),
-    :misbehave(:tax),
+    :misbehave(:tax, :a),
+    :misbehave(:tax, :b),
+    :misbehave(:tax, :c),
+    :misbehave(:tax, :a),
     :behave(:tax),
     :behave(:tax),
-    :misbehave(:tax),
+    :misbehave(:tax, :c),
     :step_back(:tax, :adult, :observe),
-    :misbehave(:tax),
-    :misbehave(:tax),
+    :misbehave(:tax, :c),
+    :misbehave(:tax, :c),
     :retire(:born_first),
     :step_back(:tax, :born_first, :observe),
     :behave(:tax),
-    :misbehave(:tax),
+    :misbehave(:tax, :c),
   ]
 
   (register, stop) = (each(Register.all), each(Stop.all))

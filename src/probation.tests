@@ -1,11 +1,11 @@
 const quick = Policy { writes_to_warn: 2, writes_to_enforce: 3, surge_refusals: 2, surge_window: 3 }
 
-// Takes writes as "." for clean and "x" for failed, and returns the first letter of the stage after
-// each one.
+// Takes writes as "." for clean and a letter for the record that failed, and returns the first
+// letter of the stage after each one.
 fn stages(writes: Str, policy: Policy = quick) -> Text {
   var standing = Standing {}, letters = ""
   for write in writes.bytes {
-    failure = Failure { record: "1", at: Moment.epoch() }
+    failure = Failure { record: "{Char(write)}", at: Moment.epoch() }
     _ = standing.count(policy, if write == '.' { :clean } else { :failed(failure) })
     letters.add(standing.stage.name[..1])
   }
@@ -21,20 +21,62 @@ test "a failure starts the run again" {
 }
 
 test "failures before enforcement move nobody back, and aren't part of a surge" {
-  expect stages("..xxxx") == "owwwww"
-  expect stages("..x...x", Policy { ..quick, surge_window: 100 }) == "owwwwee"
+  expect stages("..wxyz") == "owwwww"
+  expect stages("..x...y", Policy { ..quick, surge_window: 100 }) == "owwwwee"
 }
 
 test "refusals only make a surge within the window" {
-  expect stages(".....x.x") == "owwweeew"
-  expect stages(".....x..x..x") == "owwweeeeeeee"
+  expect stages(".....x.y") == "owwweeew"
+  expect stages(".....x..y..z") == "owwweeeeeeee"
 }
 
 test "after a surge, enforcement has to be earned again, and starts with no refusals" {
-  expect stages(".....xx...x", Policy { ..quick, surge_window: 100 }) == "owwweewwwee"
+  expect stages(".....xy...z", Policy { ..quick, surge_window: 100 }) == "owwweewwwee"
 }
 
 test "the smallest policy still moves one stage at a time" {
   least = Policy { writes_to_warn: 1, writes_to_enforce: 1, surge_refusals: 1, surge_window: 1 }
   expect stages("..x.", least) == "wewe"
+}
+
+type Few = Int where 1 <= it <= 5
+
+// Two clean writes lead to enforcement.
+fn surge_of(surge_refusals: Window, surge_window: Window) -> Policy {
+  Policy { writes_to_warn: 1, writes_to_enforce: 1, surge_refusals, surge_window }
+}
+
+// A write is clean if it's none, and otherwise fails for one of this many records.
+fn spelled(write: Few?, records: Few) -> Text {
+  at = (write else return ".") % records
+  "abcde"[at..at + 1]
+}
+
+test "too few records never move a client back, however they're resent" (
+  records: Few,
+  slack: Few,
+  writes: List<Few?>,
+) {
+  sent = writes.map(write => spelled(write, records)).join("")
+  expect stages("..{sent}", surge_of(records + 1, records + slack)) == "we" + "e".repeat(sent.size)
+}
+
+test "enough records within the window always do, however often each is resent" (
+  records: Few,
+  resends: List<Few>,
+) {
+  var sent = ""
+  for count in 1..=records {
+    sent += "abcde"[count - 1..count] + resends.map(write => spelled(write, count)).join("") + "."
+  }
+
+  expect stages("..{sent}z", surge_of(records + 1, 2 * records + 1)) == "we{"e".repeat(sent.size)}w"
+}
+
+test "a refusal is a repeat for as long as the window holds the first, and doesn't prolong that" {
+  policy = surge_of(2, 3)
+  expect stages("..x..xy", policy) == "weeeeee"
+  expect stages("..x...xy", policy) == "weeeeeew"
+  expect stages("..x..x.xy", policy) == "weeeeeeew"
+  expect stages("..x..yx", policy) == "weeeeew"
 }
