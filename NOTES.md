@@ -2,7 +2,7 @@
 
 ## Open questions
 - **May a bad value be replaced by a less bad one?** Not under enforcement. A write that changes any field that a constraint reads has to satisfy it, so a record improves by one whole debt at a time.
-- **May a client get round enforcement by being refused on purpose?** Yes, since the spec moves a client back when refusals surge, and nothing tells a deliberate surge from an honest one. The move is in the history, and what the client then writes is listed as debt. It can happen by accident too: a client that resends one bad record with no key gets it in on the 11th try. The alternative is to count each record once toward a surge.
+- **May a client get round enforcement by being refused on purpose?** Yes, since the spec moves a client back when refusals surge, and nothing tells a deliberate surge from an honest one. The move is in the history, and what the client then writes is listed as debt.
 - **Which writes are "checked"?** For each constraint, those that create a record or change a field that it reads. Unrelated edits and resent values say nothing about a client, so they don't count.
 - **Who moves a client by hand?** A steward may move one back, and it then earns its way forward again. Nobody may move one forward. But a steward can replace a client's key and write as that client, and the history wouldn't show it. The alternative is to put changes of key in the history.
 - **May a personal code have a birthday in the future?** Today it may, even in the 2100s, since a check that depended on the date would change the debts with no write.
@@ -21,6 +21,7 @@
 10. The counting of a new constraint's debts always moves forward.
 11. Counting a new constraint's debts never takes the room that agencies need for their writes.
 12. Unless the check is `required`, I only move forward on writes that gave it values to check.
+13. However often I resend them, fewer than `surge_refusals` records never move me back.
 
 ## Other rules
 - A 422 has the header `x-partly-done`, because the refusal was counted. Its retry counts nothing, and hasn't. The record itself is unchanged.
@@ -28,7 +29,9 @@
 - A failed write starts the client's run again, and so does any change of stage.
 - A write that's refused counts as a failure for each constraint that it fails, and as clean for none. Deletions and malformed requests aren't counted.
 - A write is judged at the stages that its client had before it, so the refusal that completes a surge is still a refusal.
-- For a day, a retry with the same `idempotency-key` gets the first reply, even a refusal, and isn't counted again. A `PUT` or a `PATCH` gets 403 instead if the client has since lost the register. Without the key, each refused retry counts toward a surge.
+- A refusal is a repeat if the window held its record before that write, even in the oldest place. Any change of stage empties the window.
+- Refusals that an earlier version saved have no record ids. Each counts as a different record until it leaves the window, and nothing is a repeat of it.
+- For a day, a retry with the same `idempotency-key` gets the first reply, even a refusal, and isn't counted again. A `PUT` or a `PATCH` gets 403 instead if the client has since lost the register. Without the key, each refused retry is counted as a refusal.
 - Once memory is half full, a reply of over 2,000 bytes isn't kept. The retry of such a `PUT` or `PATCH` gets 409 `reply_not_kept`, and the client has to read the record to see whether it was saved.
 - A client is shown only the debts of constraints that warn or refuse it. Auditors see record ids, but never a record's fields.
 - While a new constraint's debts are being counted in a register of over 200 records, its `debts` is null and its list gets 409. Both stay that way once it's retired.

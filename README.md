@@ -59,7 +59,7 @@ A list is `{items, next}`, and takes `?from=NEXT&limit=50`. A write may carry an
 
 A write is *checked* for a constraint if it creates the record or changes a field that the check reads, and leaves the record with every such field. `required` also checks one that leaves its field missing, which is its failure. Any other write changes no counter, run or surge window, though removing a bad value pays its debt.
 
-A constraint's `policy` has `writes_to_warn` (100) and `writes_to_enforce` (1,000), which are clean writes in a row. A client goes back from enforce to warn when `surge_refusals` (10) of its last `surge_window` (50) checked writes were refused by that constraint.
+A constraint's `policy` has `writes_to_warn` (100) and `writes_to_enforce` (1,000), which are clean writes in a row. A client goes back from enforce to warn when that constraint has refused `surge_refusals` (10) different records in its window, which is its last `surge_window` (50) checked writes. Another refusal of a record id that's in the window is a *repeat*. It gets 422 and is counted, but takes no place in the window and pushes nothing out.
 
 ## Room for debts
 
@@ -89,11 +89,11 @@ The proofs take the store's library at its word, and say nothing of a call that 
 - That the store keeps a refusal's count, and that a retry with the same key isn't counted again, are only tested.
 
 **Moving back.**
-- Proved: a client only moves back by a steward's change, or from enforce to warn with its own refusal that completes a surge. It's a surge exactly when enough of its last checked writes under enforcement were refused (src/evidence.stet).
+- Proved: a client only moves back by a steward's change, or from enforce to warn with its own refusal that completes a surge. It's a surge exactly when enough of its last checked writes under enforcement were refused, leaving out repeats, and a refusal is a repeat exactly when those writes include a refusal of its record (src/evidence.stet).
 - A refused write leaves no record, so the rules on the data can't tell it from an invented one. That each counted refusal was real is proved of `write_record`, which is all that counts them today.
 
 **The history.**
-- Proved: there's one entry for each change of stage and no other, and none is edited or removed. An entry has the right stages, time and reason, with the true run, the true number of refusals, or the steward who made the change. A client's entries lead from observe to its stage without a gap.
+- Proved: there's one entry for each change of stage and no other, and none is edited or removed. An entry has the right stages, time and reason, with the true run, the true number of refused records, or the steward who made the change. A client's entries lead from observe to its stage without a gap.
 - The steward's note, the numbering across clients and how entries are shown are only tested.
 
 **Debts.**
@@ -107,4 +107,4 @@ The proofs take the store's library at its word, and say nothing of a call that 
 
 Behavior under crashes, disk faults, races and retries is tested. The whole server is also compared with a plain model, which has two registers, every kind of check, retirement, steps back and restarts.
 
-The data is kept in memory and journaled to disk. On four cores, 1.3 million small records took 530 MB, were written at 15,000 a second, and had a new constraint's debts counted in 7 seconds while writes went on.
+The data is kept in memory and journaled to disk. On four cores, 1.3 million small records took 530 MB, were written at 15,000 a second, and had a new constraint's debts counted in 7 seconds while writes went on. A window's refused ids are saved again with each checked write, so at the very worst, with 100 constraints that each hold 999 of the longest ids, that client's write takes 0.1 s and 13 MB.

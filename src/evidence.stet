@@ -1,41 +1,66 @@
 // A standing keeps only a run and a few refusals. This proves that it decides as if it had kept
 // every write, and that a move's reason has the true numbers. Nothing here runs.
 //
-// Throughout, `failed` says whether each checked write in the client's stage failed, oldest first.
+// Throughout, `seen` has each checked write in the client's stage, oldest first.
 part of probation
 
-spec fn clean_writes_at_end(failed: [Bool]) -> Int {
-  has_failed = failed.last() else return 0
-  if has_failed { 0 } else { clean_writes_at_end(failed[..failed.size - 1]) + 1 }
+// A failed write has its record, unless that wasn't saved.
+type Seen = clean | failed(Text?) | repeat
+
+spec fn clean_writes_at_end(seen: [Seen]) -> Int {
+  last = seen.last() else return 0
+  if last is :clean { clean_writes_at_end(seen[..seen.size - 1]) + 1 } else { 0 }
 }
 
-spec fn failures_in_last(failed: [Bool], writes: Int) -> Int {
-  has_failed = failed.last() else return 0
+// Here and below, a repeat isn't one of the last `writes`.
+spec fn failures_in_last(seen: [Seen], writes: Int) -> Int {
+  last = seen.last() else return 0
   if writes <= 0 { return 0 }
-  failures_in_last(failed[..failed.size - 1], writes - 1) + if has_failed { 1 } else { 0 }
+  if last is :repeat { return failures_in_last(seen[..seen.size - 1], writes) }
+  failures_in_last(seen[..seen.size - 1], writes - 1) + if last is :clean { 0 } else { 1 }
+}
+
+spec fn failed_in_last(seen: [Seen], record: Str, writes: Int) -> Bool {
+  last = seen.last() else return false
+  if writes <= 0 { return false }
+  if last is :repeat { return failed_in_last(seen[..seen.size - 1], record, writes) }
+  (last is :failed(some(id)) and id == record)
+    or failed_in_last(seen[..seen.size - 1], record, writes - 1)
 }
 
 spec fn Standing.refusals_in_last(self, writes: Int) -> Int {
-  @recent_refusals.count(number => number > @checked - writes)
+  @recent_refusals.count(it => it.place > @checked - @repeats - writes)
 }
 
-spec fn Standing.sums_up(self, policy: Policy, failed: [Bool]) -> Bool {
-  @clean_run == clean_writes_at_end(failed)
-    and @recent_refusals.size < policy.surge_refusals
-    and if @stage == :enforce {
-      every writes in 0..=policy.surge_window {
-        @refusals_in_last(writes) == failures_in_last(failed, writes)
+spec fn Standing.refused_in_last(self, record: Str, writes: Int) -> Bool {
+  any it in @recent_refusals {
+    it.record == record and it.place > @checked - @repeats - writes
+  }
+}
+
+spec fn Standing.sums_up(self, policy: Policy, seen: [Seen]) -> Bool {
+  if @clean_run != clean_writes_at_end(seen) { return false }
+  if @stage != :enforce { return @recent_refusals.is_empty() }
+
+  @recent_refusals.size < policy.surge_refusals
+    and (every it in @recent_refusals {
+      it.record is none or it.place > @checked - @repeats - policy.surge_window
+    })
+    and (every writes in 0..=policy.surge_window {
+      @refusals_in_last(writes) == failures_in_last(seen, writes)
+    })
+    and every record: Text, writes: Int {
+      if 0 <= writes <= policy.surge_window {
+        @refused_in_last(record, writes) == failed_in_last(seen, record, writes)
       }
-    } else {
-      @recent_refusals.is_empty()
     }
 }
 
 // Whether these writes call for just this move, or for none.
-spec fn calls_for(policy: Policy, stage: Stage, failed: [Bool], move: Move?) -> Bool {
+spec fn calls_for(policy: Policy, stage: Stage, seen: [Seen], move: Move?) -> Bool {
   needed = if stage == :observe { policy.writes_to_warn } else { policy.writes_to_enforce }
-  clean_writes = clean_writes_at_end(failed)
-  refusals = failures_in_last(failed, policy.surge_window)
+  clean_writes = clean_writes_at_end(seen)
+  refusals = failures_in_last(seen, policy.surge_window)
   is_due = if stage == :enforce {
     refusals >= policy.surge_refusals
   } else {
@@ -59,22 +84,38 @@ pub proof fn a_new_standing_sums_up_no_writes(policy: Policy) {
 pub fn counting_follows_the_writes(
   edit standing: Standing,
   policy: Policy,
-  earlier: [Bool],
+  earlier: [Seen],
   outcome: Outcome,
 ) -> ProofOnly<Bool> {
   claim result
 
   spec was = standing
   move = standing.count(policy, outcome)
-  spec failed = earlier + [outcome is :failed(_)]
+  spec is_repeat = was.stage == :enforce
+    and outcome is :failed(again)
+    and failed_in_last(earlier, again.record, policy.surge_window)
+  spec latest = if outcome is :failed(failure) { Seen.failed(failure.record) } else { Seen.clean }
+
+  spec seen = earlier + [if is_repeat { Seen.repeat } else { latest }]
+  spec took_a_place = was.stage == :enforce and move is none and standing.repeats == was.repeats
 
   // Each window is the one that was a write shorter, plus this write.
   prove every writes in 1..=policy.surge_window {
-    if was.stage == :enforce and move is none {
+    if took_a_place {
       standing.refusals_in_last(writes)
         == was.refusals_in_last(writes - 1) + if outcome is :clean { 0 } else { 1 }
     }
   }
+
+  prove every record: Text, writes: Int {
+    if took_a_place and 1 <= writes <= policy.surge_window {
+      standing.refused_in_last(record, writes)
+        == (was.refused_in_last(record, writes - 1)
+          or (latest is :failed(some(id)) and id == record))
+    }
+  }
+
+  prove if was.sums_up(policy, earlier) { is_repeat == (standing.repeats != was.repeats) }
 
   prove if was.stage == :enforce and was.refusals_in_last(0) == 0 {
     standing.refusals_in_last(0) == 0
@@ -82,8 +123,8 @@ pub fn counting_follows_the_writes(
 
   proof_only(
     if was.sums_up(policy, earlier) {
-      calls_for(policy, was.stage, failed, move)
-        and standing.sums_up(policy, if move is none { failed } else { [] })
+      calls_for(policy, was.stage, seen, move)
+        and standing.sums_up(policy, if move is none { seen } else { [] })
     }
   )
 }

@@ -107,7 +107,7 @@ fn State.is_no_worse(self, client: Str, record_type: Str, was: Record?, now: Rec
   saved = now else return true
   @in_force(record_type).all((name, constraint) => {
     check = constraint.check
-    @standing(record_type, name, client).stage != :enforce
+    @stage(record_type, name, client) != :enforce
       or not check.is_violated_by(saved.fields)
       or (was is some(stored)
         and check.is_violated_by(stored.fields)

@@ -2,6 +2,7 @@
 part evidence
 
 import json { Json }
+import server/store
 
 pub table Stage | strictness: Int {
   observe       | 0
@@ -14,8 +15,9 @@ pub Stage is Json
 pub type WriteCount = Int where it >= 1
 pub type Window = Int where 1 <= it <= 1_000
 
-// A client moves forward after a run of clean writes, and back if `surge_refusals` of its last
-// `surge_window` checked writes were refused.
+// A client moves forward after a run of clean writes, and back if `surge_refusals` different
+// records were refused in its window, which is its last `surge_window` checked writes. Another
+// refusal of a record that's in the window is a repeat, and takes no place there.
 pub data Policy {
   writes_to_warn: WriteCount = 100,
   writes_to_enforce: WriteCount = 1_000,
@@ -51,18 +53,54 @@ pub data Decision { by: Text, note: Note }
 
 pub data Move { from: Stage, to: Stage, reason: Reason }
 
+// `place` numbers the client's checked writes, other than repeats. `record` is none if this comes
+// from a StandingV1, and then nothing is a repeat of it.
+pub data Refusal { place: Int, record: Text? }
+
 pub data Standing {
   stage: Stage = :observe,
   moves: Size = 0,
   checked: Size = 0,
   failures: Size = 0,  // including the refusals
-  refusals: Size = 0,
+  refusals: Size = 0,  // including the repeats
+  repeats: Size = 0,
   last_failure: Failure? = none,
 
-  // These two start again in each stage. A refusal is kept as the value that it gave `checked`.
+  // These two start again in each stage. A refusal is kept until it leaves the window.
+  clean_run: Size = 0,
+  recent_refusals: List<Refusal> = [],
+}
+
+pub Standing is store.Row {
+  version = 2
+  fn upgrade(take old: StandingV1) -> Standing {
+    Standing {
+      stage: old.stage,
+      moves: old.moves,
+      checked: old.checked,
+      failures: old.failures,
+      refusals: old.refusals,
+      repeats: 0,
+      last_failure: old.last_failure,
+      clean_run: old.clean_run,
+      recent_refusals: old.recent_refusals.map(place => Refusal { place, record: none }),
+    }
+  }
+}
+
+// This kept a refusal as the value that it gave `checked`.
+data StandingV1 {
+  stage: Stage = :observe,
+  moves: Size = 0,
+  checked: Size = 0,
+  failures: Size = 0,
+  refusals: Size = 0,
+  last_failure: Failure? = none,
   clean_run: Size = 0,
   recent_refusals: List<Int> = [],
 }
+
+pub StandingV1 is store.Row
 
 // Whether a client has made enough clean writes, in all, for its stage and for the run that it's
 // on.
@@ -76,14 +114,22 @@ pub spec fn Standing.is_earned(self, policy: Policy) -> Bool {
   @checked - @failures >= spent + @clean_run
 }
 
+spec fn Standing.holds_refusal_of(self, record: Str) -> Bool {
+  @recent_refusals.any(it => it.record == record)
+}
+
 // The stage that one more checked write leads to.
 spec fn Standing.stage_after(self, policy: Policy, outcome: Outcome) -> Stage {
+  opaque
+
   run = @clean_run + 1
-  refused = 1 + @recent_refusals.count(number => number > @checked + 1 - policy.surge_window)
+  place = @checked - @repeats + 1
+  is_surge = 1 + @recent_refusals.count(it => it.place > place - policy.surge_window)
+    >= policy.surge_refusals
   match (@stage, outcome) {
     (:observe, :clean) if run >= policy.writes_to_warn => :warn
     (:warn, :clean) if run >= policy.writes_to_enforce => :enforce
-    (:enforce, :failed(_)) if refused >= policy.surge_refusals => :warn
+    (:enforce, :failed(failure)) if is_surge and not @holds_refusal_of(failure.record) => :warn
     else => @stage
   }
 }
@@ -125,6 +171,7 @@ pub fn Standing.count(edit self, policy: Policy, outcome: Outcome) -> Move? {
 
 fn Standing.count_clean(edit self, policy: Policy) -> Move? {
   @clean_run += 1
+  @slide_window(policy)
   needed = try policy.run_needed(@stage)
   if @clean_run < needed { return none }
 
@@ -139,13 +186,23 @@ fn Standing.count_failure(edit self, policy: Policy, failure: Failure) -> Move? 
   if @stage != :enforce { return none }
 
   @refusals += 1
-  expired = @checked - policy.surge_window
-  @recent_refusals.retain(number => number > expired)
-  @recent_refusals.push(@checked)
+  if @recent_refusals.any(it => it.record == failure.record) {
+    @repeats += 1
+    return none
+  }
+
+  @slide_window(policy)
+  @recent_refusals.push(Refusal { place: @checked - @repeats, record: failure.record })
   if @recent_refusals.size < policy.surge_refusals { return none }
 
   surge = Surge { refusals: @recent_refusals.size, within_writes: policy.surge_window }
   @move_to(:warn, :surge(surge))
+}
+
+// Gives the write that has just been counted its place in the window.
+fn Standing.slide_window(edit self, policy: Policy) {
+  expired = @checked - @repeats - policy.surge_window
+  @recent_refusals.retain(it => it.place > expired)
 }
 
 // A steward may ease a constraint for a client, but only evidence tightens one. Returns none unless

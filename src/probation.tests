@@ -80,3 +80,21 @@ test "a refusal is a repeat for as long as the window holds the first, and doesn
   expect stages("..x..x.xy", policy) == "weeeeeeew"
   expect stages("..x..yx", policy) == "weeeeew"
 }
+
+test "refusals that were saved without their records count as different ones" {
+  failure = Failure { record: "x", at: Moment.epoch() }
+  var standing = Standing.upgrade(StandingV1 {
+    stage: :enforce,
+    checked: 9,
+    failures: 3,
+    refusals: 3,
+    last_failure: failure,
+    recent_refusals: [5, 8, 9],
+  })
+
+  // The first of the three leaves the window with the next write.
+  policy = surge_of(4, 5)
+  for _ in 0..2 { expect standing.count(policy, :failed(failure)) is none }
+  expect standing.count(policy, :failed(Failure { ..failure, record: "y" }))?.reason
+    == :surge(Surge { refusals: 4, within_writes: 5 })
+}

@@ -27,22 +27,36 @@ fn is_earned_step(policy: Policy, was: Standing, now: Standing, is_own_write: Bo
   }
 }
 
-// The earlier refusals that are still in the surge window at the client's next checked write.
-fn refusals_in_window(policy: Policy, was: Standing) -> List<Int> {
-  was.recent_refusals.filter(number => number > was.checked + 1 - policy.surge_window)
+// The earlier refusals that are still in the surge window once another write takes a place there.
+fn refusals_in_window(policy: Policy, was: Standing) -> List<Refusal> {
+  was.recent_refusals.filter(it => it.place > was.checked - was.repeats + 1 - policy.surge_window)
+}
+
+// Whether the client has been refused for a record that its window already held.
+fn is_repeat(was: Standing, now: Standing) -> Bool {
+  now.refusals > was.refusals
+    and now.last_failure is some(failure)
+    and was.recent_refusals.any(it => it.record == failure.record)
 }
 
 // The counters take one of the client's own writes at a time. A failure under enforcement is a
-// refusal, which is kept until it leaves the window or the stage changes.
+// refusal, which is kept until it leaves the window or the stage changes. A repeat leaves the
+// window as it was.
 fn is_tallied(policy: Policy, was: Standing, now: Standing, is_own_write: Bool) -> Bool {
   (writes, failures) = (now.checked - was.checked, now.failures - was.failures)
   refusals = if was.stage == :enforce { failures } else { 0 }
   0 <= failures <= writes <= (if is_own_write { 1 } else { 0 })
     and now.refusals - was.refusals == refusals
+    and now.repeats - was.repeats == (if is_repeat(was, now) { 1 } else { 0 })
     and if now.stage != was.stage {
       now.recent_refusals.is_empty()
-    } else if refusals == 1 {
-      now.recent_refusals == refusals_in_window(policy, was) + [now.checked]
+    } else if refusals == 1 and not is_repeat(was, now) {
+      now.last_failure is some(failure)
+        and now.recent_refusals
+          == refusals_in_window(policy, was)
+            + [Refusal { place: now.checked - now.repeats, record: failure.record }]
+    } else if writes == 1 and failures == 0 {
+      now.recent_refusals == refusals_in_window(policy, was)
     } else {
       now.recent_refusals == was.recent_refusals
     }
@@ -87,6 +101,7 @@ fn is_fair_move_back(
   is_own_write
     and (was.stage, now.stage) is (:enforce, :warn)
     and now.refusals == was.refusals + 1
+    and not is_repeat(was, now)
     and refusals_in_window(policy, was).size + 1 >= policy.surge_refusals
 }
 

@@ -9,7 +9,7 @@ import server/store { InMemory }
 import ./access
 import ./checks { Check }
 import ./fields { Fields, Layout }
-import ./probation { Decision, Failure, Move, Note, Policy, Reason, Stage, Standing }
+import ./probation { Decision, Failure, Move, Note, Policy, Reason, Refusal, Stage, Standing }
 import ./verdict { Applied, Verdict, Write }
 
 pub data RecordType { layout: Layout }

@@ -129,8 +129,9 @@ test "every change of stage is in the history, which is never rewritten" {
     .contains("never rewritten")
 }
 
+// Each age goes to a record of its own.
 fn State.write_as_tax(edit self, age: Int) {
-  _ = @write_record("tax", "person", "new", aged(age), now())
+  _ = @write_record("tax", "person", "{age}", aged(age), now())
 }
 
 // The sample after tax has written these ages too.
@@ -163,10 +164,15 @@ test "only a steward moves a client back without a write" {
 }
 
 test "a write only moves its client back if it completes a surge within the window" {
-  expect broken_in(sample_after([5, 40]), "tax", state => state.write_as_tax(5)) == ""
+  expect broken_in(sample_after([5, 40]), "tax", state => state.write_as_tax(6)) == ""
 
-  // These are a first refusal, one after the first has left the window, and a clean write.
-  for (before, age) in [(sample(), 5), (sample_after([5, 40, 41]), 5), (sample_after([5]), 40)] {
+  // These are a first refusal, one after the first has left the window, a clean write and a repeat.
+  for (before, age) in [
+    (sample(), 5),
+    (sample_after([5, 40, 41]), 6),
+    (sample_after([5]), 40),
+    (sample_after([5]), 5),
+  ] {
     expect broken_in(before, "tax", state => {
       state.write_as_tax(age)
       state.ease_tax("tax")
@@ -174,7 +180,7 @@ test "a write only moves its client back if it completes a surge within the wind
   }
 
   expect broken_in(sample_after([5]), "tax", state => {
-    state.write_as_tax(5)
+    state.write_as_tax(6)
     state.forge_standing("tax", standing => { standing.stage = :observe })
   }).contains("only a surge or a steward")
 }
@@ -194,7 +200,7 @@ fn broken_by_forging(cause: Cause, forge: fn(edit StageChange)) -> Text {
       :clean_run => {
         _ = state.write_record("police", "person", "new", aged(40), now())
       }
-      :surge => state.write_as_tax(5)
+      :surge => state.write_as_tax(6)
       :steward => state.ease_tax("kadri")
     }
 
@@ -230,7 +236,7 @@ test "the history has only moves that happened" {
   move = Move { from: :enforce, to: :warn, reason: :surge(Surge { refusals: 2, within_writes: 3 }) }
   has_real_move = each(false, true)
   expect broken_in(sample_after([5]), "tax", state => {
-    if has_real_move { state.write_as_tax(5) }
+    if has_real_move { state.write_as_tax(6) }
     state.history.insert(("person", "adult", "tax", 4), StageChange { number: 9, at: now(), move })
   }).contains("moves that happened")
 }
@@ -285,13 +291,41 @@ test "two saved writes can't share one count" {
 
 test "the surge window keeps each recent refusal, and no others" {
   // Tax's fourth checked write was refused, and has left the window when its seventh is.
-  kept: List<Int> = each([7], [], [4, 7], [7, 7], [6])
+  (fourth, seventh) = (Refusal { place: 4, record: "5" }, Refusal { place: 7, record: "6" })
+  kept: List<Refusal> = each(
+    [seventh],
+    [],
+    [fourth, seventh],
+    [seventh, seventh],
+    [Refusal { ..seventh, place: 6 }],
+    [Refusal { ..seventh, record: "5" }],
+    [Refusal { ..seventh, record: none }],
+  )
   rule = broken_in(sample_after([5, 40, 41]), "tax", state => {
-    state.write_as_tax(5)
+    state.write_as_tax(6)
     state.forge_standing("tax", standing => { standing.recent_refusals = kept })
   })
 
-  expect if kept == [7] { rule == "" } else { rule.contains("one write at a time") }
+  expect if kept == [seventh] { rule == "" } else { rule.contains("one write at a time") }
+}
+
+test "a repeat takes no place in the window" {
+  (repeats, is_kept) = (each(1, 0), each(false, true))
+  rule = broken_in(sample_after([5]), "tax", state => {
+    state.write_as_tax(5)
+    state.forge_standing("tax", standing => {
+      standing.repeats = repeats
+      if is_kept {
+        standing.recent_refusals.push(Refusal { place: 5, record: "5" })
+      }
+    })
+  })
+
+  expect if repeats == 1 and not is_kept {
+    rule == ""
+  } else {
+    rule.contains("one write at a time")
+  }
 }
 
 test "a refusal is counted once, and only for the client's own write" {

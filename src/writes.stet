@@ -17,10 +17,15 @@ pub fn State.standing(self, record_type: Str, name: Str, client: Str) -> Standin
   @standings.get((record_type, name, client)) else Standing {}
 }
 
+// Every request asks this of each constraint, so it doesn't copy the standing's refusals.
+fn State.stage(self, record_type: Str, name: Str, client: Str) -> Stage {
+  @standings.read((record_type, name, client), it => it.stage) else :observe
+}
+
 pub fn State.applied_to(self, client: Str, record_type: Str) -> List<Applied> {
   @in_force(record_type).map((name, constraint) => Applied {
     constraint: name,
-    stage: @standing(record_type, name, client).stage,
+    stage: @stage(record_type, name, client),
     check: constraint.check,
   })
 }

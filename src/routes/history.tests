@@ -19,7 +19,7 @@ test "each change of stage is listed in order, with its evidence" {
     _ = constrain("adult", adult)
     write_adults(tax, 5)
     write_adults(police, 2)
-    for _ in 0..2 { _ = put_person(tax, "a", `{"age":5}`) }
+    for id in ["a", "b"] { _ = put_person(tax, id, `{"age":5}`) }
 
     kill()
     start([])

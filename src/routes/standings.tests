@@ -69,7 +69,7 @@ test "a surge of refusals moves the client back, and a retry with its key is cou
 
     expect standing_of("adult", "tax").int_at("refusals") == 1
 
-    expect put_person(tax, "a", `{"age":5}`).status() == 422
+    expect put_person(tax, "b", `{"age":5}`).status() == 422
     expect put_person(tax, "a", `{"age":5}`).json_at("warnings") == warning
   })
 }
