@@ -90,6 +90,7 @@ The proofs take the store's library at its word, and say nothing of a call that 
 
 **Moving back.**
 - Proved: a client only moves back by a steward's change, or from enforce to warn with its own refusal that completes a surge. It's a surge exactly when enough of its last checked writes under enforcement were refused, leaving out repeats, and a refusal is a repeat exactly when those writes include a refusal of its record (src/evidence.stet).
+- Proved: a client whose refusals under enforcement are of fewer than `surge_refusals` records has no surge, however often it resends them. That leaves out refusals that an earlier version saved without their ids, whose upgrade is only tested.
 - A refused write leaves no record, so the rules on the data can't tell it from an invented one. That each counted refusal was real is proved of `write_record`, which is all that counts them today.
 
 **The history.**

@@ -140,3 +140,43 @@ pub fn stepping_back_forgets_the_writes(
   move = standing.step_back(to, decision)
   proof_only(if move is none { standing == old standing } else { standing.sums_up(policy, []) })
 }
+
+// This is true of the empty window that each stage starts with.
+spec fn Standing.has_only_refused(self, records: [Text?]) -> Bool {
+  @recent_refusals.all_distinct(it => it.record)
+    and every it in @recent_refusals { records.has(it.record) }
+}
+
+// So long as a client only fails for these few records, no write takes it out of enforcement.
+pub fn few_records_make_no_surge(
+  edit standing: Standing,
+  policy: Policy,
+  records: [Text?],
+  outcome: Outcome,
+) -> ProofOnly<Bool> {
+  claim result
+
+  spec was = standing
+  spec are_few = was.stage == :enforce
+    and was.has_only_refused(records)
+    and records.size < policy.surge_refusals
+    and if outcome is :failed(failure) { records.has(some(failure.record)) }
+
+  // A refusal that isn't a repeat is of yet another of the records.
+  if outcome is :failed(failed) {
+    spec refusal = Refusal { place: 0, record: failed.record }
+    prove if are_few and not was.holds_refusal_of(failed.record) {
+      was.recent_refusals.size < records.size
+    } by {
+      distinct_push(was.recent_refusals, refusal, it => it.record)
+      pigeonhole(was.recent_refusals + [refusal], it => it.record, records)
+    }
+  }
+
+  _ = standing.count(policy, outcome)
+  proof_only(
+    if are_few {
+      standing.stage == :enforce and standing.has_only_refused(records)
+    }
+  )
+}

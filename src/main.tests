@@ -21,6 +21,17 @@ test "writes that arrive together are each counted once, and each stage is enter
   })
 }
 
+test "resends of one record that arrive together are all refused" {
+  with_server(() => {
+    tax = set_up_register()
+    _ = constrain("adult", adult)
+    write_adults(tax, 5)
+    replies = simulate(only: [], () => tasks.map_index(4, _ => put_person(tax, "a", `{"age":5}`)))
+    expect replies.all(reply => reply.status() == 422)
+    expect standing_of("adult", "tax").int_at("refusals") == 4
+  })
+}
+
 test "if a debt is mended while a stale copy of its record is being saved, it doesn't come back" {
   with_server(() => {
     (tax, police) = (set_up_register(), enroll("police"))
