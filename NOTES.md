@@ -1,12 +1,7 @@
 # Notes
 
 ## Open questions
-- **May a bad value be replaced by a less bad one?** Not under enforcement. A write that changes any field that a constraint reads has to satisfy it, so a record improves by one whole debt at a time.
-- **May a client get round enforcement by being refused on purpose?** Yes, since the spec moves a client back when refusals surge, and nothing tells a deliberate surge from an honest one. The move is in the history, and what the client then writes is listed as debt.
-- **Which writes are "checked"?** For each constraint, those that create a record or change a field that it reads. Unrelated edits and resent values say nothing about a client, so they don't count.
-- **Who moves a client by hand?** A steward may move one back, and it then earns its way forward again. Nobody may move one forward. But a steward can replace a client's key and write as that client, and the history wouldn't show it. The alternative is to put changes of key in the history.
-- **May a personal code have a birthday in the future?** Today it may, even in the 2100s, since a check that depended on the date would change the debts with no write.
-- **Is a constraint still silent to me if it refuses someone else?** Yes. Their refused write isn't saved, so I read the record as it was, just as if they had never sent it.
+None.
 
 ## What must always hold
 1. A constraint that's only observing me never changes a reply that I get.
@@ -24,6 +19,12 @@
 13. However often I resend them, fewer than `surge_refusals` records never move me back.
 
 ## Other rules
+- Under enforcement, a bad value may not replace another. A write that changes any field that a constraint reads has to satisfy it.
+- Unrelated edits and resent values aren't checked writes.
+- A real surge moves a client back, whatever its motive. The move is in the history, and what the client then writes is listed as debt.
+- Stewards only move clients back, and a client then earns its way forward again. They are trusted with keys, and a change of key isn't in the history.
+- A personal code may have a birthday in the future.
+- A constraint that refuses someone else is still silent to a client that it observes, which reads the record as if the refused write had never been sent.
 - A 422 has the header `x-partly-done`, because the refusal was counted. Its retry counts nothing, and hasn't. The record itself is unchanged.
 - Each client starts every constraint at observe, even if the client is new and the constraint is old.
 - A failed write starts the client's run again, and so does any change of stage.
