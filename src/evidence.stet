@@ -168,7 +168,6 @@ pub fn few_records_make_no_surge(
     prove if are_few and not was.holds_refusal_of(failed.record) {
       was.recent_refusals.size < records.size
     } by {
-      distinct_push(was.recent_refusals, refusal, it => it.record)
       pigeonhole(was.recent_refusals + [refusal], it => it.record, records)
     }
   }
