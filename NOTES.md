@@ -17,6 +17,9 @@ None.
 11. Counting a new constraint's debts never takes the room that agencies need for their writes.
 12. Unless the check is `required`, I only move forward on writes that gave it values to check.
 13. However often I resend them, fewer than `surge_refusals` records never move me back.
+14. I owe a debt only if my own saved write was the last to create the record or change what the check reads, or a steward has since assigned it to me.
+15. Each debt is owed by exactly one client or is unowned, so the clients' counts and `unowned_debts` add up to the constraint's `debts`.
+16. I'm never told who else owes or wrote anything, or shown a steward's note.
 
 ## Other rules
 - Under enforcement, a bad value may not replace another. A write that changes any field that a constraint reads has to satisfy it.
@@ -36,6 +39,9 @@ None.
 - Once memory is half full, a reply of over 2,000 bytes isn't kept. The retry of such a `PUT` or `PATCH` gets 409 `reply_not_kept`, and the client has to read the record to see whether it was saved.
 - A client is shown only the debts of constraints that warn or refuse it. Auditors see record ids, but never a record's fields.
 - While a new constraint's debts are being counted in a register of over 200 records, its `debts` is null and its list gets 409. Both stay that way once it's retired.
+- "Last" goes by the order in which writes were saved, and not by the clock.
+- A debt may be assigned to the client that already owes it, which replaces its `assigned`. An assignment that has ended isn't kept anywhere.
+- A client's list of debts gives staff 409 for a retired or uncounted constraint before it gives 404 for an unknown client. An assignment with a malformed body gets 400 before any of those.
 - A retired constraint keeps its name, its clients' last stages and its history. Who retired it and why is shown on the constraint, and isn't a change of stage.
 - A field that the type doesn't have, or a value of the wrong kind, gets 400 with no probation. So fields can be added, but never changed or removed.
 - The last write to a record wins. `If-Match` and `If-None-Match` are ignored.
