@@ -54,6 +54,17 @@ spec fn Check.field_names(self) -> [Text] {
   }
 }
 
+pub fn Check.reads(self, field: Str) -> Bool {
+  claim result == any name in @field_names() { name == field }
+
+  match self {
+    :required(on) | :date(on) | :personal_code(on) => field == on.field
+    :length(on) | :range(on) => field == on.field
+    :one_of(on) => field == on.field
+    :date_order(on) => field == on.earlier or field == on.later
+  }
+}
+
 // Whether a record gives this check something to judge. For `required`, a missing field does.
 pub fn Check.has_input(self, record: Fields) -> Bool {
   claim result == (self is :required(_) or every name in @field_names() { record.has(name) })

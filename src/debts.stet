@@ -231,6 +231,7 @@ fn State.clear_debts(edit self, record_type: Str, name: Str, batch: Batch) -> Te
 }
 
 pub fn State.remove_record(edit self, record_type: Str, id: Str, now: Moment) {
+  @authorship.remove((record_type, id))
   @save_record(record_type, id, none, now)
 }
 

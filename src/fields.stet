@@ -62,3 +62,9 @@ pub fn edited(take fields: Fields, edits: Edits) -> Fields {
 
   fields
 }
+
+// The names of the fields that have been set, altered or removed.
+pub fn changed(before: Fields, after: Fields) -> List<Text> {
+  after.keys().filter(name => before.get(name) != after.get(name))
+    + before.keys().filter(name => not after.has(name))
+}

@@ -12,8 +12,17 @@ pub State is saved_state.Stored {
 
   fn rules(before: State, after: State, edit tx: Tx) {
     // A new table won't compile until it's listed here.
-    State { record_types, clients, records, constraints, debts: _, sweeps, standings, history } =
-      after
+    State {
+      record_types,
+      clients,
+      records,
+      authorship: _,
+      constraints,
+      debts: _,
+      sweeps,
+      standings,
+      history,
+    } = after
 
     defines_nothing = record_types.all_changes(before.record_types, (_, _, _) => false)
       and clients.all_changes(before.clients, (_, _, _) => false)

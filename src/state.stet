@@ -7,6 +7,7 @@ import runtime
 import server/saved_state { Tx }
 import server/store { InMemory }
 import ./access
+import ./authors { Authors }
 import ./checks { Check }
 import ./fields { Fields, Layout }
 import ./probation { Decision, Failure, Move, Note, Policy, Reason, Refusal, Stage, Standing }
@@ -47,8 +48,9 @@ pub type State {
   pub record_types: store.Table<Text, RecordType> = store.Table(),
   pub clients: store.Table<Text, Client, InMemory, ClientIndexes> = store.Table(),
 
-  // By record type and id.
+  // By record type and id. Authors have their own table, so that older records take no more memory.
   pub readonly records: store.Table<(Text, Text), Record> = store.Table(),
+  pub readonly authorship: store.Table<(Text, Text), Authors> = store.Table(),
 
   // By record type and constraint.
   pub readonly constraints: store.Table<(Text, Text), Constraint> = store.Table(),

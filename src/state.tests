@@ -347,6 +347,15 @@ test "a retired constraint's standings don't change" {
   expect broken_in(before, "kadri", state => state.ease_tax("kadri"), access.steward_role) != ""
 }
 
+test "a record's authors follow its saved writes, and are deleted with it" {
+  var state = sample()
+  expect not state.write_record("tax", "person", "new", aged(5), now()).is_accepted()
+  expect state.authors_of("person", "new").last_for(adult().check) == "police"
+  expect state.authors_of("person", "old").last_for(adult().check) is none
+  state.remove_record("person", "new", now())
+  expect state.authorship.size() == 0
+}
+
 type Slot = Int where 0 <= it <= 7
 type SweepStep = save(Slot, Bool) | remove(Slot) | sweep
 

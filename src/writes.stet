@@ -100,10 +100,22 @@ pub fn State.write_record(
   judged = verdict.judge(@applied_to(client, record_type), write)
   @count_write(client, record_type, write, judged.is_accepted(), Failure { record: id, at: now })
   if judged.is_accepted() {
+    @save_authors(client, record_type, id, write)
     @save_record(record_type, id, Record { fields: proposed }, now)
   }
 
   judged
+}
+
+fn State.authors_of(self, record_type: Str, id: Str) -> Authors {
+  @authorship.get((record_type, id)) else Authors {}
+}
+
+fn State.save_authors(edit self, client: Str, record_type: Str, id: Str, write: Write) {
+  @authorship.put((record_type, id), match write.stored {
+    some(stored) => @authors_of(record_type, id).after_edit(client, stored, write.proposed)
+    none => Authors { creator: client }
+  })
 }
 
 spec fn State.blocks(
