@@ -1,7 +1,8 @@
 // Keeps one debt for each stored violation. Records and constraints are only saved through here.
 part of state
 
-pub data Debt { found_at: Moment }
+// `owed_by` is none if the write that decides it came before authors were kept.
+pub data Debt { found_at: Moment, owed_by: Text? = none }
 
 // A register can be too large to go through in one change, which every writer would wait for. So a
 // new constraint's debts are found a batch at a time, and this row says where to go on from. A
@@ -163,7 +164,7 @@ fn State.find_debts(
     invariant identical(self, State { ..old self, debts: @debts }) and @has_only_settled(old self)
     invariant every at in 0..done { @is_settled(record_type, name, keys[at].1) }
 
-    @settle_debt(record_type, name, check, key.1, now)
+    @settle_debt(record_type, name, check, key.1, now, is_rewritten: false)
   }
 
   (_, next_id) = try end
@@ -235,13 +236,14 @@ pub fn State.remove_record(edit self, record_type: Str, id: Str, now: Moment) {
   @save_record(record_type, id, none, now)
 }
 
-// Saves a record, or removes it if it's none.
+// Saves a record, or removes it if it's none. Its authors have to be saved first.
 fn State.save_record(edit self, record_type: Str, id: Str, record: Record?, now: Moment) {
   claim if (old self).has_exact_debts() { @has_exact_debts() }
   claim identical(self, State { ..old self, records: @records, debts: @debts })
   claim identical(@records.row((record_type, id)), record)
     and @records.differs_only_at(old @records, (record_type, id))
 
+  was = @records.get((record_type, id))
   match record {
     some(saved) => @records.put((record_type, id), saved)
     none => @records.remove((record_type, id))
@@ -253,14 +255,32 @@ fn State.save_record(edit self, record_type: Str, id: Str, record: Record?, now:
     invariant identical(self, State { ..unsettled, debts: @debts }) and @has_only_settled(unsettled)
     invariant every other, _ in in_force { _rest.has(other) or @is_settled(record_type, other, id) }
 
-    @settle_debt(record_type, name, constraint.check, id, now)
+    is_rewritten = was is some(stored)
+      and record is some(saved)
+      and constraint.check.is_affected(stored.fields, saved.fields)
+    @settle_debt(record_type, name, constraint.check, id, now, is_rewritten)
   }
 }
 
-// Adds or removes one debt, to agree with the stored record. A debt that remains keeps its date.
-fn State.settle_debt(edit self, record_type: Str, name: Str, check: Check, id: Str, now: Moment) {
+// Adds or removes one debt, to agree with the stored record. A debt that remains keeps its date,
+// and only changes hands if a field that its check reads has just been rewritten.
+fn State.settle_debt(
+  edit self,
+  record_type: Str,
+  name: Str,
+  check: Check,
+  id: Str,
+  now: Moment,
+  is_rewritten: Bool,
+) {
   is_owed = @records.get((record_type, id)) is some(record) and check.is_violated_by(record.fields)
-  is_listed = @debts.has((record_type, name, id))
-  if is_owed and not is_listed { @debts.put((record_type, name, id), Debt { found_at: now }) }
-  if is_listed and not is_owed { @debts.remove((record_type, name, id)) }
+  listed = @debts.get((record_type, name, id))
+  if is_owed and (listed is none or is_rewritten) {
+    @debts.put((record_type, name, id), Debt {
+      found_at: listed?.found_at else now,
+      owed_by: @authors_of(record_type, id).last_for(check),
+    })
+  }
+
+  if listed is not none and not is_owed { @debts.remove((record_type, name, id)) }
 }

@@ -187,12 +187,16 @@ data Track {
 
 fn Track.clean_run(self) -> Int { @failed.reversed().find(true) else @failed.size }
 
+// Something that happened to a record, and decided who owes its debts for these constraints.
+data Event { register: Register, id: Id, rules: List<Rule>, debtor: Who }
+
 data Model {
   people: Map<(Register, Id), Person> = Map(),
   rules: Set<(Register, Rule)> = Set(),
   tracks: Map<(Register, Who, Rule), Track> = Map(),
   retired: Set<(Register, Rule)> = Set(),
   history: List<Text> = [],
+  events: List<Event> = [],
 }
 
 fn Model.in_force(self, register: Register) -> List<Rule> {
@@ -274,6 +278,8 @@ fn Model.write(edit self, register: Register, who: Who, id: Id, person: Person, 
     expect reply.status() == if was is none { 201 } else { 200 }
     expect listed(reply, "debts") == names(@known(register, who).filter(it => breaks(it, person)))
     @people[(register, id)] = person
+    rules = Rule.all.filter(rule => touches(rule, was, person))
+    @events.push(Event { register, id, rules, debtor: who })
   } else {
     expect reply.status() == 422 and listed(reply, "refusals") == names(refusing)
   }
@@ -355,15 +361,29 @@ fn Model.stored(self, register: Register) -> List<(Id, Person)> {
   Id.all.filter_map(id => some((id, try @people.get((register, id)))))
 }
 
+// The deciding event for each record that violates a constraint.
+fn Model.debts(self, register: Register, rule: Rule) -> List<Event> {
+  @stored(register).filter(it => breaks(rule, it.1)).map(((id, _)) => {
+    @events.last_where(it => it.register == register and it.id == id and it.rules.has(rule))
+      else panic("creating a record touches every constraint")
+  })
+}
+
+fn debts_in(reply: Reply) -> List<Text> {
+  items(reply, "items", debt => "{debt.at("record").text()} {debt.at("owed_by").text()}")
+}
+
+fn described(debts: [Event]) -> List<Text> { debts.map(it => "{it.id.name} {it.debtor.name}") }
+
 fn Model.compare_debts(self, register: Register, rule: Rule) {
   path = "{register.path()}/constraints/{rule.name}"
   (count, debts) = (auditor().get(path).json_at("debts"), auditor().get("{path}/debts"))
   if @retired.has((register, rule)) {
     expect count == "null" and debts.status() == 409
   } else {
-    owed = @stored(register).filter(it => breaks(rule, it.1)).map(it => "{it.0.name}")
+    owed = @debts(register, rule)
     expect count == "{owed.size}"
-    expect items(debts, "items", debt => debt.at("record").text()) == owed
+    expect debts_in(debts) == described(owed)
   }
 }
 

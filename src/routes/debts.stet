@@ -22,7 +22,8 @@ fn continue_sweep(edit state: State, edit tx: Tx, key: (Text, Text)) {
   state.sweep(key.0, key.1, tx.now)
 }
 
-data DebtView is Json { record: Text, found_at: Moment }
+data DebtView { record: Text, found_at: Moment, owed_by: Text? }
+DebtView is Json { writes_null = true }
 
 fn list(
   _: Staff,
@@ -39,7 +40,7 @@ fn list(
 
     rows = state.debts.all().under((record_type, constraint))
     paging.listing(rows.page(wanted.from, wanted.limit, ((_, _, record), debt) => {
-      DebtView { record, found_at: debt.found_at }
+      DebtView { record, found_at: debt.found_at, owed_by: debt.owed_by }
     }))
   })
 }

@@ -1,7 +1,9 @@
+import json
 import tasks
-import server/scenarios { becomes_true, kill, start, wait }
+import server/scenarios { Reply, TestClient, becomes_true, kill, start, wait }
 import ../scenes {
-  adult, auditor, constrain, debts_of, patch_person, put_person, set_up_register, with_server,
+  adult, auditor, constrain, debts_of, enroll, patch_person, put_person, set_up_register, steward,
+  with_server,
 }
 
 with scenarios
@@ -63,5 +65,91 @@ test "sweeps of several batches all finish, even if the server is killed as they
     }
 
     expect becomes_true(5s, () => debts_of("adult") == "601" and debts_of("grown") == "601")
+  })
+}
+
+const good_code = `{"code":"37605030299"}`
+const valid_code = "/types/person/constraints/valid-code"
+
+data Agencies { tax: TestClient, police: TestClient, court: TestClient }
+
+// Adds "valid-code" to a register that three agencies have written to. Court has since lost it.
+fn set_up_debts() -> Agencies {
+  person = `{"name":"person","fields":{"name":"text","code":"text","born":"text","died":"text"}}`
+  expect steward().post("/types", person).status() == 201
+  (tax, police, court) = (enroll("tax"), enroll("police"), enroll("court"))
+  for id in ["a", "b"] { _ = put_person(tax, id, `{"code":"123"}`) }
+  _ = put_person(tax, "c", good_code)
+  _ = patch_person(police, "a", `{"name":"Mari"}`)
+  _ = put_person(police, "b", `{"name":"Jaan","code":"123"}`)
+  _ = patch_person(police, "c", `{"code":"456"}`)
+  _ = put_person(court, "d", `{"code":"789"}`)
+  expect steward().put("/clients/court/types", `{"types":[]}`).status() == 200
+
+  policy = `{"writes_to_warn":1,"writes_to_enforce":2}`
+  expect constrain("valid-code", `{"kind":"personal_code","field":"code"}`, policy).status() == 201
+  Agencies { tax, police, court }
+}
+
+// These fields of each item in a list, as in "a tax, b null".
+fn columns(reply: Reply, names: [Str]) -> Text {
+  json.parse(reply.body)
+    .at("items")
+    .list(f: item => names.map(name => item.at(name).json().replace(`"`, "")).join(" "))
+    .join(", ")
+}
+
+fn debtors(constraint: Str) -> Text {
+  columns(auditor().get("/types/person/constraints/{constraint}/debts"), ["record", "owed_by"])
+}
+
+test "a debt is owed by whoever last saved a change to what the check reads" {
+  with_server(() => {
+    Agencies { tax, police, .. } = set_up_debts()
+    expect debtors("valid-code") == "a tax, b tax, c police, d court"
+    dates = columns(auditor().get("{valid_code}/debts"), ["found_at"])
+
+    wait(1h)
+    expect patch_person(police, "b", `{"code":"999"}`).status() == 200
+    for id in ["e", "f", "g"] { _ = put_person(tax, id, good_code) }
+    expect patch_person(tax, "c", `{"code":"000"}`).status() == 422
+    expect steward().delete("/clients/court/key").status() == 200
+    expect debtors("valid-code") == "a tax, b police, c police, d court"
+    expect columns(auditor().get("{valid_code}/debts"), ["found_at"]) == dates
+  })
+}
+
+test "either of a check's fields decides who owes, and so does a removal or a creation" {
+  with_server(() => {
+    Agencies { tax, police, .. } = set_up_debts()
+    _ = put_person(tax, "e", good_code)
+    _ = put_person(tax, "h", `{"born":"2000-01-01","died":"2020-01-01"}`)
+    _ = put_person(police, "i", `{"born":"2000-01-01","died":"2020-01-01"}`)
+    _ = patch_person(police, "h", `{"died":"1990-01-01"}`)
+    _ = patch_person(tax, "i", `{"born":"2030-01-01"}`)
+    _ = patch_person(police, "e", `{"code":null}`)
+    kill()
+    start([])
+
+    _ = constrain("dates", `{"kind":"date_order","earlier":"born","later":"died"}`)
+    _ = constrain("has-code", `{"kind":"required","field":"code"}`)
+    expect debtors("dates") == "h police, i tax"
+    expect debtors("has-code") == "e police, h tax, i police"
+  })
+}
+
+test "a record that's created again starts afresh, and its creator owes a field that's added later" {
+  with_server(() => {
+    (tax, police) = (set_up_register(), enroll("police"))
+    _ = put_person(police, "a", good_code)
+    _ = patch_person(police, "a", `{"code":null}`)
+    _ = police.delete("/types/person/records/a")
+    _ = put_person(tax, "a", `{}`)
+    _ = steward().post("/types/person/fields", `{"name":"town","kind":"text"}`)
+    expect patch_person(police, "a", `{"name":"Mari","code":null,"town":null}`).status() == 200
+
+    _ = constrain("has-code", `{"kind":"required","field":"code"}`)
+    _ = constrain("has-town", `{"kind":"required","field":"town"}`)
+    expect debtors("has-code") == "a tax" and debtors("has-town") == "a tax"
   })
 }
