@@ -4,6 +4,19 @@ part of state
 // `owed_by` is none if the write that decides it came before authors were kept.
 pub data Debt { found_at: Moment, owed_by: Text? = none }
 
+// A record type, a constraint and a record id.
+pub type DebtKey = (Text, Text, Text)
+
+// By record type, constraint and client. Unowned debts are left out, so that older data takes no
+// more memory than it did.
+pub data DebtIndexes { debtor: store.Index<(Text, Text, Text)> }
+
+pub DebtIndexes is store.Indexes<DebtKey, Debt> {
+  fn add_keys(edit self, key: DebtKey, debt: Debt) {
+    if debt.owed_by is some(client) { @debtor.add((key.0, key.1, client)) }
+  }
+}
+
 // A register can be too large to go through in one change, which every writer would wait for. So a
 // new constraint's debts are found a batch at a time, and this row says where to go on from. A
 // retired constraint's debts are cleared in the same way.
@@ -60,6 +73,18 @@ pub fn State.debt_count(self, record_type: Str, name: Str) -> Int? {
   constraint = try @constraints.get((record_type, name))
   if constraint.retired is not none or @sweeps.has((record_type, name)) { return none }
   @debts.count_under((record_type, name))
+}
+
+// Returns none whenever `debt_count` does.
+pub fn State.owed_count(self, record_type: Str, name: Str, client: Str) -> Int? {
+  _ = try @debt_count(record_type, name)
+  @debts.count_by(it => it.debtor, (record_type, name, client))
+}
+
+// Returns none whenever `debt_count` does.
+pub fn State.unowned_count(self, record_type: Str, name: Str) -> Int? {
+  total = try @debt_count(record_type, name)
+  total - @debts.all_by(it => it.debtor).under((record_type, name)).count()
 }
 
 // The first batch is swept at once, so a small register's count is there from the start.

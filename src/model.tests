@@ -387,6 +387,22 @@ fn Model.compare_debts(self, register: Register, rule: Rule) {
   }
 }
 
+fn Model.compare_debtors(self, register: Register, rule: Rule) {
+  path = "{register.path()}/constraints/{rule.name}"
+  is_retired = @retired.has((register, rule))
+  expect auditor().get(path).json_at("unowned_debts") == if is_retired { "null" } else { "0" }
+  for who in Who.all {
+    count = auditor().get("{path}/clients/{who.name}").json_at("debts")
+    debts = auditor().get("{path}/clients/{who.name}/debts")
+    if is_retired {
+      expect count == "null" and debts.status() == 409
+    } else {
+      owed = @debts(register, rule).filter(it => it.debtor == who)
+      expect count == "{owed.size}" and debts_in(debts) == described(owed)
+    }
+  }
+}
+
 fn Model.compare_standings(self, register: Register, rule: Rule) {
   standings = auditor().get("{register.path()}/constraints/{rule.name}/clients")
   for at, who in Who.all {
@@ -422,6 +438,7 @@ fn Model.compare_reads(self, register: Register, who: Who, client: TestClient) {
 fn Model.compare(self, clients: [TestClient], register: Register) {
   for rule in Rule.all.filter(it => @rules.has((register, it))) {
     @compare_debts(register, rule)
+    @compare_debtors(register, rule)
     @compare_standings(register, rule)
   }
 

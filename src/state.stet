@@ -56,8 +56,7 @@ pub type State {
   pub readonly constraints: store.Table<(Text, Text), Constraint> = store.Table(),
   pub readonly sweeps: store.Table<(Text, Text), Sweep, InMemory, SweepIndexes> = store.Table(),
 
-  // By record type, constraint and record id.
-  pub readonly debts: store.Table<(Text, Text, Text), Debt> = store.Table(),
+  pub readonly debts: store.Table<DebtKey, Debt, InMemory, DebtIndexes> = store.Table(),
 
   // By record type, constraint and client.
   pub readonly standings: store.Table<(Text, Text, Text), Standing> = store.Table(),

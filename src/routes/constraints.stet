@@ -28,6 +28,7 @@ data ConstraintView {
   added_at: Moment,
   retired: Retirement?,
   debts: Int?,
+  unowned_debts: Int?,
 }
 
 ConstraintView is Json { writes_null = true }
@@ -43,6 +44,7 @@ fn view_of(state: State, record_type: Str, name: Str) -> ConstraintView {
     added_at,
     retired,
     debts: state.debt_count(record_type, name),
+    unowned_debts: state.unowned_count(record_type, name),
   }
 }
 

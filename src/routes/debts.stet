@@ -7,12 +7,13 @@ import server/saved_state { Tx }
 import server/verbs { Verbs }
 import ../access { Staff }
 import ../fields { Name }
-import ../state { database, State }
+import ../state { database, Debt, State }
 import ./constraints
 import ./paging { Listing, Wanted }
 
 pub fn add_routes(edit router: http.Router<Text>) {
   router.read("GET /types/:record_type/constraints/:constraint/debts", list)
+  router.read("GET /types/:record_type/constraints/:constraint/clients/:client/debts", list_owed)
   router.background(
     () => jobs.when_due(database, state => state.sweeps.times(it => it.due), continue_sweep)
   )
@@ -25,6 +26,18 @@ fn continue_sweep(edit state: State, edit tx: Tx, key: (Text, Text)) {
 data DebtView { record: Text, found_at: Moment, owed_by: Text? }
 DebtView is Json { writes_null = true }
 
+fn view_of(record: Str, debt: Debt) -> DebtView {
+  DebtView { record, found_at: debt.found_at, owed_by: debt.owed_by }
+}
+
+// Fails unless the constraint is in force, and its debts have been counted.
+fn expect_counted(state: State, record_type: Str, name: Str) {
+  constraints.expect_in_force(state, record_type, name)
+  if state.debt_count(record_type, name) is none {
+    fail error.conflict("The debts are still being counted.", code: "counting")
+  }
+}
+
 fn list(
   _: Staff,
   request: Request,
@@ -33,14 +46,24 @@ fn list(
   wanted: Wanted,
 ) -> Listing<DebtView> {
   database.read(request, state => {
-    constraints.expect_in_force(state, record_type, constraint)
-    if state.debt_count(record_type, constraint) is none {
-      fail error.conflict("The debts are still being counted.", code: "counting")
-    }
-
+    expect_counted(state, record_type, constraint)
     rows = state.debts.all().under((record_type, constraint))
-    paging.listing(rows.page(wanted.from, wanted.limit, ((_, _, record), debt) => {
-      DebtView { record, found_at: debt.found_at, owed_by: debt.owed_by }
-    }))
+    paging.listing(rows.page(wanted.from, wanted.limit, (key, debt) => view_of(key.2, debt)))
+  })
+}
+
+fn list_owed(
+  _: Staff,
+  request: Request,
+  record_type: Name,
+  constraint: Name,
+  client: Name,
+  wanted: Wanted,
+) -> Listing<DebtView> {
+  database.read(request, state => {
+    expect_counted(state, record_type, constraint)
+    if not state.clients.has(client) { fail error.not_found() }
+    rows = state.debts.all_with_key(it => it.debtor, (record_type, constraint, client))
+    paging.listing(rows.page(wanted.from, wanted.limit, (key, debt) => view_of(key.2, debt)))
   })
 }

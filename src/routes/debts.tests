@@ -153,3 +153,23 @@ test "a record that's created again starts afresh, and its creator owes a field 
     expect debtors("has-code") == "a tax" and debtors("has-town") == "a tax"
   })
 }
+
+test "staff see each client's debts, and a client that has left is listed for as long as it owes" {
+  with_server(() => {
+    police = set_up_debts().police
+    expect debts_of("valid-code") == "4" and auditor().get(valid_code).int_at("unowned_debts") == 0
+    clients = "{valid_code}/clients"
+    expect columns(auditor().get(clients), ["client", "debts"]) == "court 1, police 1, tax 2"
+
+    _ = patch_person(police, "d", `{"code":"999"}`)
+    expect columns(auditor().get(clients), ["client", "debts"]) == "police 2, tax 2"
+    first = auditor().get("{clients}/police/debts?limit=1")
+    expect first.json_at("items.0") == auditor().get("{valid_code}/debts").json_at("items.2")
+    second = auditor().get("{clients}/police/debts?limit=1&from={first.text_at("next")}")
+    expect columns(second, ["record"]) == "d" and second.json_at("next") == "null"
+
+    expect police.get("{clients}/police/debts").status() == 403
+    expect auditor().get("{clients}/nobody/debts").status() == 404
+    expect auditor().get("/types/person/constraints/nothing/clients/tax/debts").status() == 404
+  })
+}

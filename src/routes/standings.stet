@@ -31,6 +31,7 @@ data StandingView {
   failures: Int,
   refusals: Int,
   last_failure: Failure?,
+  debts: Int?,
 }
 
 StandingView is Json { writes_null = true }
@@ -48,10 +49,12 @@ fn view_of(state: State, record_type: Str, name: Str, client: Str) -> StandingVi
     failures: standing.failures,
     refusals: standing.refusals,
     last_failure: standing.last_failure,
+    debts: state.owed_count(record_type, name, client),
   }
 }
 
-// This has the clients that may write the type, even those that never have, and any that once did.
+// This has the clients that may write the type, even those that never have, and any that has
+// made a checked write or owes a counted debt.
 fn list(
   _: Staff,
   request: Request,
@@ -64,6 +67,7 @@ fn list(
     paging.listing(state.clients.all().page(wanted.from, wanted.limit, (client, _) => {
       is_concerned = state.is_granted(client, record_type)
         or state.standings.has((record_type, constraint, client))
+        or (state.owed_count(record_type, constraint, client) is some(debts) and debts > 0)
       if is_concerned { some(view_of(state, record_type, constraint, client)) } else { none }
     }))
   })
