@@ -10,11 +10,21 @@ fn registers_of_adults() -> State {
   state
 }
 
-// How many debts a reading of `seen` leaves room for in `state`.
+fn bytes_allowed_for(seen: State, state: State, record_type: Str) -> Int {
+  id_bytes = seen.id_bytes(record_type)
+  MemoryReading {
+    seen: Frozen.of(copy seen),
+    record_type,
+    id_bytes,
+    in_use: 0,
+    limit: 0,
+  }.unmeasured_debt_bytes(state)
+}
+
+// How many debts a reading of `seen` leaves room for in `state`, if it measured none of their ids.
 fn debts_allowed_for(seen: State, state: State) -> Int {
-  largest_debt = "large".size + "a".size + 128 + debt_overhead
-  MemoryReading { seen: Frozen.of(copy seen), in_use: 0, limit: 0 }.unmeasured_debt_bytes(state)
-    / largest_debt
+  largest_debt = 3 * ("large".size + "a".size) + 2 * 128 + debt_overhead
+  bytes_allowed_for(seen, state, "another") / largest_debt
 }
 
 test "a new constraint needs room for every record of its register, even if none violates it" {
@@ -43,4 +53,17 @@ test "a retired constraint needs none" {
   var state = copy counting
   state.retire_constraint("large", "a", Retirement { by: "kadri", at: now(), note: "no" })
   expect debts_allowed_for(counting, state) == 0
+}
+
+test "a debt needs room for its id and its debtor's name twice, even if they follow the reading" {
+  var state = registers_of_adults()
+  state.add_constraint("small", "a", adult())
+  all_but_id = 3 * ("small".size + "a".size) + debt_overhead
+  ten_debts = 10 * (all_but_id + 2 * 1)
+  expect bytes_allowed_for(registers_of_adults(), state, "small") == ten_debts
+
+  state.save_record("small", "x".repeat(128), Record { fields: aged(30) }, now())
+  state.clients.put("c".repeat(64), Client { record_types: [], key_hash: none })
+  expect bytes_allowed_for(registers_of_adults(), state, "small")
+    == ten_debts + (all_but_id + 2 * 128) + 11 * 2 * 64
 }

@@ -4,6 +4,7 @@ part counting_rules, debts, invariants, room, stage_rules, writes
 import error
 import json { Json }
 import runtime
+import server/http { Request }
 import server/saved_state { Tx }
 import server/store { InMemory }
 import ./access
