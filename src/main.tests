@@ -105,7 +105,7 @@ fn set_up_customer(name: Str) -> Customer {
     people: [agency],
     staff: [steward(), auditor()],
     staff_only: [
-      "/* except /healthz /types/:record_type/records/* /types/:record_type/my-constraints",
+      "/* except /healthz /types/:record_type/records/* /types/:record_type/my-constraints/*",
     ],
   }
 }

@@ -435,6 +435,27 @@ fn Model.compare_reads(self, register: Register, who: Who, client: TestClient) {
   }
 }
 
+fn Model.compare_own_debts(self, register: Register, who: Who, client: TestClient) {
+  path = "{register.path()}/my-constraints"
+  own = client.get(path)
+  for rule in Rule.all.filter(it => @rules.has((register, it))) {
+    debts = client.get("{path}/{rule.name}/debts")
+    at = @known(register, who).find(rule) else {
+      expect debts.status() == 404
+      continue
+    }
+
+    owed = @debts(register, rule).filter(it => it.debtor == who).map(it => "{it.id.name}")
+    expect items(debts, "items", debt => debt.at("record").text()) == owed
+    expect own.int_at("items.{at}.debts") == owed.size
+
+    track = @track(register, who, rule)
+    expect own.int_at("items.{at}.clean_run") == track.clean_run()
+    expect own.json_at("items.{at}.run_needed")
+      == if track.level == :warn { "{register.to_enforce}" } else { "null" }
+  }
+}
+
 fn Model.compare(self, clients: [TestClient], register: Register) {
   for rule in Rule.all.filter(it => @rules.has((register, it))) {
     @compare_debts(register, rule)
@@ -442,7 +463,10 @@ fn Model.compare(self, clients: [TestClient], register: Register) {
     @compare_standings(register, rule)
   }
 
-  for at, who in Who.all { @compare_reads(register, who, clients[at]) }
+  for at, who in Who.all {
+    @compare_reads(register, who, clients[at])
+    @compare_own_debts(register, who, clients[at])
+  }
 }
 
 fn whole_history() -> List<Text> {

@@ -27,6 +27,8 @@ type Call =
   | get(Slot)
   | list
   | own_constraints
+  | own_debts
+  | observed_debts
   | snoop
 
 fn send(client: TestClient, call: Call) -> Reply {
@@ -39,11 +41,22 @@ fn send(client: TestClient, call: Call) -> Reply {
     :get(slot) => client.get("/types/person/records/{slot}")
     :list => client.get("/types/person/records?limit=2")
     :own_constraints => client.get("/types/person/my-constraints?limit=1")
+    :own_debts => client.get("/types/person/my-constraints/adult/debts?limit=1")
+    :observed_debts => client.get("/types/person/my-constraints/code/debts")
     :snoop => client.get("/types/person/constraints/code")
   }
 }
 
-fn whole(reply: Reply) -> Text { "{reply.status()}\n{reply.header_text}\n{reply.body}" }
+// Requests take a few random milliseconds, even in two runs of the same scene. So a debt's
+// `found_at` is compared to the second, as the `date` header is.
+fn with_whole_seconds(body: Str) -> Text {
+  parts = body.split_text(`Z"`).list()
+  parts[..parts.size - 1].map(part => part.cut_last('.').0 + `Z"`).join("") + parts[parts.size - 1]
+}
+
+fn whole(reply: Reply) -> Text {
+  "{reply.status()}\n{reply.header_text}\n{with_whole_seconds(reply.body)}"
+}
 
 // The run with the constraint has more requests, which take time. So both runs take each turn at
 // the same second, or their `date` headers would drift apart.
@@ -51,9 +64,10 @@ fn wait_for_turn(began: Moment, turn: Int) { wait(began + 10s + 1s * turn - Cloc
 
 const code_check = `{"kind":"personal_code","field":"code"}`
 
-// Returns tax, on which "adult" is enforced. Record 0 has a bad code.
+// Returns tax, on which "adult" is enforced, and which owes it two debts. Record 0 has a bad code.
 fn set_up() -> TestClient {
   tax = set_up_register()
+  for id in ["x", "y"] { _ = put_person(tax, id, `{"age":5}`) }
   _ = constrain("adult", adult)
   write_adults(tax, 5)
   _ = put_person(tax, "0", `{"code":"old"}`)
@@ -142,6 +156,8 @@ test "so does one that was stepped back to observe, while another is refused" (t
     :get(0),
     :list,
     :own_constraints,
+    :own_debts,
+    :observed_debts,
     :snoop,
     :patch(0, :adult),
     :patch(0, :bad_code),

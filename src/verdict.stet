@@ -1,11 +1,10 @@
 // What a write's client is told, and what the write says about that client.
-import json { Json }
 import ./checks { Check }
 import ./fields { Fields }
 import ./probation { Failure, Outcome, Stage }
 
 // A constraint as it applies to one client.
-pub data Applied is Json { constraint: Text, stage: Stage, check: Check }
+pub data Applied { constraint: Text, stage: Stage, check: Check }
 
 // A record before a write, unless it's new, and as the write would leave it.
 pub data Write { stored: Fields?, proposed: Fields }

@@ -1,3 +1,5 @@
+import json
+
 fn adult() -> Check {
   json.decode<Check>(`{"kind":"range","field":"age","min":18}`)
 }

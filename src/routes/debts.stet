@@ -1,19 +1,21 @@
 // Lists a constraint's debts, and runs the sweeps that find them.
 import error
 import json { Json }
-import server/http { Request }
+import server/http { Request, SignedIn }
 import server/jobs
 import server/saved_state { Tx }
 import server/verbs { Verbs }
 import ../access { Staff }
 import ../fields { Name }
 import ../state { database, Debt, State }
+import ../verdict
 import ./constraints
 import ./paging { Listing, Wanted }
 
 pub fn add_routes(edit router: http.Router<Text>) {
   router.read("GET /types/:record_type/constraints/:constraint/debts", list)
   router.read("GET /types/:record_type/constraints/:constraint/clients/:client/debts", list_owed)
+  router.read("GET /types/:record_type/my-constraints/:constraint/debts", list_own)
   router.background(
     () => jobs.when_due(database, state => state.sweeps.times(it => it.due), continue_sweep)
   )
@@ -66,4 +68,34 @@ fn list_owed(
     rows = state.debts.all_with_key(it => it.debtor, (record_type, constraint, client))
     paging.listing(rows.page(wanted.from, wanted.limit, (key, debt) => view_of(key.2, debt)))
   })
+}
+
+pub data OwnDebt is Json { record: Text, found_at: Moment }
+
+fn list_own(
+  caller: SignedIn<Text>,
+  request: Request,
+  record_type: Name,
+  constraint: Name,
+  wanted: Wanted,
+) -> Listing<OwnDebt> {
+  database.read(request, state => own_debts(state, caller.id, record_type, constraint, wanted))
+}
+
+pub fn own_debts(
+  state: State,
+  client: Str,
+  record_type: Str,
+  name: Str,
+  wanted: Wanted,
+) -> Listing<OwnDebt> {
+  access.permit_writing(state, client, record_type)
+  known = verdict.disclosed(state.applied_to(client, record_type))
+  if not known.any(it => it.constraint == name) { fail error.not_found() }
+  expect_counted(state, record_type, name)
+
+  rows = state.debts.all_with_key(it => it.debtor, (record_type, name, client))
+  paging.listing(rows.page(wanted.from, wanted.limit, (key, debt) => {
+    OwnDebt { record: key.2, found_at: debt.found_at }
+  }))
 }

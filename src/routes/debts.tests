@@ -173,3 +173,53 @@ test "staff see each client's debts, and a client that has left is listed for as
     expect auditor().get("/types/person/constraints/nothing/clients/tax/debts").status() == 404
   })
 }
+
+const own_list = "/types/person/my-constraints/valid-code/debts"
+
+test "an agency gets its own debts a page at a time, once the constraint warns it" {
+  with_server(() => {
+    Agencies { tax, police, court } = set_up_debts()
+    unknown = tax.get("/types/person/my-constraints/nothing/debts")
+    expect tax.get(own_list).status() == 404 and tax.get(own_list).body == unknown.body
+
+    _ = put_person(tax, "e", good_code)
+    shown: List<Str> = ["constraint", "stage", "debts", "clean_run", "run_needed"]
+    expect columns(tax.get("/types/person/my-constraints"), shown) == "valid-code warn 2 0 2"
+    first = tax.get("{own_list}?limit=1")
+    found_at = auditor().get("{valid_code}/debts").text_at("items.0.found_at")
+    expect first.json_at("items.0")
+      == json.object().put("record", "a").put("found_at", found_at).finish()
+    second = tax.get("{own_list}?limit=1&from={first.text_at("next")}")
+    expect columns(second, ["record"]) == "b" and second.json_at("next") == "null"
+    for caller in [court, steward(), auditor()] { expect caller.get(own_list).status() == 403 }
+
+    _ = patch_person(police, "b", `{"code":"999"}`)
+    expect columns(auditor().get("{valid_code}/clients/police/debts"), ["record"]) == "b, c"
+    for id in ["f", "g"] { _ = put_person(tax, id, good_code) }
+    expect patch_person(tax, "c", `{"code":"000"}`).status() == 422
+    expect columns(tax.get(own_list), ["record"]) == "a"
+    expect columns(tax.get("/types/person/my-constraints"), shown) == "valid-code enforce 1 0 null"
+  })
+}
+
+test "while debts are being counted nobody has a count, and an observed client isn't told why" {
+  with_server(() => {
+    (tax, police, court) = (set_up_register(), enroll("police"), enroll("court"))
+    for number in 0..1_001 { _ = put_person(court, "{number}", `{"code":"123"}`) }
+    _ = steward().put("/clients/court/types", `{"types":[]}`)
+    added =
+      constrain("valid-code", `{"kind":"personal_code","field":"code"}`, `{"writes_to_warn":1}`)
+    expect added.json_at("debts") == "null" and added.json_at("unowned_debts") == "null"
+
+    _ = put_person(tax, "e", good_code)
+    clients = "{valid_code}/clients"
+    expect tax.get(own_list).text_at("error") == "counting" and police.get(own_list).status() == 404
+    expect tax.get("/types/person/my-constraints").json_at("items.0.debts") == "null"
+    expect auditor().get("{clients}/court/debts").text_at("error") == "counting"
+    expect columns(auditor().get(clients), ["client", "debts"]) == "police null, tax null"
+
+    wait(5s)
+    expect tax.get(own_list).json_at("items") == "[]"
+    expect columns(auditor().get(clients), ["client", "debts"]) == "court 1001, police 0, tax 0"
+  })
+}

@@ -5,6 +5,7 @@ import server/http { Request, Response, SignedIn }
 import server/store
 import server/verbs { Verbs }
 import ../access { Staff, Steward }
+import ../checks { Check }
 import ../fields { Name }
 import ../probation { Decision, Failure, Note, Stage }
 import ../state { database, State }
@@ -107,12 +108,37 @@ fn step_back(
   })
 }
 
+pub data OwnView {
+  constraint: Text,
+  stage: Stage,
+  check: Check,
+  debts: Int?,
+  clean_run: Int,
+  run_needed: Int?,
+}
+
+pub OwnView is Json { writes_null = true }
+
+fn own_view_of(state: State, record_type: Str, client: Str, applied: Applied) -> OwnView {
+  Applied { constraint, stage, check } = applied
+  policy = state.constraints.read((record_type, constraint), it => it.policy)
+    else panic("only a stored constraint applies to a client")
+  OwnView {
+    constraint,
+    stage,
+    check,
+    debts: state.owed_count(record_type, constraint, client),
+    clean_run: state.standing(record_type, constraint, client).clean_run,
+    run_needed: policy.run_needed(stage),
+  }
+}
+
 fn list_own(
   caller: SignedIn<Text>,
   request: Request,
   record_type: Name,
   wanted: Wanted,
-) -> Listing<Applied> {
+) -> Listing<OwnView> {
   database.read(request, state => own_constraints(state, caller, record_type, wanted))
 }
 
@@ -121,24 +147,25 @@ pub fn own_constraints(
   caller: SignedIn<Text>,
   record_type: Str,
   wanted: Wanted,
-) -> Listing<Applied> {
+) -> Listing<OwnView> {
   access.permit_writing(state, caller.id, record_type)
-  page_of(record_type, access.known_constraints(state, caller, record_type), wanted)
+  known = access.known_constraints(state, caller, record_type)
+  page_of(record_type, known.map(it => own_view_of(state, record_type, caller.id, it)), wanted)
 }
 
 // This pages a table of its own and not the stored one, so that neither a page's end nor its cursor
 // can depend on a constraint that's left out.
-fn page_of(record_type: Str, take known: List<Applied>, wanted: Wanted) -> Listing<Applied> {
-  own = table_of(record_type, known)
+fn page_of(record_type: Str, take views: List<OwnView>, wanted: Wanted) -> Listing<OwnView> {
+  own = table_of(record_type, views)
   rows = own.all().under(record_type)
-  paging.listing(rows.page<Applied>(wanted.from, wanted.limit, (_, applied) => applied))
+  paging.listing(rows.page<OwnView>(wanted.from, wanted.limit, (_, view) => view))
 }
 
-fn table_of(record_type: Str, take known: List<Applied>) -> store.Table<(Text, Text), Applied> {
-  var rows = store.Table<(Text, Text), Applied>()
-  for applied in take known {
-    key: (Text, Text) = (record_type, applied.constraint)
-    rows.put(key, applied)
+fn table_of(record_type: Str, take views: List<OwnView>) -> store.Table<(Text, Text), OwnView> {
+  var rows = store.Table<(Text, Text), OwnView>()
+  for view in take views {
+    key: (Text, Text) = (record_type, view.constraint)
+    rows.put(key, view)
   }
 
   rows

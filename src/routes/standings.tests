@@ -20,7 +20,9 @@ test "a constraint observes, warns and refuses, for one client at a time" {
     warned = put_person(tax, "b", `{"age":5}`)
     expect warned.status() == 201 and warned.json_at("warnings") == warning
     expect tax.get("/types/person/my-constraints").json_at("items")
-      == `[{"constraint":"adult","stage":"warn","check":` + adult + `}]`
+      == `[{"constraint":"adult","stage":"warn","check":`
+        + adult
+        + `,"debts":2,"clean_run":0,"run_needed":3}]`
 
     write_adults(tax, 3)
     refused = put_person(tax, "c", `{"age":5}`)
