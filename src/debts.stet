@@ -2,7 +2,9 @@
 part of state
 
 // `owed_by` is none if the write that decides it came before authors were kept.
-pub data Debt { found_at: Moment, owed_by: Text? = none }
+pub data Debt { found_at: Moment, owed_by: Text? = none, assigned: Assignment? = none }
+
+pub data Assignment is Json { by: Text, at: Moment, note: Note }
 
 // A record type, a constraint and a record id.
 pub type DebtKey = (Text, Text, Text)
@@ -256,6 +258,13 @@ fn State.clear_debts(edit self, record_type: Str, name: Str, batch: Batch) -> Te
   next_id
 }
 
+pub fn State.assign_debt(edit self, key: DebtKey, to: Str, assignment: Assignment) -> Debt {
+  listed = @debts.get(key) else panic("only a listed debt is assigned")
+  debt = Debt { ..listed, owed_by: to, assigned: assignment }
+  @debts.put(key, debt)
+  debt
+}
+
 pub fn State.remove_record(edit self, record_type: Str, id: Str, now: Moment) {
   @authorship.remove((record_type, id))
   @save_record(record_type, id, none, now)
@@ -304,6 +313,7 @@ fn State.settle_debt(
     @debts.put((record_type, name, id), Debt {
       found_at: listed?.found_at else now,
       owed_by: @authors_of(record_type, id).last_for(check),
+      assigned: none,
     })
   }
 

@@ -52,6 +52,29 @@ test "if a debt is mended while a stale copy of its record is being saved, it do
   })
 }
 
+test "whatever fails as two writes and an assignment race, just one client owes the debt" {
+  set_time_limit(5m)
+  with_server(() => {
+    (tax, police, _) = (set_up_register(), enroll("police"), enroll("court"))
+    _ = put_person(tax, "a", `{"age":5}`)
+    _ = constrain("adult", adult)
+    path = "/types/person/constraints/adult"
+    _ = simulate(() => tasks.map_index(3, at => match at {
+      0 => patch_person(tax, "a", `{"age":6}`)
+      1 => patch_person(police, "a", `{"age":7}`)
+      else => steward().post("{path}/debts/a/assign", `{"to":"court","note":"theirs"}`)
+    }))
+
+    (debts, record) = (auditor().get("{path}/debts"), tax.get("/types/person/records/a"))
+    writer = if record.int_at("fields.age") == 7 { "police" } else { "tax" }
+    debtor = if debts.json_at("items.0.assigned") == "null" { writer } else { "court" }
+    expect debts.text_at("items.0.owed_by") == debtor
+    for client in ["court", "police", "tax"] {
+      expect standing_of("adult", client).int_at("debts") == if client == debtor { 1 } else { 0 }
+    }
+  })
+}
+
 fn keyed_write(client: TestClient, id: Str, fields: Str) -> Reply {
   put_person(client.with_header("idempotency-key", id), id, fields)
 }
@@ -95,6 +118,8 @@ fn set_up_customer(name: Str) -> Customer {
   }
 
   _ = agency.patch("{path}/records/{name}-5", `{"fields":{"age":6}}`)
+  assigning = json.object().put("to", name).put("note", "please mend").finish()
+  _ = steward().post("{path}/constraints/adult/debts/{name}-5/assign", assigning)
   easing = `{"to":"warn","note":"not ready"}`
   _ = steward().post("{path}/constraints/adult/clients/{name}/step-back", easing)
   for age in [22, 23] {

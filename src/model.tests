@@ -129,6 +129,7 @@ type Action =
   | add(Rule)
   | retire(Rule)
   | step_back(Who, Rule, Level)
+  | assign(Who, Rule, Id)
   | restart(Stop)
 
 type Stop = kill | power_loss
@@ -188,7 +189,13 @@ data Track {
 fn Track.clean_run(self) -> Int { @failed.reversed().find(true) else @failed.size }
 
 // Something that happened to a record, and decided who owes its debts for these constraints.
-data Event { register: Register, id: Id, rules: List<Rule>, debtor: Who }
+data Event {
+  register: Register,
+  id: Id,
+  rules: List<Rule>,
+  debtor: Who,
+  is_assignment: Bool = false,
+}
 
 data Model {
   people: Map<(Register, Id), Person> = Map(),
@@ -350,6 +357,16 @@ fn Model.run(edit self, clients: [TestClient], register: Register, action: Actio
       reason = `{"kind":"steward","by":"steward:kadri","note":"why not"}`
       if status == 200 { @move(register, who, rule, level, reason) }
     }
+    :assign(who, rule, id) => {
+      asked = json.object().put("to", who.name).put("note", "why not").finish()
+      status = steward().post("{constraints}/{rule.name}/debts/{id.name}/assign", asked).status()
+      is_owed = @debts(register, rule).any(it => it.id == id)
+      if_owed = @status_for(register, rule, true)
+      expect status == if if_owed == 200 and not is_owed { 404 } else { if_owed }
+      if status == 200 {
+        @events.push(Event { register, id, rules: [rule], debtor: who, is_assignment: true })
+      }
+    }
     :restart(stop) => {
       if stop == :kill { kill() } else { power_loss() }
       start([])
@@ -370,10 +387,15 @@ fn Model.debts(self, register: Register, rule: Rule) -> List<Event> {
 }
 
 fn debts_in(reply: Reply) -> List<Text> {
-  items(reply, "items", debt => "{debt.at("record").text()} {debt.at("owed_by").text()}")
+  items(reply, "items", debt => {
+    is_assigned = debt.at("assigned").json() != "null"
+    "{debt.at("record").text()} {debt.at("owed_by").text()} {is_assigned}"
+  })
 }
 
-fn described(debts: [Event]) -> List<Text> { debts.map(it => "{it.id.name} {it.debtor.name}") }
+fn described(debts: [Event]) -> List<Text> {
+  debts.map(it => "{it.id.name} {it.debtor.name} {it.is_assignment}")
+}
 
 fn Model.compare_debts(self, register: Register, rule: Rule) {
   path = "{register.path()}/constraints/{rule.name}"
@@ -581,4 +603,33 @@ test "they agree through a surge, a step back and a retirement, with a restart a
 test "they agree when one constraint refuses a write that another passes" with scenarios {
   actions: List<Action> = [:add(:named), :put(:tax, :a, Person { age: :five })]
   play(enforcing(:person, [:adult]) + steps_in(:person, actions))
+}
+
+test "they agree on whatever follows an assignment" with scenarios {
+  set_time_limit(5m)
+  bad = Person { age: :five, born: :unreal }
+  who = each(Who.all)
+  next: Action = each(
+    :put(who, :a, bad),
+    :patch(who, :a, :age(:six)),
+    :patch(who, :a, :died(:early)),
+    :patch(who, :a, :died(:unknown)),
+    :delete(who, :a),
+    :assign(who, :born_first, :a),
+    :retire(:born_first),
+    :restart(:power_loss),
+  )
+
+  actions: List<Action> = [
+    :put(:police, :a, bad),
+    :add(:born_first),
+    :add(:dated),
+    :assign(:tax, :born_first, :a),
+    :misbehave(:tax, :a),
+    next,
+    :put(:police, :a, bad),
+    :assign(:police, :born_first, :a),
+  ]
+
+  play(enforcing(:person, [:coded]) + steps_in(:person, actions))
 }

@@ -1,13 +1,14 @@
 // Lists a constraint's debts, and runs the sweeps that find them.
 import error
 import json { Json }
-import server/http { Request, SignedIn }
+import server/http { Request, Response, SignedIn }
 import server/jobs
 import server/saved_state { Tx }
 import server/verbs { Verbs }
-import ../access { Staff }
-import ../fields { Name }
-import ../state { database, Debt, State }
+import ../access { Staff, Steward }
+import ../fields { Name, RecordId }
+import ../probation { Note }
+import ../state { Assignment, database, Debt, DebtKey, State }
 import ../verdict
 import ./constraints
 import ./paging { Listing, Wanted }
@@ -16,6 +17,7 @@ pub fn add_routes(edit router: http.Router<Text>) {
   router.read("GET /types/:record_type/constraints/:constraint/debts", list)
   router.read("GET /types/:record_type/constraints/:constraint/clients/:client/debts", list_owed)
   router.read("GET /types/:record_type/my-constraints/:constraint/debts", list_own)
+  router.write("POST /types/:record_type/constraints/:constraint/debts/:record/assign", assign)
   router.background(
     () => jobs.when_due(database, state => state.sweeps.times(it => it.due), continue_sweep)
   )
@@ -25,11 +27,11 @@ fn continue_sweep(edit state: State, edit tx: Tx, key: (Text, Text)) {
   state.sweep(key.0, key.1, tx.now)
 }
 
-data DebtView { record: Text, found_at: Moment, owed_by: Text? }
+data DebtView { record: Text, found_at: Moment, owed_by: Text?, assigned: Assignment? }
 DebtView is Json { writes_null = true }
 
 fn view_of(record: Str, debt: Debt) -> DebtView {
-  DebtView { record, found_at: debt.found_at, owed_by: debt.owed_by }
+  DebtView { record, found_at: debt.found_at, owed_by: debt.owed_by, assigned: debt.assigned }
 }
 
 // Fails unless the constraint is in force, and its debts have been counted.
@@ -67,6 +69,30 @@ fn list_owed(
     if not state.clients.has(client) { fail error.not_found() }
     rows = state.debts.all_with_key(it => it.debtor, (record_type, constraint, client))
     paging.listing(rows.page(wanted.from, wanted.limit, (key, debt) => view_of(key.2, debt)))
+  })
+}
+
+data Assigning is Json { to: Text, note: Note }
+
+fn assign(
+  steward: Steward,
+  request: Request,
+  record_type: Name,
+  constraint: Name,
+  record: RecordId,
+  asked: Assigning,
+) -> Response {
+  database.write(request, steward.caller, (state, tx) => {
+    access.permit_steward(tx.role)
+    expect_counted(state, record_type, constraint)
+    key: DebtKey = (record_type, constraint, record)
+    if not state.debts.has(key) { fail error.not_found() }
+    if not state.is_granted(asked.to, record_type) {
+      fail error.conflict("No such client has this register.", code: "not_granted")
+    }
+
+    assignment = Assignment { by: tx.user_id, at: tx.now, note: asked.note }
+    http.json_of(200, view_of(record, state.assign_debt(key, asked.to, assignment)))
   })
 }
 

@@ -1,6 +1,6 @@
 import json
 import tasks
-import server/scenarios { Reply, TestClient, becomes_true, kill, start, wait }
+import server/scenarios { Reply, TestClient, becomes_true, kill, move_clock, start, wait }
 import ../scenes {
   adult, auditor, constrain, debts_of, enroll, patch_person, put_person, set_up_register, steward,
   with_server,
@@ -211,15 +211,79 @@ test "while debts are being counted nobody has a count, and an observed client i
       constrain("valid-code", `{"kind":"personal_code","field":"code"}`, `{"writes_to_warn":1}`)
     expect added.json_at("debts") == "null" and added.json_at("unowned_debts") == "null"
 
+    move_clock(-1h)  // This holds up the sweep, whose next batch is no longer due.
     _ = put_person(tax, "e", good_code)
     clients = "{valid_code}/clients"
     expect tax.get(own_list).text_at("error") == "counting" and police.get(own_list).status() == 404
     expect tax.get("/types/person/my-constraints").json_at("items.0.debts") == "null"
+    expect hand_over("e", "nobody").text_at("error") == "counting"
     expect auditor().get("{clients}/court/debts").text_at("error") == "counting"
     expect columns(auditor().get(clients), ["client", "debts"]) == "police null, tax null"
 
-    wait(5s)
+    wait(2h)
     expect tax.get(own_list).json_at("items") == "[]"
     expect columns(auditor().get(clients), ["client", "debts"]) == "court 1001, police 0, tax 0"
+  })
+}
+
+const note = "Took over the court's files"
+
+fn hand_over(record: Str, to: Str, caller: TestClient = steward()) -> Reply {
+  body = json.object().put("to", to).put("note", note).finish()
+  caller.post("{valid_code}/debts/{record}/assign", body)
+}
+
+test "only a steward assigns a debt, with a note, and only to a client that has the register" {
+  with_server(() => {
+    tax = set_up_debts().tax
+    strangers: List<Text> = ["court", "nobody", "", "x".repeat(100_000)]
+    for to in strangers {
+      refused = hand_over("d", to)
+      expect refused.status() == 409 and refused.text_at("error") == "not_granted"
+    }
+
+    _ = put_person(tax, "e", good_code)
+    expect hand_over("e", "court").status() == 404
+    for caller in [auditor(), tax] { expect hand_over("d", "tax", caller).status() == 403 }
+    expect steward().post("{valid_code}/debts/d/assign", `{"to":"tax","note":" "}`).status() == 400
+    expect debtors("valid-code") == "a tax, b tax, c police, d court"
+
+    _ = steward().post("{valid_code}/retire", `{"note":"a mistake"}`)
+    expect hand_over("e", "court").text_at("error") == "retired"
+    expect tax.get(own_list).body == tax.get("/types/person/my-constraints/nothing/debts").body
+  })
+}
+
+test "an assignment lasts until the value changes, and changes nothing else" {
+  with_server(() => {
+    Agencies { tax, police, .. } = set_up_debts()
+    _ = patch_person(police, "b", `{"code":"999"}`)
+    for id in ["e", "f", "g"] { _ = put_person(tax, id, good_code) }
+    _ = patch_person(tax, "c", `{"code":"000"}`)
+    found_at = auditor().get("{valid_code}/debts").text_at("items.3.found_at")
+
+    wait(1h)
+    assigned = hand_over("d", "tax")
+    expect assigned.status() == 200 and assigned.text_at("owed_by") == "tax"
+    expect assigned.text_at("found_at") == found_at and assigned.is_time_near("assigned.at", 0s)
+    expect assigned.text_at("assigned.by") == "steward:kadri"
+    expect assigned.text_at("assigned.note") == note
+    kill()
+    start([])
+
+    standings = auditor().get("{valid_code}/clients")
+    expect columns(standings, ["client", "stage", "checked", "debts"])
+      == "police observe 1 2, tax enforce 4 2"
+    expect auditor().get("/history").int_at("items.size") == 2
+    expect patch_person(tax, "d", `{"name":"Mari"}`).status() == 200
+    expect auditor().get("{valid_code}/debts").json_at("items.3") == assigned.body
+    expect columns(tax.get(own_list), ["record"]) == "a, d" and not tax.get(own_list).contains(note)
+
+    _ = patch_person(police, "d", `{"code":"111"}`)
+    _ = patch_person(tax, "a", good_code)
+    expect columns(auditor().get("{valid_code}/debts"), ["record", "owed_by", "assigned"])
+      == "b police null, c police null, d police null"
+    expect tax.get(own_list).json_at("items") == "[]" and debts_of("valid-code") == "3"
+    expect police.get(own_list).status() == 404
   })
 }
