@@ -1,7 +1,8 @@
 // These break each rule in invariants.stet on purpose. The routes never do, so nothing else would
 // notice if one were weakened.
 import tasks
-import ./checks { Bounds }
+import ./checks { Bounds, OneField }
+import ./fields { FieldText }
 import ./probation { CleanRun, Surge }
 
 fn now() -> Moment { Moment.epoch() }
@@ -354,6 +355,43 @@ test "a record's authors follow its saved writes, and are deleted with it" {
   expect state.authors_of("person", "old").last_for(adult().check) is none
   state.remove_record("person", "new", now())
   expect state.authorship.size() == 0
+}
+
+fn coded(code: FieldText) -> Fields { Map.of_pairs([("code", :text(code))]) }
+
+fn State.debtors(self, name: Str) -> Text {
+  @debts.all().under(("person", name)).values().map(debt => debt.owed_by else "nobody").join(" ")
+}
+
+// `save_record` by itself leaves no authors, as an earlier version did.
+test "a debt is unowned for as long as its deciding write is older than authors are" {
+  var state = State {}
+  valid_code = Constraint { ..adult(), check: :personal_code(OneField { field: "code" }) }
+  state.add_constraint("person", "valid-code", valid_code)
+  for id in ["x", "y", "z"] {
+    state.save_record("person", id, Record { fields: coded("123") }, now())
+  }
+
+  expect state.debt_count("person", "valid-code") == 3
+  expect state.unowned_count("person", "valid-code") == 3
+
+  var named = coded("123")
+  named["name"] = :text("Mari")
+  _ = state.write_record("police", "person", "x", named, now())
+  _ = state.write_record("police", "person", "y", coded("456"), now())
+  _ = state.assign_debt(("person", "valid-code", "z"), "tax", Assignment {
+    by: "kadri",
+    at: now(),
+    note: "theirs",
+  })
+
+  expect state.debtors("valid-code") == "nobody police tax"
+  expect state.unowned_count("person", "valid-code") == 1
+
+  long = Constraint { ..adult(), check: :length(Bounds { field: "code", min: 11 }) }
+  state.add_constraint("person", "valid", long)
+  expect state.debtors("valid") == "nobody police nobody"
+  expect state.unowned_count("person", "valid") == 2
 }
 
 type Slot = Int where 0 <= it <= 7

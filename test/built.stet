@@ -49,7 +49,11 @@ pub fn set_up_register(name: Str, fields: Str, client: Str = "tax") -> web.Clien
     "/types",
     json.object().put("name", name).raw("fields", fields).finish(),
   )
-  enrolling = json.object().put("name", client).put("types", [name]).finish()
+  enroll(client, name)
+}
+
+pub fn enroll(client: Str, register: Str) -> web.Client {
+  enrolling = json.object().put("name", client).put("types", [register]).finish()
   key = call(steward(), "POST", "/clients", enrolling).at("key").text()
   url = settings.url("URL") else panic("URL isn't set")
   web.Client { site: web.site(url), auth: web.bearer_from_secret(key, url) }

@@ -38,13 +38,25 @@ fn main() {
   // Each of these mends 100 debts, and moves the client forward in 100 constraints.
   for id in 0..2 { _ = write(agency, id, 299) }
 
+  assigning = json.object().put("to", "tax").put("note", longest_text(0)).finish()
+  for id in 2..250 {
+    _ = call(
+      steward,
+      "POST",
+      "/types/wide/constraints/c0/debts/{id.zero_pad(128)}/assign",
+      assigning,
+    )
+  }
+
   _ = exec.stop(server, :kill, 0s)
   server = built.start()
   _ = call(steward, "GET", "/types/wide/records?limit=200")
   _ = call(steward, "GET", "/types/wide/constraints?limit=200")
   _ = call(steward, "GET", "/types/wide/constraints/c0/debts?limit=200")
   _ = call(steward, "GET", "/types/wide/constraints/c0/clients?limit=200")
+  _ = call(steward, "GET", "/types/wide/constraints/c0/clients/tax/debts?limit=200")
   _ = call(agency, "GET", "/types/wide/my-constraints")
+  _ = call(agency, "GET", "/types/wide/my-constraints/c0/debts?limit=200")
 
   if call(steward, "GET", "/types/wide/constraints/c0").at("debts").int() != 248 {
     panic("the debt count is wrong")
