@@ -15,6 +15,12 @@ pub data DebtIndexes { debtor: store.Index<(Text, Text, Text)> }
 
 pub DebtIndexes is store.Indexes<DebtKey, Debt> {
   fn add_keys(edit self, key: DebtKey, debt: Debt) {
+    claim every entry: (Text, Text, Text) {
+      @debtor.has(entry)
+        == ((old @debtor).has(entry)
+          or (entry.0 == key.0 and entry.1 == key.1 and debt.owed_by == entry.2))
+    }
+
     if debt.owed_by is some(client) { @debtor.add((key.0, key.1, client)) }
   }
 }
@@ -77,8 +83,19 @@ pub fn State.debt_count(self, record_type: Str, name: Str) -> Int? {
   @debts.count_under((record_type, name))
 }
 
+// How many debts a client owes, once they're counted. The store counts no further than `1 << 50`.
+pub spec fn State.counted_for(self, record_type: Str, name: Str, client: Str) -> Int? {
+  if @live(record_type, name) is none or @sweeps.row((record_type, name)) is not none {
+    return none
+  }
+
+  min(@debts.rows_with(it => it.debtor, (record_type, name, client)).size(), 1 << 50)
+}
+
 // Returns none whenever `debt_count` does.
 pub fn State.owed_count(self, record_type: Str, name: Str, client: Str) -> Int? {
+  claim result == @counted_for(record_type, name, client)
+
   _ = try @debt_count(record_type, name)
   @debts.count_by(it => it.debtor, (record_type, name, client))
 }

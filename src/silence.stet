@@ -5,6 +5,7 @@ import server/http { SignedIn }
 import ./access
 import ./fields { Edits }
 import ./probation { Standing }
+import ./routes/debts
 import ./routes/paging { Wanted }
 import ./routes/records
 import ./routes/standings
@@ -125,6 +126,32 @@ pub fn observing_changes_no_list(
   )
 }
 
+// A client is also told its progress and its count of debts, for the constraints that it's shown.
+spec fn has_same_progress(one: State, other: State, client: Str, record_type: Str) -> Bool {
+  every name: Text {
+    if shown(one, client, record_type, name) is not none {
+      stand_alike(one, other, client, record_type, name)
+        and one.counted_for(record_type, name, client)
+          == other.counted_for(record_type, name, client)
+    }
+  }
+}
+
+fn views_for(state: State, client: Str, record_type: Str) -> List<standings.OwnView> {
+  known = verdict.disclosed(state.applied_to(client, record_type))
+  standings.own_views(state, record_type, client, known)
+}
+
+fn views_the_same(one: State, other: State, client: Str, record_type: Str) {
+  claim if look_alike(one, other, client, record_type)
+      and has_same_progress(one, other, client, record_type) {
+    identical(views_for(one, client, record_type), views_for(other, client, record_type))
+  }
+
+  discloses_the_same(one, other, client, record_type)
+  _ = disclosed_to(one, client, record_type)
+}
+
 pub fn observing_changes_no_own_constraints(
   one: State,
   other: State,
@@ -134,12 +161,41 @@ pub fn observing_changes_no_own_constraints(
 ) -> ProofOnly<Bool> fails nothing {
   claim result
 
-  discloses_the_same(one, other, caller.id, record_type)
+  views_the_same(one, other, caller.id, record_type)
   first = answer(() => standings.own_constraints(one, caller, record_type, wanted))
   second = answer(() => standings.own_constraints(other, caller, record_type, wanted))
   proof_only(
-    if caller.role != access.steward_role and look_alike(one, other, caller.id, record_type) {
+    if caller.role != access.steward_role
+        and look_alike(one, other, caller.id, record_type)
+        and has_same_progress(one, other, caller.id, record_type) {
       identical(first, second)
+    }
+  )
+}
+
+// So a constraint that's only observing gets the same error as one that doesn't exist. Two pages
+// can't be compared, since a proof doesn't know which rows the store puts on each.
+pub fn observing_changes_no_refusal_of_own_debts(
+  one: State,
+  other: State,
+  client: Str,
+  record_type: Str,
+  name: Str,
+  wanted: Wanted,
+) -> ProofOnly<Bool> fails nothing {
+  claim result
+
+  discloses_the_same(one, other, client, record_type)
+  _ = disclosed_to(one, client, record_type)
+  first = answer(() => debts.own_debts(one, client, record_type, name, wanted))
+  second = answer(() => debts.own_debts(other, client, record_type, name, wanted))
+  proof_only(
+    if look_alike(one, other, client, record_type)
+        and has_same_progress(one, other, client, record_type) {
+      identical(first, second)
+        or (shown(one, client, record_type, name) is not none
+          and first is :reply(_)
+          and second is :reply(_))
     }
   )
 }

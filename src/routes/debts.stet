@@ -115,6 +115,15 @@ pub fn own_debts(
   name: Str,
   wanted: Wanted,
 ) -> Listing<OwnDebt> {
+  // A client is never shown a debt that it doesn't owe.
+  claim if succeeds {
+    every item in result.items {
+      state.debts.row((record_type, name, item.record)) is some(debt)
+        and debt.owed_by == client
+        and debt.found_at == item.found_at
+    }
+  }
+
   access.permit_writing(state, client, record_type)
   known = verdict.disclosed(state.applied_to(client, record_type))
   if not known.any(it => it.constraint == name) { fail error.not_found() }

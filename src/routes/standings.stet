@@ -119,18 +119,32 @@ pub data OwnView {
 
 pub OwnView is Json { writes_null = true }
 
-fn own_view_of(state: State, record_type: Str, client: Str, applied: Applied) -> OwnView {
-  Applied { constraint, stage, check } = applied
-  policy = state.constraints.read((record_type, constraint), it => it.policy)
-    else panic("only a stored constraint applies to a client")
-  OwnView {
-    constraint,
-    stage,
-    check,
-    debts: state.owed_count(record_type, constraint, client),
-    clean_run: state.standing(record_type, constraint, client).clean_run,
-    run_needed: policy.run_needed(stage),
+pub fn own_views(state: State, record_type: Str, client: Str, known: [Applied]) -> List<OwnView> {
+  claim result.size == known.size
+  claim every at, view in result {
+    name = known[at].constraint
+    view.constraint == name
+      and view.stage == known[at].stage
+      and identical(view.check, known[at].check)
+      and view.debts == state.counted_for(record_type, name, client)
+      and view.clean_run == (state.standings.row((record_type, name, client))?.clean_run else 0)
+      and state.constraints.row((record_type, name)) is some(constraint)
+      and view.run_needed == constraint.policy.run_needed(view.stage)
   }
+
+  known.map(applied => {
+    Applied { constraint, stage, check } = applied
+    policy = state.constraints.read((record_type, constraint), it => it.policy)
+      else panic("only a stored constraint applies to a client")
+    OwnView {
+      constraint,
+      stage,
+      check,
+      debts: state.owed_count(record_type, constraint, client),
+      clean_run: state.standing(record_type, constraint, client).clean_run,
+      run_needed: policy.run_needed(stage),
+    }
+  })
 }
 
 fn list_own(
@@ -150,7 +164,7 @@ pub fn own_constraints(
 ) -> Listing<OwnView> {
   access.permit_writing(state, caller.id, record_type)
   known = access.known_constraints(state, caller, record_type)
-  page_of(record_type, known.map(it => own_view_of(state, record_type, caller.id, it)), wanted)
+  page_of(record_type, own_views(state, record_type, caller.id, known), wanted)
 }
 
 // This pages a table of its own and not the stored one, so that neither a page's end nor its cursor
