@@ -15,6 +15,11 @@ pub fn Authors.last_for(self, check: Check) -> Text? {
 
 // The authors of a record once this client has changed its fields from `before` to `after`.
 pub fn Authors.after_edit(self, client: Str, before: Fields, after: Fields) -> Authors {
+  claim every check: Check {
+    result.last_for(check)
+      == if check.is_affected(before, after) { some(client) } else { @last_for(check) }
+  }
+
   kept = @edits.filter(it => before.get(it.field) == after.get(it.field))
   made = fields.changed(before, after).map(field => FieldEdit { field, client })
   Authors { ..self, edits: kept + made }

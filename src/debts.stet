@@ -149,6 +149,7 @@ pub fn State.sweep(
 ) {
   claim if (old self).has_exact_debts() { @has_exact_debts() }
   claim identical(self, State { ..old self, debts: @debts, sweeps: @sweeps })
+  claim @has_moved_no_debt(old self)
 
   // A sweep can't go round for ever.
   claim @batches_left(record_type, name) < (old self).batches_left(record_type, name)
@@ -180,7 +181,7 @@ fn State.find_debts(
 ) -> Text? {
   proved require @live(record_type, name)?.check == check
   claim identical(self, State { ..old self, debts: @debts })
-  claim @has_only_settled(old self)
+  claim @has_only_settled(old self) and @has_moved_no_debt(old self)
   claim every id: Text {
     if id >= first_id
         and not (result is some(next_id) and id >= next_id)
@@ -207,6 +208,7 @@ fn State.find_debts(
   for done, key in keys {
     invariant identical(self, State { ..old self, debts: @debts }) and @has_only_settled(old self)
     invariant every at in 0..done { @is_settled(record_type, name, keys[at].1) }
+    invariant @has_moved_no_debt(old self)
 
     @settle_debt(record_type, name, check, key.1, now, is_rewritten: false)
   }
@@ -253,10 +255,33 @@ spec fn State.has_only_settled(self, before: State) -> Bool {
   }
 }
 
+// A debt that's new or rewritten since `before` is its author's, and any other is as it was.
+spec fn State.has_right_debtor(
+  self,
+  before: State,
+  key: DebtKey,
+  check: Check,
+  is_rewritten: Bool,
+) -> Bool {
+  debt = @debts.row(key) else return true
+  is_authors = debt.assigned is none and debt.owed_by == @authors_of(key.0, key.2).last_for(check)
+  listed = before.debts.row(key) else return is_authors
+  if is_rewritten { is_authors and debt.found_at == listed.found_at } else { debt == listed }
+}
+
+spec fn State.has_moved_no_debt(self, before: State) -> Bool {
+  every key: DebtKey {
+    if @live(key.0, key.1) is some(constraint) {
+      @has_right_debtor(before, key, constraint.check, false)
+    }
+  }
+}
+
 // Removes one batch of debts, and returns the record id of the next, if there is one.
 fn State.clear_debts(edit self, record_type: Str, name: Str, batch: Batch) -> Text? {
   proved require @live(record_type, name) is none
   claim identical(self, State { ..old self, debts: @debts }) and @has_only_settled(old self)
+  claim @has_moved_no_debt(old self)
   claim result is none
     or @debts_under(record_type, name) < (old self).debts_under(record_type, name)
 
@@ -294,6 +319,20 @@ fn State.save_record(edit self, record_type: Str, id: Str, record: Record?, now:
   claim identical(@records.row((record_type, id)), record)
     and @records.differs_only_at(old @records, (record_type, id))
 
+  claim every key: DebtKey {
+    if key.0 == record_type and key.2 == id and @live(key.0, key.1) is some(constraint) {
+      @has_right_debtor(
+        old self,
+        key,
+        constraint.check,
+        record is some(saved)
+          and is_deciding_write(constraint.check, (old @records).row((record_type, id)), saved),
+      )
+    } else {
+      @debts.row(key) == (old @debts).row(key)
+    }
+  }
+
   was = @records.get((record_type, id))
   match record {
     some(saved) => @records.put((record_type, id), saved)
@@ -305,10 +344,27 @@ fn State.save_record(edit self, record_type: Str, id: Str, record: Record?, now:
   for name, constraint in in_force {
     invariant identical(self, State { ..unsettled, debts: @debts }) and @has_only_settled(unsettled)
     invariant every other, _ in in_force { _rest.has(other) or @is_settled(record_type, other, id) }
+    invariant every key: DebtKey {
+      if key.0 == record_type
+          and key.2 == id
+          and not _rest.has(key.1)
+          and in_force.get(key.1) is some(done) {
+        @has_right_debtor(
+          unsettled,
+          key,
+          done.check,
+          record is some(saved) and is_deciding_write(done.check, was, saved),
+        )
+      } else {
+        @debts.row(key) == unsettled.debts.row(key)
+      }
+    }
 
-    is_rewritten = was is some(stored)
-      and record is some(saved)
-      and constraint.check.is_affected(stored.fields, saved.fields)
+    is_rewritten = match (was, record) {
+      (some(stored), some(saved)) => constraint.check.is_affected(stored.fields, saved.fields)
+      else => true
+    }
+
     @settle_debt(record_type, name, constraint.check, id, now, is_rewritten)
   }
 }

@@ -65,6 +65,8 @@ pub fn edited(take fields: Fields, edits: Edits) -> Fields {
 
 // The names of the fields that have been set, altered or removed.
 pub fn changed(before: Fields, after: Fields) -> List<Text> {
+  claim every name: Text { result.has(name) == (before.get(name) != after.get(name)) }
+
   after.keys().filter(name => before.get(name) != after.get(name))
     + before.keys().filter(name => not after.has(name))
 }

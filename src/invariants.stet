@@ -100,6 +100,8 @@ pub State is saved_state.Stored {
       proved require if before.has_exact_debts() { after.has_exact_debts() }
       proved require if before.has_earned_stages() { after.has_earned_stages() }
       proved require if before.has_unbroken_history() { after.has_unbroken_history() }
+      proved require after.has_true_authors(before, tx.user_id)
+      proved require after.has_true_debtors(before, tx.user_id, is_steward)
     }
   }
 }

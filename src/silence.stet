@@ -3,7 +3,7 @@
 // route.
 import server/http { SignedIn }
 import ./access
-import ./fields { Edits }
+import ./fields { Edits, Fields }
 import ./probation { Standing }
 import ./routes/debts
 import ./routes/paging { Wanted }
@@ -212,9 +212,49 @@ spec fn stand_alike(one: State, other: State, client: Str, record_type: Str, nam
     and (one.standings.row(key) else Standing {}) == (other.standings.row(key) else Standing {})
 }
 
-// A write also leaves the same records, and the same standing with any constraint `shared` that
-// both states have. Otherwise a later reply could differ.
+// A write also leaves the same records. Otherwise a later reply could differ.
 pub fn observing_changes_no_write(
+  edit one: State,
+  edit other: State,
+  client: Str,
+  record_type: Str,
+  id: Str,
+  edits: Edits,
+  mode: records.Mode,
+  now: Moment,
+) -> ProofOnly<Bool> fails nothing {
+  claim result
+
+  spec were_alike = look_alike(one, other, client, record_type)
+  discloses_the_same(one, other, client, record_type)
+  first = answer(() => records.save(edit one, client, record_type, id, edits, mode, now))
+  second = answer(() => records.save(edit other, client, record_type, id, edits, mode, now))
+  prove if were_alike { identical(first, second) }
+  prove if were_alike { have_same_records(one, other) }
+  proof_only(if were_alike { identical(first, second) and have_same_records(one, other) })
+}
+
+proof fn still_stand_alike(
+  before: (State, State),
+  after: (State, State),
+  client: Str,
+  record_type: Str,
+  id: Str,
+  now: Moment,
+  name: Str,
+) {
+  claim every proposed: Fields {
+    if look_alike(before.0, before.1, client, record_type)
+        and stand_alike(before.0, before.1, client, record_type, name)
+        and after.0.is_after_write(before.0, client, record_type, id, proposed, now)
+        and after.1.is_after_write(before.1, client, record_type, id, proposed, now) {
+      stand_alike(after.0, after.1, client, record_type, name)
+    }
+  }
+}
+
+// And it leaves the same standing with any constraint `shared` that both states have.
+pub fn observing_changes_no_standing(
   edit one: State,
   edit other: State,
   client: Str,
@@ -228,19 +268,12 @@ pub fn observing_changes_no_write(
   claim result
 
   spec were_alike = look_alike(one, other, client, record_type)
-  spec stood_alike = stand_alike(one, other, client, record_type, shared)
-  discloses_the_same(one, other, client, record_type)
+    and stand_alike(one, other, client, record_type, shared)
   first = answer(() => records.save(edit one, client, record_type, id, edits, mode, now))
   second = answer(() => records.save(edit other, client, record_type, id, edits, mode, now))
-  prove if were_alike { identical(first, second) }
-  prove if were_alike { have_same_records(one, other) }
-  proof_only(
-    if were_alike {
-      identical(first, second)
-        and have_same_records(one, other)
-        and (not stood_alike or stand_alike(one, other, client, record_type, shared))
-    }
-  )
+  prove if were_alike { (first is :reply(_)) == (second is :reply(_)) }
+  proof still_stand_alike((old one, old other), (one, other), client, record_type, id, now, shared)
+  proof_only(if were_alike { stand_alike(one, other, client, record_type, shared) })
 }
 
 pub fn observing_changes_no_deletion(

@@ -1,5 +1,5 @@
 // The stored data. invariants.stet has the rules that every change to it has to follow.
-part counting_rules, debts, invariants, room, stage_rules, writes
+part counting_rules, debtor_rules, debts, invariants, room, stage_rules, writes
 
 import error
 import json { Json }

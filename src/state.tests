@@ -357,6 +357,40 @@ test "a record's authors follow its saved writes, and are deleted with it" {
   expect state.authorship.size() == 0
 }
 
+test "the rule on authors takes only the client whose write decides" {
+  before = sample()
+  (age, right) = each((40, "tax"), (30, "police"))
+  author: Text? = each(some("tax"), some("police"), none)
+  var after = copy before
+  after.save_aged("new", age)
+  after.authorship.put(("person", "new"), Authors { creator: author })
+  expect after.has_true_author(before, ("person", "new"), adult().check, "tax") == (author == right)
+}
+
+test "the rule on debtors takes only a deciding write or a steward's assignment" {
+  before = sample()
+  key: DebtKey = ("person", "adult", "old")
+  assigned = Assignment { by: "police", at: now(), note: "theirs" }
+  debts = [
+    Debt { found_at: now() },
+    Debt { found_at: now(), owed_by: "police" },
+    Debt { found_at: now(), owed_by: "tax", assigned },
+    Debt { found_at: now(), owed_by: "tax" },
+    Debt { found_at: now(), owed_by: "customs", assigned },
+    Debt { found_at: now(), owed_by: "tax", assigned: Assignment { ..assigned, by: "mart" } },
+    Debt { found_at: now() + 1s, owed_by: "police" },
+  ]
+
+  (is_rewritten, is_steward) = (each(false, true), each(false, true))
+  for at, debt in debts {
+    var after = copy before
+    if is_rewritten { after.save_aged("old", 6) }
+    after.debts.put(key, debt)
+    expect after.has_true_debtor(before, key, "police", is_steward)
+      == if is_rewritten { at == 1 } else { at == 0 or (at == 2 and is_steward) }
+  }
+}
+
 fn coded(code: FieldText) -> Fields { Map.of_pairs([("code", :text(code))]) }
 
 fn State.debtors(self, name: Str) -> Text {

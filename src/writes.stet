@@ -60,26 +60,14 @@ pub fn State.write_record(
   }
 
   // Each constraint in force counts the write for what it shows, even if it's refused.
-  claim every name: Text {
-    if (old self).live(record_type, name) is some(constraint) {
-      (was, standing) =
-        ((old self).standing(record_type, name, client), @standing(record_type, name, client))
-      if (old self).is_unrelated(constraint.check, record_type, id, proposed)
-          or not constraint.check.has_input(proposed) {
-        standing == was
-      } else if constraint.check.is_violated_by(proposed) {
-        standing.has_counted(was, constraint.policy, :failed(Failure { record: id, at: now }))
-      } else if result.is_accepted() {
-        standing.has_counted(was, constraint.policy, :clean)
-      } else {
-        standing == was
-      }
-    }
-  }
+  claim @has_counted_write(old self, client, record_type, id, proposed, result.is_accepted(), now)
+  claim @is_after_write(old self, client, record_type, id, proposed, now)
 
   // These are what the rules on the data need.
   claim identical(@constraints, old @constraints)
   claim @has_only_counted(old self, client, now)
+  claim @has_true_authors(old self, client)
+  claim @has_true_debtors(old self, client, false)
   claim if (old self).has_earned_stages() { @has_earned_stages() }
   claim if (old self).has_unbroken_history() { @has_unbroken_history() }
   claim if result.is_accepted() {
@@ -116,6 +104,54 @@ fn State.save_authors(edit self, client: Str, record_type: Str, id: Str, write: 
     some(stored) => @authors_of(record_type, id).after_edit(client, stored, write.proposed)
     none => Authors { creator: client }
   })
+}
+
+spec fn State.has_counted_write(
+  self,
+  before: State,
+  client: Str,
+  record_type: Str,
+  id: Str,
+  proposed: Fields,
+  is_accepted: Bool,
+  now: Moment,
+) -> Bool {
+  opaque
+
+  every name: Text {
+    if before.live(record_type, name) is some(constraint) {
+      (was, standing) =
+        (before.standing(record_type, name, client), @standing(record_type, name, client))
+      if before.is_unrelated(constraint.check, record_type, id, proposed)
+          or not constraint.check.has_input(proposed) {
+        standing == was
+      } else if constraint.check.is_violated_by(proposed) {
+        standing.has_counted(was, constraint.policy, :failed(Failure { record: id, at: now }))
+      } else if is_accepted {
+        standing.has_counted(was, constraint.policy, :clean)
+      } else {
+        standing == was
+      }
+    }
+  }
+}
+
+// Whether the standings are those that this write leaves, in the terms that silence.stet needs.
+pub spec fn State.is_after_write(
+  self,
+  before: State,
+  client: Str,
+  record_type: Str,
+  id: Str,
+  proposed: Fields,
+  now: Moment,
+) -> Bool {
+  opaque
+
+  is_accepted = every name: Text { not before.blocks(client, record_type, name, id, proposed) }
+  identical(@constraints, before.constraints)
+    and @has_counted_write(before, client, record_type, id, proposed, is_accepted, now)
+    and @has_only_counted(before, client, now)
 }
 
 spec fn State.blocks(

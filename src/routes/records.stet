@@ -133,6 +133,13 @@ pub fn save(
   mode: Mode,
   now: Moment,
 ) -> Response {
+  claim if succeeds {
+    proposed = proposal((old state).records.row((record_type, id)), edits, mode)
+    state.is_after_write(old state, client, record_type, id, proposed, now)
+  } else {
+    identical(state, old state)
+  }
+
   access.permit_writing(state, client, record_type)
   layout = error.found(state.record_types.get(record_type)).layout
   if fields.misfit(layout, edits) is some(name) {
@@ -143,14 +150,16 @@ pub fn save(
   }
 
   stored = state.records.get((record_type, id))
-  base: Fields = match mode {
-    :whole => Map()
-    :merge => error.found(stored).fields
-  }
+  if mode == :merge and stored is none { fail error.not_found() }
 
-  proposed = fields.edited(base, edits)
+  proposed = proposal(stored, edits, mode)
   judged = state.write_record(client, record_type, id, proposed, now)
   reply_to_write(judged, id, proposed, is_new: stored is none)
+}
+
+fn proposal(stored: Record?, edits: Edits, mode: Mode) -> Fields {
+  base: Fields = if mode == :merge and stored is some(record) { record.fields } else { Map() }
+  fields.edited(base, edits)
 }
 
 fn reply_to_write(judged: Verdict, id: Str, take proposed: Fields, is_new: Bool) -> Response {
