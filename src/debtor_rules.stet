@@ -63,3 +63,15 @@ fn State.has_true_debtor(self, before: State, key: DebtKey, user: Str, is_stewar
       and debt.owed_by is some(client)
       and before.is_granted(client, record_type))
 }
+
+// A client's count and list come from these rows, so no debt is in two of them or in the wrong one.
+pub proof fn a_debt_counts_for_just_its_debtor(
+  state: State,
+  record_type: Str,
+  name: Str,
+  client: Str,
+  key: DebtKey,
+) {
+  require state.debts.rows_with(it => it.debtor, (record_type, name, client)).has(key)
+  claim key.0 == record_type and key.1 == name and state.debts.row(key)?.owed_by == client
+}

@@ -466,6 +466,58 @@ test "a sweep ends with the exact count, whatever is written meanwhile" (steps: 
   expect state.debt_count("person", "adult") == children.size
 }
 
+type Agency = police | tax
+type DebtStep = write(Agency, Slot, Slot) | assign(Agency, Slot) | remove(Slot) | sweep
+
+// The register starts with six unowned debts. A write of the same age moves nothing.
+test "each debt is counted once, for its debtor or as unowned, even if it moves during a sweep" (
+  steps: List<DebtStep>,
+) {
+  var state = State {}, expected = Map<Int, (Int, Agency?)>()
+  for slot in 0..6 {
+    state.save_aged("{slot}", 0)
+    expected[slot] = (0, none)
+  }
+
+  state.add_constraint("person", "adults", adult())
+  state.constraints.put(("person", "adult"), adult())
+  state.sweeps.put(("person", "adult"), Sweep { next_id: "", due: now() })
+  for step in steps + List.filled(4, DebtStep.sweep) + steps.reversed() {
+    match step {
+      :write(agency, slot, thirds) => {
+        age = 3 * thirds
+        if state.write_record(agency.name, "person", "{slot}", aged(age), now()).is_accepted()
+            and expected.get(slot).map(it => it.0) != age {
+          expected[slot] = (age, agency)
+        }
+      }
+      :assign(agency, slot) => {
+        key: DebtKey = ("person", "adult", "{slot}")
+        if state.sweeps.size() > 0 or not state.debts.has(key) { continue }
+        _ = state.assign_debt(key, agency.name, Assignment {
+          by: "kadri",
+          at: now(),
+          note: "yours",
+        })
+
+        expected[slot].1 = agency
+      }
+      :remove(slot) => {
+        state.remove_record("person", "{slot}", now())
+        expected.swap_remove(slot)
+      }
+      :sweep => if state.sweeps.size() > 0 { state.sweep("person", "adult", now(), batch: 2) }
+    }
+
+    if state.sweeps.size() > 0 { continue }
+    debtors = expected.values().filter(it => it.0 < 18).map(it => it.1)
+    expect state.unowned_count("person", "adult") == debtors.count(it => it is none)
+    for agency in Agency.all {
+      expect state.owed_count("person", "adult", agency.name) == debtors.count(it => it == agency)
+    }
+  }
+}
+
 test "a retired constraint's debts are cleared, and no other's" {
   var state = sample()
   state.save_record("person", "older", Record { fields: aged(5) }, now())
