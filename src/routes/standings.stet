@@ -141,7 +141,7 @@ pub fn own_views(state: State, record_type: Str, client: Str, known: [Applied]) 
       stage,
       check,
       debts: state.owed_count(record_type, constraint, client),
-      clean_run: state.standing(record_type, constraint, client).clean_run,
+      clean_run: state.standings.read((record_type, constraint, client), it => it.clean_run) else 0,
       run_needed: policy.run_needed(stage),
     }
   })
