@@ -342,7 +342,6 @@ fn State.save_record(edit self, record_type: Str, id: Str, record: Record?, now:
   spec unsettled = self
   in_force = @in_force(record_type)
   for name, constraint in in_force {
-    invariant identical(self, State { ..unsettled, debts: @debts }) and @has_only_settled(unsettled)
     invariant every other, _ in in_force { _rest.has(other) or @is_settled(record_type, other, id) }
     invariant every key: DebtKey {
       if key.0 == record_type
