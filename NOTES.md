@@ -1,7 +1,7 @@
 # Notes
 
 ## Open questions
-None.
+- Should an assignment get `no_room` when memory is nearly half full? Each keeps a note of up to 1,000 bytes, so tens of thousands could fill a small server, even for a constraint that's only observing. The ticket lists an assignment's refusals, so none was added, and the estimate for a new constraint leaves notes out.
 
 ## What must always hold
 1. A constraint that's only observing me never changes a reply that I get.

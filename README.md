@@ -1,6 +1,6 @@
 # Validation rules on probation
 
-An HTTP service for registers that many agencies write to. A steward adds a constraint, and for each client it first only **observes**, then **warns**, and finally is **enforced**. A client moves forward after a run of clean writes, and back when its refusals surge. Violations that are already stored are listed as debts, and auditors see why each stage changed.
+An HTTP service for registers that many agencies write to. A steward adds a constraint, and for each client it first only **observes**, then **warns**, and finally is **enforced**. A client moves forward after a run of clean writes, and back when its refusals surge. Violations that are already stored are listed as debts, each with the client that owes it, and auditors see why each stage changed.
 
 ## Running it
 
@@ -24,6 +24,7 @@ Both settings are comma-separated `name:token` pairs. `HOST` (127.0.0.1), `PORT`
     api $tax PUT /types/person/records/e '{"fields":{"code":"789"}}'          # refused, with 422
     api $tax PATCH /types/person/records/a '{"fields":{"name":"Mari"}}'       # saved, and still in debt
 
+    api $tax GET /types/person/my-constraints/valid-code/debts
     api a-long-auditor-token GET /types/person/constraints/valid-code/debts
     api a-long-auditor-token GET /history
 
@@ -38,13 +39,15 @@ Both settings are comma-separated `name:token` pairs. `HOST` (127.0.0.1), `PORT`
 | Steward | `POST`, `DELETE /clients/:client/key` | Replaces or revokes a key |
 | Steward | `POST T/constraints`, `POST C/retire` | Adds a constraint, or retires one with a `{note}` |
 | Steward | `POST C/clients/:client/step-back` | Moves a client to a milder stage, with `{to, note}` |
-| Staff | `GET /types`, `T`, `/clients`, `T/constraints`, `C` | Definitions. A constraint has its count of `debts` |
-| Staff | `GET C/debts` | The records that violate it |
-| Staff | `GET C/clients`, `C/clients/:client` | Each client's stage, progress and failures |
+| Steward | `POST C/debts/:record/assign` | Hands a debt to a client that has the register, with `{to, note}` |
+| Staff | `GET /types`, `T`, `/clients`, `T/constraints`, `C` | Definitions. A constraint has its counts of `debts` and `unowned_debts` |
+| Staff | `GET C/debts`, `C/clients/:client/debts` | The records that violate it, or one client's, as `{record, found_at, owed_by, assigned}` |
+| Staff | `GET C/clients`, `C/clients/:client` | Each client's stage, progress, failures and count of `debts` |
 | Staff | `GET /history`, `C/clients/:client/history` | Each change of stage, and why |
 | Client | `PUT`, `PATCH`, `DELETE T/records/:id` | Replaces, merges or deletes a record. A null removes a field |
 | Client, steward | `GET T/records`, `T/records/:id` | Records, with their debts |
-| Client | `GET T/my-constraints` | The constraints that warn or refuse it |
+| Client | `GET T/my-constraints` | The constraints that warn or refuse it, with its own `debts`, `clean_run` and `run_needed` |
+| Client | `GET T/my-constraints/:constraint/debts` | What it owes one of those, as `{record, found_at}`. Any other constraint gets 404 |
 
 A list is `{items, next}`, and takes `?from=NEXT&limit=50`. A write may carry an `idempotency-key`. `GET /healthz` is open to anyone.
 
@@ -61,13 +64,23 @@ A write is *checked* for a constraint if it creates the record or changes a fiel
 
 A constraint's `policy` has `writes_to_warn` (100) and `writes_to_enforce` (1,000), which are clean writes in a row. A client goes back from enforce to warn when that constraint has refused `surge_refusals` (10) different records in its window, which is its last `surge_window` (50) checked writes. Another refusal of a record id that's in the window is a *repeat*. It gets 422 and is counted, but takes no place in the window and pushes nothing out.
 
+## Who owes a debt
+
+A debt is owed by the client whose saved write last created the record, or set, altered or removed a field that the check reads. That holds at every stage, even if the write came before the constraint or the field, and even if the client has since lost the register or its key. A debt that changes hands keeps its `found_at`.
+
+A steward may assign a debt, which then has `assigned`, as `{by, at, note}`. That covers one constraint, and lasts until the debt is paid or assigned again, or a saved write changes a field that the check reads. The refusals, in order, are those of `GET C/debts`, 404 if the record has no such debt, and 409 `not_granted`.
+
+Data from a version that kept no authors opens as it is. Where the deciding write is that old, the debt is *unowned*, and its `owed_by` is null. That version refuses the data once this one has saved a record or an assignment, so take a backup first.
+
 ## Room for debts
 
 Debts are kept in memory. A new constraint gets 409 `no_room`, and nothing changes, if its debts might take memory to half full, which is where a client's replies first change. Its other refusals come first. To make room, raise `STET_MEMORY` or retire a constraint.
 
-The estimate assumes the worst: that every stored record of the register violates it and has the longest id, and likewise for each constraint that's still being counted. That's 192 bytes a record plus the names of the type and the constraint, and 2 MB is kept spare. A debt with a short id really takes about 25 bytes, so a constraint that's refused may fit once the others have been counted.
+The estimate assumes the worst: that every stored record of the register violates it and is owed by the client with the longest name, and likewise for each constraint that's still being counted. A debt is allowed 128 bytes, plus twice its record's id and that client's name, plus three times the names of the type and the constraint, and 2 MB is kept spare. The register's real ids are added up, which takes about 0.1 s for a million, and those of other registers are taken to be the longest.
 
-The rule only covers what's stored when the constraint is added, under the limit at that time. Clients have no quota, and records written later bring debts with them, which can still fill memory.
+A debt really takes about 50 bytes with a short id, 310 with the longest, and 470 if its names are the longest too. So a constraint that's refused may fit once the others have been counted.
+
+The rule only covers what's stored when the constraint is added, under the limit at that time. Clients have no quota, and records written later bring debts with them, which can still fill memory. So can assignments, each of which keeps its note.
 
 ## What's proved, and what isn't
 
@@ -75,6 +88,7 @@ The proofs take the store's library at its word, and say nothing of a call that 
 
 **Observing is silent** (src/silence.stet).
 - Proved: constraints that are only observing a client make no difference to its reply to a read, a list, `my-constraints`, a write or a deletion, or to the error that it gets instead. That holds if the client was stepped back to observe, and whatever stage other clients are at. Its write also leaves the same records, and the same standing with its other constraints.
+- Proved: nor do they change whether, or how, its list of its own debts is refused. That proof and the one for `my-constraints` suppose that it has the same standing and count of debts for each constraint that it's shown. That an observing constraint changes neither those counts nor the pages of that list is only tested.
 - The proof stops at the function that each handler calls. What the handler and the library do around it is only tested: headers, stored replies to retries, and sending a refusal as a 422. So is that a request takes little memory, however large the constraints are.
 - An observing constraint does take time, about 2.5 µs a write, and room. That counting a new one's debts leaves clients their room is only tested, on the built server. If later records' debts fill the memory, every client's writes that add data get 507 until it's retired or the server has more.
 
@@ -102,10 +116,26 @@ The proofs take the store's library at its word, and say nothing of a call that 
 - Proved: each batch of a sweep ends it or leaves fewer records to go, the next is due a millisecond later, and only retiring the constraint starts it again. So a sweep ends if its batches are run, unless records are added ahead of it faster than it goes.
 - That the batches are run, even after a crash, and that each takes a full batch of records, are only tested. They wait while memory is full.
 
+**Who owes** (src/debtor_rules.stet).
+- Proved of every route and job: a debt goes to the client whose saved write last created the record or changed what the check reads, even for a constraint that's added later, and is unowned if that write is older than authors are. Otherwise it only changes hands when a steward assigns it, in their own name, to a client that has the register. Such a write ends an assignment, and a debt that changes hands keeps its `found_at`.
+- Proved: a client's own list and its count have only debts that it owes.
+- That those miss none, that the counts add up, that an assignment goes to the client that was named, and that a reply names no other agency and has no note, are only tested. So is that others' debts don't slow a page. Opening the previous version's files was tried by hand.
+
 **Access.**
 - Proved: only a register's clients change its records, and a constraint can be retired but never edited.
 - That only stewards define things is checked on every change. Sign-in, and who may read what, are tested.
 
-Behavior under crashes, disk faults, races and retries is tested. The whole server is also compared with a plain model, which has two registers, every kind of check, retirement, steps back and restarts.
+Behavior under crashes, disk faults, races and retries is tested. The whole server is also compared with a plain model, which has two registers, every kind of check, retirement, steps back, assignments and restarts.
 
-The data is kept in memory and journaled to disk. On four cores, 1.3 million small records took 530 MB, were written at 15,000 a second, and had a new constraint's debts counted in 7 seconds while writes went on. A window's refused ids are saved again with each checked write, so at the very worst, with 100 constraints that each hold 999 of the longest ids, that client's write takes 0.1 s and 13 MB.
+The data is kept in memory and journaled to disk. These were measured on four cores, which also ran the 64 callers. Speeds vary by a fifth from run to run.
+
+| | Before debts had debtors | Now |
+|-|-|-|
+| Memory for 1.3 million records of one short field | 295 MB | 330 MB |
+| With a debt on each, counted in 7 s | 320 MB | 385 MB |
+| Clean new records a second, under one constraint | 20,000 | 18,500 |
+| New records with a debt | 19,000 | 16,000 |
+| Writes that replace another client's bad value | 19,000 | 14,000 |
+| The same in 100 fields under 100 constraints, with everything at its longest | 470 | 220 |
+
+A record's authors take its id and its creator's name, and then a field's name and a client's for each field that has changed since. A window's refused ids are saved again with each checked write, so at the very worst, with 100 constraints that each hold 999 of the longest ids, that client's write takes 0.1 s and 13 MB.
