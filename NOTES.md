@@ -1,7 +1,8 @@
 # Notes
 
 ## Open questions
-- Should an assignment get `no_room` when memory is nearly half full? Each keeps a note of up to 1,000 bytes, so tens of thousands could fill a small server, even for a constraint that's only observing. The ticket lists an assignment's refusals, so none was added, and the estimate for a new constraint leaves notes out.
+- Should a client that a steward has stepped back to observe see its history? The ticket's 404 is only for a constraint that's retired or hasn't moved the caller, but a list would tell it of one that's only observing it, against rule 1. So it gets that 404 too, until it's warned again, and then sees every change.
+- Should a client see why a steward moved it back? The ticket gives it the auditors' `reason`, which has the steward's note, against rule 16. So it gets that reason without the note, as `{kind, by}`.
 
 ## What must always hold
 1. A constraint that's only observing me never changes a reply that I get.
@@ -20,6 +21,8 @@
 14. I owe a debt only if my own saved write was the last to create the record or change what the check reads, or a steward has since assigned it to me.
 15. Each debt is owed by exactly one client or is unowned, so the clients' counts and `unowned_debts` add up to the constraint's `debts`.
 16. I'm never told who else owes or wrote anything, or shown a steward's note.
+17. My history has only my own changes of stage, in the order in which they happened.
+18. Assigning debts never takes the room that agencies need for their writes.
 
 ## Other rules
 - Under enforcement, a bad value may not replace another. A write that changes any field that a constraint reads has to satisfy it.
@@ -47,5 +50,5 @@
 - The last write to a record wins. `If-Match` and `If-None-Match` are ignored.
 - A type has at most 100 fields and 100 constraints in force. A text value or a note takes at most 1,000 bytes, a record id 128, and a `one_of` has at most 300 values. An id can't have a slash or a control character, or be `.` or `..`. A `length` can't ask for more than a text may take. Names are 1 to 64 of a-z, 0-9, _ and -.
 - Clients have no quota, of records or of idempotency keys. Keys are kept in memory for a day, and once it's 70% full, a client with 1,000 of them gets 507 for a write with a new one.
-- Once memory is half full, every new constraint gets `no_room`, even in an empty register. A retired constraint's room comes back as its debts are cleared, in the background.
+- Once memory is half full, every new constraint gets `no_room`, even in an empty register. So does every assignment, even one that would replace a longer note. A retired constraint's room comes back as its debts are cleared, in the background.
 - When memory or the disk is full, writes get 507.
