@@ -59,6 +59,14 @@ pub fn permit_reading(state: State, caller: http.SignedIn<Text>, record_type: St
   if not state.record_types.has(record_type) { fail error.not_found() }
 }
 
+// To a client, a constraint that's retired or only observing it doesn't exist. That goes for one
+// that it has been stepped back from, too.
+pub fn permit_knowing(state: State, client: Str, record_type: Str, name: Str) {
+  permit_writing(state, client, record_type)
+  known = verdict.disclosed(state.applied_to(client, record_type))
+  if not known.any(it => it.constraint == name) { fail error.not_found() }
+}
+
 // The constraints whose debts a caller is shown.
 pub fn known_constraints(
   state: State,

@@ -9,7 +9,6 @@ import ../access { Staff, Steward }
 import ../fields { Name, RecordId }
 import ../probation { Note }
 import ../state { Assignment, database, Debt, DebtKey, State }
-import ../verdict
 import ./constraints
 import ./paging { Listing, Wanted }
 
@@ -124,9 +123,7 @@ pub fn own_debts(
     }
   }
 
-  access.permit_writing(state, client, record_type)
-  known = verdict.disclosed(state.applied_to(client, record_type))
-  if not known.any(it => it.constraint == name) { fail error.not_found() }
+  access.permit_knowing(state, client, record_type, name)
   expect_counted(state, record_type, name)
 
   rows = state.debts.all_with_key(it => it.debtor, (record_type, name, client))

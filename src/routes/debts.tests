@@ -216,6 +216,7 @@ test "while debts are being counted nobody has a count, and an observed client i
     clients = "{valid_code}/clients"
     expect tax.get(own_list).text_at("error") == "counting" and police.get(own_list).status() == 404
     expect tax.get("/types/person/my-constraints").json_at("items.0.debts") == "null"
+    expect tax.get("/types/person/my-constraints/valid-code/history").int_at("items.size") == 1
     expect hand_over("e", "nobody").text_at("error") == "counting"
     expect auditor().get("{clients}/court/debts").text_at("error") == "counting"
     expect columns(auditor().get(clients), ["client", "debts"]) == "police null, tax null"

@@ -1,17 +1,18 @@
-// Auditors see why each stage changed.
+// Auditors see why each stage changed, and a client sees why its own did.
 import error
 import json { Json }
-import server/http { Request }
+import server/http { Request, SignedIn }
 import server/verbs { Verbs }
 import ../access { Staff }
 import ../fields { Name }
-import ../probation { Reason, Stage }
-import ../state { database, HistoryKey, StageChange }
+import ../probation { CleanRun, Reason, Stage, Surge }
+import ../state { database, HistoryKey, StageChange, State }
 import ./paging { Listing, Wanted }
 
 pub fn add_routes(edit router: http.Router<Text>) {
   router.read("GET /history", list_all)
   router.read("GET /types/:record_type/constraints/:constraint/clients/:client/history", list_one)
+  router.read("GET /types/:record_type/my-constraints/:constraint/history", list_own)
 }
 
 data ChangeView {
@@ -62,4 +63,44 @@ fn list_one(
     rows = state.history.all().under((record_type, constraint, client))
     paging.listing(rows.page(wanted.from, wanted.limit, (key, change) => view_of(key, change)))
   })
+}
+
+pub data OwnChange is Json { at: Moment, from: Stage, to: Stage, reason: OwnReason }
+
+// A `Reason` with no place for a steward's note, which is only for staff.
+pub type OwnReason = clean_run(CleanRun) | surge(Surge) | steward(Decider)
+pub OwnReason is Json { tag = :member("kind") }
+
+pub data Decider { by: Text }
+
+fn own_view_of(change: StageChange) -> OwnChange {
+  reason: OwnReason = match change.move.reason {
+    :clean_run(run) => :clean_run(run)
+    :surge(surge) => :surge(surge)
+    :steward(decision) => :steward(Decider { by: decision.by })
+  }
+
+  OwnChange { at: change.at, from: change.move.from, to: change.move.to, reason }
+}
+
+fn list_own(
+  caller: SignedIn<Text>,
+  request: Request,
+  record_type: Name,
+  constraint: Name,
+  wanted: Wanted,
+) -> Listing<OwnChange> {
+  database.read(request, state => own_history(state, caller.id, record_type, constraint, wanted))
+}
+
+pub fn own_history(
+  state: State,
+  client: Str,
+  record_type: Str,
+  name: Str,
+  wanted: Wanted,
+) -> Listing<OwnChange> {
+  access.permit_knowing(state, client, record_type, name)
+  rows = state.history.all().under((record_type, name, client))
+  paging.listing(rows.page(wanted.from, wanted.limit, (_, change) => own_view_of(change)))
 }
