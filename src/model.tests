@@ -478,6 +478,25 @@ fn Model.compare_own_debts(self, register: Register, who: Who, client: TestClien
   }
 }
 
+// A client's history is its part of the auditors', without the stewards' notes.
+fn Model.compare_own_history(self, register: Register, who: Who, client: TestClient) {
+  for rule in Rule.all.filter(it => @rules.has((register, it))) {
+    reply = client.get("{register.path()}/my-constraints/{rule.name}/history?limit=200")
+    if not @known(register, who).has(rule) {
+      expect reply.status() == 404
+      continue
+    }
+
+    own = @history.filter_map(
+      it => it.strip_prefix("{register.name} {rule.name} {who.name} ")
+        .map(change => change.replace(`,"note":"why not"`, ""))
+    )
+    expect own == items(reply, "items", change => {
+      "{change.at("from").text()} {change.at("to").text()} {change.at("reason").json()}"
+    })
+  }
+}
+
 fn Model.compare(self, clients: [TestClient], register: Register) {
   for rule in Rule.all.filter(it => @rules.has((register, it))) {
     @compare_debts(register, rule)
@@ -488,6 +507,7 @@ fn Model.compare(self, clients: [TestClient], register: Register) {
   for at, who in Who.all {
     @compare_reads(register, who, clients[at])
     @compare_own_debts(register, who, clients[at])
+    @compare_own_history(register, who, clients[at])
   }
 }
 

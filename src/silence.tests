@@ -29,6 +29,8 @@ type Call =
   | own_constraints
   | own_debts
   | observed_debts
+  | own_history
+  | observed_history
   | snoop
 
 fn send(client: TestClient, call: Call) -> Reply {
@@ -43,6 +45,8 @@ fn send(client: TestClient, call: Call) -> Reply {
     :own_constraints => client.get("/types/person/my-constraints?limit=1")
     :own_debts => client.get("/types/person/my-constraints/adult/debts?limit=1")
     :observed_debts => client.get("/types/person/my-constraints/code/debts")
+    :own_history => client.get("/types/person/my-constraints/adult/history?limit=1")
+    :observed_history => client.get("/types/person/my-constraints/code/history")
     :snoop => client.get("/types/person/constraints/code")
   }
 }
@@ -158,6 +162,8 @@ test "so does one that was stepped back to observe, while another is refused" (t
     :own_constraints,
     :own_debts,
     :observed_debts,
+    :own_history,
+    :observed_history,
     :snoop,
     :patch(0, :adult),
     :patch(0, :bad_code),
