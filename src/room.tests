@@ -11,14 +11,11 @@ fn registers_of_adults() -> State {
 }
 
 fn bytes_allowed_for(seen: State, state: State, record_type: Str) -> Int {
-  id_bytes = seen.id_bytes(record_type)
-  MemoryReading {
-    seen: Frozen.of(copy seen),
-    record_type,
-    id_bytes,
-    in_use: 0,
-    limit: 0,
-  }.unmeasured_debt_bytes(state)
+  var id_bytes = Map<Text, Int>()
+  id_bytes[record_type] = seen.id_bytes(record_type)
+  MemoryReading { seen: Frozen.of(copy seen), id_bytes, in_use: 0, limit: 0 }.unmeasured_debt_bytes(
+    state
+  )
 }
 
 // How many debts a reading of `seen` leaves room for in `state`, if it measured none of their ids.

@@ -67,6 +67,18 @@ pub fn require_code(register: Str, name: Str) -> web.Response {
   reply
 }
 
+// Asks for an assignment with the longest note, and returns the reply, whatever its status.
+pub fn assign(path: Url, to: Str) -> web.Response {
+  body = json.object().put("to", to).put("note", "n".repeat(1_000)).finish()
+  request = web.Request { method: "POST", body: :json(body) }
+  :response(reply) = steward().send(path, request) else panic("no reply")
+  reply
+}
+
+pub fn is_no_room(reply: web.Response) -> Bool {
+  reply.status == 409 and json.parse(reply.body).at("error").text() == "no_room"
+}
+
 // Waits until each of a register's constraints has a count of debts, and returns those counts.
 pub fn debt_counts(register: Str) -> List<Int> {
   for _ in 0..6_000 {

@@ -1,6 +1,5 @@
 // A steward asks for more constraints than a small server has room for, and every record violates
 // each of them. An agency can still write afterwards.
-import json
 import tasks
 import ./built { call }
 
@@ -10,10 +9,7 @@ const only_a_name = `{"fields":{"name":"Mari Maasikas"}}`
 fn is_added(name: Str) -> Bool {
   reply = built.require_code("person", name)
   if reply.status == 201 { return true }
-  if reply.status != 409 or json.parse(reply.body).at("error").text() != "no_room" {
-    panic("a constraint was refused for another reason")
-  }
-
+  if not built.is_no_room(reply) { panic("a constraint was refused for another reason") }
   false
 }
 

@@ -51,7 +51,7 @@ fn view_of(state: State, record_type: Str, name: Str) -> ConstraintView {
 data NewConstraint is Json { name: Name, check: Check, policy: Policy = Policy {} }
 
 fn create(steward: Steward, request: Request, record_type: Name, new: NewConstraint) -> Response {
-  memory = measure_memory(request, record_type)
+  memory = measure_memory(request, [record_type])
   database.write(request, steward.caller, (state, tx) => {
     if not new.check.suits(error.found(state.record_types.get(record_type)).layout) {
       problem =

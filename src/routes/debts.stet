@@ -8,7 +8,7 @@ import server/verbs { Verbs }
 import ../access { Staff, Steward }
 import ../fields { Name, RecordId }
 import ../probation { Note }
-import ../state { Assignment, database, Debt, DebtKey, State }
+import ../state { Assignment, database, Debt, DebtKey, measure_memory_for_assignment, State }
 import ./constraints
 import ./paging { Listing, Wanted }
 
@@ -81,6 +81,7 @@ fn assign(
   record: RecordId,
   asked: Assigning,
 ) -> Response {
+  memory = measure_memory_for_assignment(request)
   database.write(request, steward.caller, (state, tx) => {
     access.permit_steward(tx.role)
     expect_counted(state, record_type, constraint)
@@ -88,6 +89,13 @@ fn assign(
     if not state.debts.has(key) { fail error.not_found() }
     if not state.is_granted(asked.to, record_type) {
       fail error.conflict("No such client has this register.", code: "not_granted")
+    }
+
+    if memory is some(reading) and not reading.has_room_for(state) {
+      fail error.conflict(
+        "The assignment might not fit in memory. Raise the memory limit or retire a constraint.",
+        code: "no_room",
+      )
     }
 
     assignment = Assignment { by: tx.user_id, at: tx.now, note: asked.note }

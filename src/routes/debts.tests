@@ -1,4 +1,5 @@
 import json
+import runtime
 import tasks
 import server/scenarios { Reply, TestClient, becomes_true, kill, move_clock, start, wait }
 import ../scenes {
@@ -286,5 +287,44 @@ test "an assignment lasts until the value changes, and changes nothing else" {
       == "b police null, c police null, d police null"
     expect tax.get(own_list).json_at("items") == "[]" and debts_of("valid-code") == "3"
     expect police.get(own_list).status() == 404
+  })
+}
+
+test "an assignment that there's no room for changes nothing, and may be asked for again" {
+  with_server(() => {
+    _ = set_up_debts()
+    _ = hand_over("a", "police")
+    listed = auditor().get("{valid_code}/debts").body
+    keyed = steward().with_header("idempotency-key", "k")
+
+    runtime.simulate_memory_shortage(true)
+    for refused in [hand_over("a", "tax"), hand_over("d", "tax", keyed)] {
+      expect refused.status() == 409 and refused.text_at("error") == "no_room"
+    }
+
+    expect auditor().get("{valid_code}/debts").body == listed
+
+    runtime.simulate_memory_shortage(false)
+    expect hand_over("d", "tax", keyed).text_at("owed_by") == "tax"
+  })
+}
+
+test "a lack of room is an assignment's last refusal, and doesn't change a retry's reply" {
+  with_server(() => {
+    _ = set_up_debts()
+    keyed = steward().with_header("idempotency-key", "k")
+    first = hand_over("d", "tax", keyed)
+    _ = constrain("old", `{"kind":"required","field":"born"}`)
+    _ = steward().post("/types/person/constraints/old/retire", `{"note":"a mistake"}`)
+
+    runtime.simulate_memory_shortage(true)
+    expect hand_over("a", "tax", auditor()).status() == 403
+    expect steward().post("{valid_code}/debts/a/assign", `{"to":"tax","note":" "}`).status() == 400
+    retired =
+      steward().post("/types/person/constraints/old/debts/a/assign", `{"to":"tax","note":"yours"}`)
+    expect retired.text_at("error") == "retired"
+    expect hand_over("e", "tax").status() == 404
+    expect hand_over("a", "court").text_at("error") == "not_granted"
+    expect first.status() == 200 and hand_over("d", "tax", keyed).body == first.body
   })
 }
