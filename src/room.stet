@@ -31,9 +31,17 @@ pub fn measure_memory(request: Request, record_types: [Text]) -> MemoryReading? 
 // Measuring a register takes far longer than an assignment. So those that are being counted are
 // only measured if there would be no room otherwise.
 pub fn measure_memory_for_assignment(request: Request) -> MemoryReading? {
-  rough = try measure_memory(request, [])
+  rough = try measure_with_requests(request, [])
   if rough.has_room_for(rough.seen) { return rough }
-  measure_memory(request, Set.of(rough.unmeasured_counts(rough.seen).map(key => key.0)).keys())
+  registers = Set.of(rough.unmeasured_counts(rough.seen).map(key => key.0))
+  measure_with_requests(request, registers.keys())
+}
+
+// Thousands of assignments may overlap, which is more than the margin covers. So this adds the
+// memory that requests are holding, which has their notes. A simulation doesn't report that.
+fn measure_with_requests(request: Request, record_types: [Text]) -> MemoryReading? {
+  reading = try measure_memory(request, record_types)
+  MemoryReading { ..reading, in_use: runtime.read(:memory) else reading.in_use }
 }
 
 fn State.id_bytes(self, record_type: Str) -> Int {

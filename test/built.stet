@@ -68,9 +68,9 @@ pub fn require_code(register: Str, name: Str) -> web.Response {
 }
 
 // Asks for an assignment with the longest note, and returns the reply, whatever its status.
-pub fn assign(path: Url, to: Str) -> web.Response {
+pub fn assign(path: Url, to: Str, headers: [(Str, Str)] = []) -> web.Response {
   body = json.object().put("to", to).put("note", "n".repeat(1_000)).finish()
-  request = web.Request { method: "POST", body: :json(body) }
+  request = web.Request { method: "POST", headers, body: :json(body) }
   :response(reply) = steward().send(path, request) else panic("no reply")
   reply
 }
