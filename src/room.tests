@@ -64,3 +64,26 @@ test "a debt needs room for its id and its debtor's name twice, even if they fol
   expect bytes_allowed_for(registers_of_adults(), state, "small")
     == ten_debts + (all_but_id + 2 * 128) + 11 * 2 * 64
 }
+
+test "an assignment leaves room for every count that's under way, by the ids that were measured" {
+  var state = registers_of_adults()
+  state.add_constraint("small", "counted", adult())
+  for name in ["a", "b"] { state.add_constraint("large", name, adult()) }
+
+  var reading = MemoryReading {
+    seen: Frozen.of(copy state),
+    id_bytes: Map(),
+    in_use: 0,
+    limit: 64 << 20,
+  }
+
+  expect reading.unmeasured_counts(state).map(key => "{key.0} {key.1}") == ["large a", "large b"]
+
+  all_but_ids = 2 * 300 * (3 * ("large".size + "a".size) + debt_overhead)
+  reading.in_use = (32 << 20) - margin - all_but_ids - 2 * 2 * state.id_bytes("large") - 1
+  expect not reading.has_room_for(state)
+  reading.id_bytes["large"] = state.id_bytes("large")
+  expect reading.has_room_for(state)
+  reading.in_use += 1
+  expect not reading.has_room_for(state)
+}

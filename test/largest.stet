@@ -57,6 +57,7 @@ fn main() {
   _ = call(steward, "GET", "/types/wide/constraints/c0/clients/tax/debts?limit=200")
   _ = call(agency, "GET", "/types/wide/my-constraints")
   _ = call(agency, "GET", "/types/wide/my-constraints/c0/debts?limit=200")
+  _ = call(agency, "GET", "/types/wide/my-constraints/c99/history?limit=200")
 
   if call(steward, "GET", "/types/wide/constraints/c0").at("debts").int() != 248 {
     panic("the debt count is wrong")
