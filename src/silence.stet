@@ -6,6 +6,7 @@ import ./access
 import ./fields { Edits, Fields }
 import ./probation { Standing }
 import ./routes/debts
+import ./routes/history
 import ./routes/paging { Wanted }
 import ./routes/records
 import ./routes/standings
@@ -196,6 +197,44 @@ pub fn observing_changes_no_refusal_of_own_debts(
         or (shown(one, client, record_type, name) is not none
           and first is :reply(_)
           and second is :reply(_))
+    }
+  )
+}
+
+// The same goes for its history, even if it was stepped back to observe and so has one.
+pub fn observing_changes_no_refusal_of_own_history(
+  one: State,
+  other: State,
+  client: Str,
+  record_type: Str,
+  name: Str,
+  wanted: Wanted,
+) -> ProofOnly<Bool> fails nothing {
+  claim result
+
+  discloses_the_same(one, other, client, record_type)
+  _ = disclosed_to(one, client, record_type)
+  _ = disclosed_to(other, client, record_type)
+  first = answer(() => history.own_history(one, client, record_type, name, wanted))
+  second = answer(() => history.own_history(other, client, record_type, name, wanted))
+  prove if not one.is_granted(client, record_type) { first is :failure(_) }
+  prove if shown(one, client, record_type, name) is none { first is :failure(_) }
+  prove if one.is_granted(client, record_type)
+      and shown(one, client, record_type, name) is not none {
+    first is :reply(_)
+  }
+
+  prove if look_alike(one, other, client, record_type) and first is :failure(_) {
+    identical(first, second)
+  }
+
+  proof_only(
+    if look_alike(one, other, client, record_type) {
+      if shown(one, client, record_type, name) is none or not one.is_granted(client, record_type) {
+        first is :failure(_) and identical(first, second)
+      } else {
+        first is :reply(_) and second is :reply(_)
+      }
     }
   )
 }

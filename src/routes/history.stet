@@ -73,6 +73,15 @@ pub OwnReason is Json { tag = :member("kind") }
 
 pub data Decider { by: Text }
 
+spec fn OwnReason.tells(self, reason: Reason) -> Bool {
+  match (self, reason) {
+    (:clean_run(shown), :clean_run(run)) => shown == run
+    (:surge(shown), :surge(surge)) => shown == surge
+    (:steward(shown), :steward(decision)) => shown.by == decision.by
+    else => false
+  }
+}
+
 fn own_view_of(change: StageChange) -> OwnChange {
   reason: OwnReason = match change.move.reason {
     :clean_run(run) => :clean_run(run)
@@ -100,6 +109,22 @@ pub fn own_history(
   name: Str,
   wanted: Wanted,
 ) -> Listing<OwnChange> {
+  // A client is only shown its own changes of stage, each as it was saved.
+  claim if succeeds {
+    every item in result.items {
+      any key: HistoryKey {
+        key.0 == record_type
+          and key.1 == name
+          and key.2 == client
+          and state.history.row(key) is some(change)
+          and item.at == change.at
+          and item.from == change.move.from
+          and item.to == change.move.to
+          and item.reason.tells(change.move.reason)
+      }
+    }
+  }
+
   access.permit_knowing(state, client, record_type, name)
   rows = state.history.all().under((record_type, name, client))
   paging.listing(rows.page(wanted.from, wanted.limit, (_, change) => own_view_of(change)))
