@@ -1,6 +1,6 @@
 # Validation rules on probation
 
-An HTTP service for registers that many agencies write to. A steward adds a constraint, and for each client it first only **observes**, then **warns**, and finally is **enforced**. A client moves forward after a run of clean writes, and back when its refusals surge. Violations that are already stored are listed as debts, each with the client that owes it, and auditors see why each stage changed.
+An HTTP service for registers that many agencies write to. A steward adds a constraint, and for each client it first only **observes**, then **warns**, and finally is **enforced**. A client moves forward after a run of clean writes, and back when its refusals surge. Violations that are already stored are listed as debts, each with the client that owes it, and auditors see why each stage changed, as each client does for its own.
 
 ## Running it
 
@@ -25,6 +25,7 @@ Both settings are comma-separated `name:token` pairs. `HOST` (127.0.0.1), `PORT`
     api $tax PATCH /types/person/records/a '{"fields":{"name":"Mari"}}'       # saved, and still in debt
 
     api $tax GET /types/person/my-constraints/valid-code/debts
+    api $tax GET /types/person/my-constraints/valid-code/history
     api a-long-auditor-token GET /types/person/constraints/valid-code/debts
     api a-long-auditor-token GET /history
 
@@ -48,6 +49,7 @@ Both settings are comma-separated `name:token` pairs. `HOST` (127.0.0.1), `PORT`
 | Client, steward | `GET T/records`, `T/records/:id` | Records, with their debts |
 | Client | `GET T/my-constraints` | The constraints that warn or refuse it, with its own `debts`, `clean_run` and `run_needed` |
 | Client | `GET T/my-constraints/:constraint/debts` | What it owes one of those, as `{record, found_at}`. Any other constraint gets 404 |
+| Client | `GET T/my-constraints/:constraint/history` | Its changes of stage for one of those, oldest first, as `{at, from, to, reason}`. A steward's reason has no `note`. Any other constraint gets 404, even one that has moved it before |
 
 A list is `{items, next}`, and takes `?from=NEXT&limit=50`. A write may carry an `idempotency-key`. `GET /healthz` is open to anyone.
 
@@ -68,7 +70,7 @@ A constraint's `policy` has `writes_to_warn` (100) and `writes_to_enforce` (1,00
 
 A debt is owed by the client whose saved write last created the record, or set, altered or removed a field that the check reads. That holds at every stage, even if the write came before the constraint or the field, and even if the client has since lost the register or its key. A debt that changes hands keeps its `found_at`.
 
-A steward may assign a debt, which then has `assigned`, as `{by, at, note}`. That covers one constraint, and lasts until the debt is paid or assigned again, or a saved write changes a field that the check reads. The refusals, in order, are those of `GET C/debts`, 404 if the record has no such debt, and 409 `not_granted`.
+A steward may assign a debt, which then has `assigned`, as `{by, at, note}`. That covers one constraint, and lasts until the debt is paid or assigned again, or a saved write changes a field that the check reads. The refusals, in order, are those of `GET C/debts`, 404 if the record has no such debt, 409 `not_granted`, and 409 `no_room`.
 
 Data from a version that kept no authors opens as it is. Where the deciding write is that old, the debt is *unowned*, and its `owed_by` is null. That version refuses the data once this one has saved a record or an assignment, so take a backup first.
 
@@ -80,7 +82,11 @@ The estimate assumes the worst: that every stored record of the register violate
 
 A debt really takes about 50 bytes with a short id, 310 with the longest, and 470 if its names are the longest too. So a constraint that's refused may fit once the others have been counted.
 
-The rule only covers what's stored when the constraint is added, under the limit at that time. Clients have no quota, and records written later bring debts with them, which can still fill memory. So can assignments, each of which keeps its note.
+The rule only covers what's stored when the constraint is added, under the limit at that time. Clients have no quota, and records written later bring debts with them, which can still fill memory.
+
+An assignment keeps its note, and gets `no_room` in the same way, with the same allowance for each constraint that's being counted. It also counts the memory that requests are holding, so one that's refused during a count or a rush may fit afterwards. At 128M with 100,000 debts, about 20,000 assignments with the longest note fit.
+
+With room to spare, the check costs an assignment less than its speed varies from run to run. Registers that are being counted are first taken to have the longest ids. Only if that leaves no room does each assignment add up their real ones, until the count ends.
 
 ## What's proved, and what isn't
 
@@ -89,8 +95,9 @@ The proofs take the store's library at its word, and say nothing of a call that 
 **Observing is silent** (src/silence.stet).
 - Proved: constraints that are only observing a client make no difference to its reply to a read, a list, `my-constraints`, a write or a deletion, or to the error that it gets instead. That holds if the client was stepped back to observe, and whatever stage other clients are at. Its write also leaves the same records, and the same standing with its other constraints.
 - Proved: nor do they change whether, or how, its list of its own debts is refused. That proof and the one for `my-constraints` suppose that it has the same standing and count of debts for each constraint that it's shown. That an observing constraint changes neither those counts nor the pages of that list is only tested.
+- Proved: its history is refused exactly when it lacks the register or the constraint neither warns nor refuses it, and observing constraints don't change that error. That they don't change its pages is only tested.
 - The proof stops at the function that each handler calls. What the handler and the library do around it is only tested: headers, stored replies to retries, and sending a refusal as a 422. So is that a request takes little memory, however large the constraints are.
-- An observing constraint does take time, about 2.5 µs a write, and room. That counting a new one's debts leaves clients their room is only tested, on the built server. If later records' debts fill the memory, every client's writes that add data get 507 until it's retired or the server has more.
+- An observing constraint does take time, about 2.5 µs a write, and room. That counting a new one's debts, or assigning debts, leaves clients their room is only tested, on the built server. If later records' debts fill the memory, every client's writes that add data get 507 until it's retired or the server has more.
 
 **Enforcement.**
 - Proved: a write is refused by a constraint exactly when it's enforced on that client, the result violates it, and the write creates the record or changes a field that it reads. No route lets a new violation in under enforcement. Merging leaves alone the fields that aren't named.
@@ -109,6 +116,7 @@ The proofs take the store's library at its word, and say nothing of a call that 
 
 **The history.**
 - Proved: there's one entry for each change of stage and no other, and none is edited or removed. An entry has the right stages, time and reason, with the true run, the true number of refused records, or the steward who made the change. A client's entries lead from observe to its stage without a gap.
+- Proved: each item in a client's own history is one of its own entries for that constraint, with that entry's time, stages and reason. That the list is in order, has each entry once and leaves out a steward's note is only tested. Listing the previous version's entries was tried by hand.
 - The steward's note, the numbering across clients and how entries are shown are only tested.
 
 **Debts.**
