@@ -1,4 +1,4 @@
-// Thousands of assignments arrive together, each with the longest note and a key that keeps its
+// A great many assignments arrive together, each with the longest note and a key that keeps its
 // reply. Though many of them see the same free memory, they change none of an agency's replies.
 import codec
 import json
@@ -6,7 +6,7 @@ import tasks
 import web
 import ./built { call }
 
-const callers = 3_000
+const callers = 1_500  // At 256M, the server closes connections once it has 2,048.
 const debts_each = 4
 const register = "person"
 
