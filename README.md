@@ -90,44 +90,49 @@ With room to spare, the check costs an assignment less than its speed varies fro
 
 ## What's proved, and what isn't
 
-The proofs take the store's library at its word, and say nothing of a call that panics or runs out of memory or time. src/invariants.stet lists the rules that are proved of every route and job.
+These limits apply to all of the proofs:
+- They take the store's library at its word, and say nothing of a call that panics or runs out of memory or time.
+- Rules about what's stored are proved of every route and job (src/invariants.stet). Rules about replies stop at the function that each handler calls. Passing it the right caller and inputs, and sending its answer with the right status and headers, are only tested. So are replies to retries.
+- What each kind of check accepts is only tested.
+- They take what an earlier version saved as it is. So a run from then may include records without the checked field, and resends of one record from then may count toward a surge. Opening such files was tried by hand.
 
-**Observing is silent** (src/silence.stet).
-- Proved: constraints that are only observing a client make no difference to its reply to a read, a list, `my-constraints`, a write or a deletion, or to the error that it gets instead. That holds if the client was stepped back to observe, and whatever stage other clients are at. Its write also leaves the same records, and the same standing with its other constraints.
-- Proved: nor do they change whether, or how, its list of its own debts is refused. That proof and the one for `my-constraints` suppose that it has the same standing and count of debts for each constraint that it's shown. That an observing constraint changes neither those counts nor the pages of that list is only tested.
+**Observing is silent** (src/silence.stet), so long as memory is under half full.
+- Proved: constraints that are only observing a client don't change the reply or the error that it gets when it reads, lists, writes or deletes records. That holds if it was stepped back to observe, and whatever stage other clients are at. Its write also leaves the same records, and the same stage and counters for its other constraints.
+- Proved: nor do they change `my-constraints`, or whether and how its own list of debts is refused, provided that its counts of debts are the same. That they change neither those counts nor that list's pages is only tested.
 - Proved: its history is refused exactly when it lacks the register or the constraint neither warns nor refuses it, and observing constraints don't change that error. That they don't change its pages is only tested.
-- The proof stops at the function that each handler calls. What the handler and the library do around it is only tested: headers, stored replies to retries, and sending a refusal as a 422. So is that a request takes little memory, however large the constraints are.
-- An observing constraint does take time, about 2.5 µs a write, and room. That counting a new one's debts, or assigning debts, leaves clients their room is only tested, on the built server. If later records' debts fill the memory, every client's writes that add data get 507 until it's retired or the server has more.
+- An observing constraint does take time, about 2.5 µs a write, and room. That counting its debts, or assigning them, leaves clients their room is only tested. So is that a request takes little memory, however large the constraints are.
+- The debts of records that are written later can still change every client's replies. Once memory is half full, the retry of a write with a long reply gets 409 `reply_not_kept`. Once it's full, writes that add data get 507, until a constraint is retired or the server has more.
 
 **Enforcement.**
-- Proved: a write is refused by a constraint exactly when it's enforced on that client, the result violates it, and the write creates the record or changes a field that it reads. No route lets a new violation in under enforcement. Merging leaves alone the fields that aren't named.
-- Proved: a write's verdict names just the constraints that refuse it, just those that warn of it, and just the debts that its client may know of.
-- What each kind of check accepts, putting the verdict in the reply, and that a `PATCH` merges into the stored record, are only tested.
+- Proved: a constraint refuses a write exactly when it's enforced on that client, the result violates it, and the write creates the record or changes a field that it reads. No route lets a client bring in a new violation of a constraint that's enforced on it.
+- Proved: judging a write finds exactly the constraints that refuse it, those that warn of it, and the record's debts that its client may know of. Putting them in the reply is only tested.
+- Proved: merging leaves alone the fields that aren't named. That a `PATCH` merges into the stored record is only tested.
 
 **Counting, and moving forward.**
-- Proved: each constraint that a write is checked for counts it once as failed if it violates that one, and once as clean if it passed and was saved. Nothing else counts as clean, such as a record without the field, and no route saves a write without counting it.
+- Proved: a checked write counts once as failed if it violates the constraint, and once as clean if it passes and is saved. Nothing else counts as clean, not even a record without the field, and no route saves a checked write without counting it.
 - Proved: a client's run is the number of its clean writes in a row at that stage. Its stage tightens by one step, exactly when that run reaches the policy's number.
 - That the store keeps a refusal's count, and that a retry with the same key isn't counted again, are only tested.
 
-**Moving back.**
-- Proved: a client only moves back by a steward's change, or from enforce to warn with its own refusal that completes a surge. It's a surge exactly when enough of its last checked writes under enforcement were refused, leaving out repeats, and a refusal is a repeat exactly when those writes include a refusal of its record (src/evidence.stet).
-- Proved: a client whose refusals under enforcement are of fewer than `surge_refusals` records has no surge, however often it resends them. That leaves out refusals that an earlier version saved without their ids, whose upgrade is only tested.
-- A refused write leaves no record, so the rules on the data can't tell it from an invented one. That each counted refusal was real is proved of `write_record`, which is all that counts them today.
+**Moving back** (src/evidence.stet).
+- Proved: a client only moves back when a steward says so, or from enforce to warn when its own refusal completes a surge.
+- Proved: there's a surge exactly when the client's window has `surge_refusals` refusals, leaving out repeats. A refusal is a repeat exactly when the window already has a refusal of that record. So fewer records than that never make a surge, however often they're resent.
+- Proved: a write is only counted as a refusal if it was really refused. That covers `PUT` and `PATCH`, which are all that count refusals today, but wouldn't cover a new route that counted them in its own way.
 
 **The history.**
 - Proved: there's one entry for each change of stage and no other, and none is edited or removed. An entry has the right stages, time and reason, with the true run, the true number of refused records, or the steward who made the change. A client's entries lead from observe to its stage without a gap.
-- Proved: each item in a client's own history is one of its own entries for that constraint, with that entry's time, stages and reason. That the list is in order, has each entry once and leaves out a steward's note is only tested. Listing the previous version's entries was tried by hand.
-- The steward's note, the numbering across clients and how entries are shown are only tested.
+- Proved: each item in a client's own history is one of its own entries for that constraint, with that entry's time, stages and reason. That the list is in order, has each entry once and leaves out a steward's note is only tested.
+- What staff are shown, including the steward's note and the numbering across clients, is only tested.
 
 **Debts.**
-- Proved: whenever a constraint has a debt count, its debts are exactly the stored records that violate it. One that's in force has a count unless it's being swept.
-- Proved: each batch of a sweep ends it or leaves fewer records to go, the next is due a millisecond later, and only retiring the constraint starts it again. So a sweep ends if its batches are run, unless records are added ahead of it faster than it goes.
+- Proved: whenever a constraint has a count, its debts are exactly the stored records that violate it, and the count is their number. That staff's lists, and a record that's read, show the right debts is only tested.
+- Proved: a constraint in force has a count as soon as its counting ends. Counting goes in batches, and each one ends it or leaves fewer records to go, with the next due a millisecond later. Nothing sets it back while the constraint is in force. So it ends if its batches are run, unless records are added ahead of it faster than it goes.
 - That the batches are run, even after a crash, and that each takes a full batch of records, are only tested. They wait while memory is full.
 
 **Who owes** (src/debtor_rules.stet).
-- Proved of every route and job: a debt goes to the client whose saved write last created the record or changed what the check reads, even for a constraint that's added later, and is unowned if that write is older than authors are. Otherwise it only changes hands when a steward assigns it, in their own name, to a client that has the register. Such a write ends an assignment, and a debt that changes hands keeps its `found_at`.
-- Proved: a client's own list and its count have only debts that it owes.
-- That those miss none, that the counts add up, that an assignment goes to the client that was named, and that a reply names no other agency and has no note, are only tested. So is that others' debts don't slow a page. Opening the previous version's files was tried by hand.
+- Proved: a debt goes to the client whose saved write last created the record or changed what the check reads, even if the constraint was added later. It's unowned if that write was saved by a version that kept no authors.
+- Proved: otherwise a debt only changes hands when a steward assigns it, in their own name, to a client that has the register. A saved write that changes what the check reads ends the assignment. A debt that changes hands keeps its `found_at`.
+- Proved: a client's own list and its count have only debts that it owes. That they miss none, and that the clients' counts and `unowned_debts` add up, are only tested.
+- That an assignment goes to the client that was named, that a client is shown no other agency's name and no note, and that others' debts don't slow its pages, are only tested.
 
 **Access.**
 - Proved: only a register's clients change its records, and a constraint can be retired but never edited.
