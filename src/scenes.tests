@@ -37,6 +37,13 @@ pub fn set_up_register() -> TestClient {
   enroll("tax")
 }
 
+// The same, but with a county in place of an age.
+pub fn set_up_county_register() -> TestClient {
+  person = `{"name":"person","fields":{"name":"text","code":"text","county":"text"}}`
+  expect steward().post("/types", person).status() == 201
+  enroll("tax")
+}
+
 pub fn put_person(client: TestClient, id: Str, fields: Str) -> Reply {
   client.put("/types/person/records/{id}", "\{\"fields\":{fields}\}")
 }

@@ -1,5 +1,9 @@
-import server/scenarios { kill, start }
-import ../scenes { auditor, patch_person, put_person, set_up_register, steward, with_server }
+import tasks
+import server/scenarios { TestClient, kill, start }
+import ../scenes {
+  auditor, constrain, enroll, patch_person, put_person, set_up_county_register, set_up_register,
+  standing_of, steward, with_server,
+}
 
 with scenarios
 
@@ -59,5 +63,55 @@ test "only the clients that a steward names write records, and auditors don't re
       expect tax.get(path).status() == 403 and auditor().get(path).status() == 403
       expect steward().get(path).status() == 200
     }
+  })
+}
+
+fn set_up_valid_code() -> TestClient {
+  tax = set_up_county_register()
+  check = `{"kind":"personal_code","field":"code"}`
+  expect constrain("valid-code", check, `{"writes_to_warn":3}`).status() == 201
+  tax
+}
+
+test "a write whose condition fails gets 412, and saves and counts nothing" {
+  with_server(() => {
+    (tax, police) = (set_up_valid_code(), enroll("police"))
+    creating = tax.with_header("if-none-match", "*").with_header("idempotency-key", "k")
+    for _ in 0..2 {
+      expect put_person(creating, "a", `{"name":"Mari"}`).status() == 201
+    }
+
+    if_tagged = police.with_header("if-match", `"x"`)
+    if_there = police.with_header("if-match", "*")
+    for refused in [
+      put_person(police.with_header("if-none-match", "*"), "a", `{"code":"123"}`),
+      patch_person(if_tagged, "a", `{"code":"123"}`),
+      if_tagged.delete("/types/person/records/a"),
+      put_person(if_there, "b", `{"code":"123"}`),
+    ] {
+      expect refused.status() == 412 and refused.text_at("error") == "precondition_failed"
+    }
+
+    expect tax.get("/types/person/records/a").json_at("fields") == `{"name":"Mari"}`
+    expect tax.get("/types/person/records/b").status() == 404
+    expect standing_of("valid-code", "police").int_at("checked") == 0
+
+    expect patch_person(if_there, "b", `{"name":"Jaan"}`).status() == 404
+    expect patch_person(if_there, "a", `{"name":"Jaan"}`).status() == 200
+  })
+}
+
+test "of twenty callers that create a record only if it's new, just one does" {
+  set_time_limit(5m)
+  with_server(() => {
+    tax = set_up_valid_code()
+    creating = tax.with_header("if-none-match", "*")
+    statuses = simulate(only: [], () => tasks.map_index(20, at => {
+      put_person(creating, "race", json.object().put("name", "caller {at}").finish()).status()
+    }))
+
+    expect statuses.count(it => it == 412) == 19
+    expect statuses.find(201) is some(winner)
+      and tax.get("/types/person/records/race").text_at("fields.name") == "caller {winner}"
   })
 }
