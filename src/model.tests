@@ -120,12 +120,25 @@ fn body_of(fields: [(Str, Str)]) -> Text {
   json.object().object("fields", object).finish()
 }
 
+// What an If-Match or an If-None-Match holds. An empty header isn't sent.
+table Tags    | header: Str {
+  unsent      | ""
+  star        | "*"
+  quoted_star | `"*"`
+  several     | `W/"x", "y"`
+}
+
+data Condition { if_match: Tags, if_none_match: Tags }
+
+type Verb = put(Person) | patch(Edit) | delete
+
 type Action =
   | put(Who, Id, Person)
   | patch(Who, Id, Edit)
   | behave(Who)         // two clean writes, so that runs reach enforcement
   | misbehave(Who, Id)  // a write that breaks most rules, so that refusals surge
   | delete(Who, Id)
+  | conditional(Who, Id, Verb, Condition)
   | add(Rule)
   | retire(Rule)
   | step_back(Who, Rule, Level)
@@ -302,18 +315,37 @@ fn Model.status_for(self, register: Register, rule: Rule, is_sensible: Bool) -> 
   if is_sensible and not @retired.has((register, rule)) { 200 } else { 409 }
 }
 
+// Whether a write gets 412. Only a PUT gets that far without a record.
+fn is_stopped(verb: Verb, condition: Condition, exists: Bool) -> Bool {
+  (exists or verb is :put(_))
+    and ((condition.if_none_match == :star and exists)
+      or (condition.if_match == :star and not exists)
+      or condition.if_match is :quoted_star | :several)
+}
+
+fn send(client: TestClient, path: Str, verb: Verb) -> Reply {
+  match verb {
+    :put(person) => client.put(path, body_of(person.fields()))
+    :patch(change) => {
+      var person = Person {}
+      field = person.apply(change)
+      client.patch(path, body_of(person.fields().filter(it => it.0 == field)))
+    }
+    :delete => client.delete(path)
+  }
+}
+
 fn Model.run(edit self, clients: [TestClient], register: Register, action: Action) {
   (records, constraints) = ("{register.path()}/records", "{register.path()}/constraints")
   match action {
     :put(who, id, person) => {
-      reply = clients[Int(who)].put("{records}/{id.name}", body_of(person.fields()))
+      reply = send(clients[Int(who)], "{records}/{id.name}", :put(person))
       @write(register, who, id, person, reply)
     }
     :patch(who, id, change) => {
       var person = copy @people.get((register, id)) else Person {}
-      field = person.apply(change)
-      sent = body_of(person.fields().filter(it => it.0 == field))
-      reply = clients[Int(who)].patch("{records}/{id.name}", sent)
+      _ = person.apply(change)
+      reply = send(clients[Int(who)], "{records}/{id.name}", :patch(change))
       if @people.has((register, id)) {
         @write(register, who, id, person, reply)
       } else {
@@ -332,6 +364,23 @@ fn Model.run(edit self, clients: [TestClient], register: Register, action: Actio
       expect clients[Int(who)].delete("{records}/{id.name}").status()
         == if @people.has((register, id)) { 204 } else { 404 }
       _ = @people.swap_remove((register, id))
+    }
+    :conditional(who, id, verb, condition) => {
+      senders = clients.map(
+        it => it
+          .with_header("if-match", condition.if_match.header)
+          .with_header("if-none-match", condition.if_none_match.header)
+      )
+      if is_stopped(verb, condition, exists: @people.has((register, id))) {
+        expect send(senders[Int(who)], "{records}/{id.name}", verb).status() == 412
+        return
+      }
+
+      @run(senders, register, match verb {
+        :put(person) => :put(who, id, person)
+        :patch(change) => :patch(who, id, change)
+        :delete => :delete(who, id)
+      })
     }
     :add(rule) => {
       new = json.object()
@@ -652,4 +701,25 @@ test "they agree on whatever follows an assignment" with scenarios {
   ]
 
   play(enforcing(:person, [:coded]) + steps_in(:person, actions))
+}
+
+test "they agree on every condition of every write, whether or not its record exists"
+    with scenarios {
+  set_time_limit(5m)
+  condition = Condition { if_match: each(Tags.all), if_none_match: each(Tags.all) }
+  verbs: List<Verb> = [
+    :put(Person { age: :forty }),
+    :put(Person { age: :six }),
+    :patch(:age(:forty)),
+    :patch(:age(:six)),
+    :delete,
+  ]
+
+  var actions = List<Action>()
+  for verb in verbs {
+    write = Action.conditional(:tax, :a, verb, condition)
+    actions += [:delete(:police, :a), write, :put(:police, :a, Person { age: :five }), write]
+  }
+
+  play(enforcing(:person, [:adult]) + steps_in(:person, actions))
 }
