@@ -23,6 +23,7 @@
 16. I'm never told who else owes or wrote anything, or shown a steward's note.
 17. My history has only my own changes of stage, in the order in which they happened.
 18. Assigning debts never takes the room that agencies need for their writes.
+19. A write whose condition fails changes nothing.
 
 ## Other rules
 - Under enforcement, a bad value may not replace another. A write that changes any field that a constraint reads has to satisfy it.
@@ -47,7 +48,7 @@
 - A client's list of debts gives staff 409 for a retired or uncounted constraint before it gives 404 for an unknown client. An assignment with a malformed body gets 400 before any of those.
 - A retired constraint keeps its name, its clients' last stages and its history. Who retired it and why is shown on the constraint, and isn't a change of stage.
 - A field that the type doesn't have, or a value of the wrong kind, gets 400 with no probation. So fields can be added, but never changed or removed.
-- The last write to a record wins. `If-Match` and `If-None-Match` are ignored.
+- Without a condition, the last write to a record wins. `If-Unmodified-Since` is ignored. `If-None-Match: *` holds even beside another line of that header, and two lines of `If-Match` always get 412. A 412 doesn't use up its idempotency key.
 - A type has at most 100 fields and 100 constraints in force. A text value or a note takes at most 1,000 bytes, a record id 128, and a `one_of` has at most 300 values. An id can't have a slash or a control character, or be `.` or `..`. A `length` can't ask for more than a text may take. Names are 1 to 64 of a-z, 0-9, _ and -.
 - Clients have no quota, of records or of idempotency keys. Keys are kept in memory for a day, and once it's 70% full, a client with 1,000 of them gets 507 for a write with a new one.
 - Once memory is half full, every new constraint gets `no_room`, even in an empty register. So does every assignment, even one that would replace a longer note. A retired constraint's room comes back as its debts are cleared, in the background.

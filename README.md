@@ -53,6 +53,8 @@ Both settings are comma-separated `name:token` pairs. `HOST` (127.0.0.1), `PORT`
 
 A list is `{items, next}`, and takes `?from=NEXT&limit=50`. A write may carry an `idempotency-key`. `GET /healthz` is open to anyone.
 
+A `PUT`, `PATCH` or `DELETE` of a record gets 412 `precondition_failed` if it has `If-None-Match: *` and the record exists, if it has `If-Match: *` and the record doesn't, or if it has any other `If-Match`, since records have no tags. Any other `If-None-Match` is ignored. A 400, 401, 403 or 404 comes first, and constraints come after. A 412 saves and counts nothing, and a saved write's retry with its key still gets the first reply.
+
 | A check's `kind` | Its other fields | What it asks |
 |-|-|-|
 | `required` | `field` | It's there, and isn't blank. The other checks pass if a field is missing |
@@ -103,6 +105,10 @@ These limits apply to all of the proofs:
 - An observing constraint does take time, about 2.5 µs a write, and room. That counting its debts, or assigning them, leaves clients their room is only tested. So is that a request takes little memory, however large the constraints are.
 - The debts of records that are written later can still change every client's replies. Once memory is half full, the retry of a write with a long reply gets 409 `reply_not_kept`. Once it's full, writes that add data get 507, until a constraint is retired or the server has more.
 
+**Conditions.**
+- Proved: a write or a deletion whose condition fails is refused, and changes nothing.
+- Reading the condition from the headers, the order of the refusals, and that a write whose condition holds goes ahead, are only tested.
+
 **Enforcement.**
 - Proved: a constraint refuses a write exactly when it's enforced on that client, the result violates it, and the write creates the record or changes a field that it reads. No route lets a client bring in a new violation of a constraint that's enforced on it.
 - Proved: judging a write finds exactly the constraints that refuse it, those that warn of it, and the record's debts that its client may know of. Putting them in the reply is only tested.
@@ -138,7 +144,7 @@ These limits apply to all of the proofs:
 - Proved: only a register's clients change its records, and a constraint can be retired but never edited.
 - That only stewards define things is checked on every change. Sign-in, and who may read what, are tested.
 
-Behavior under crashes, disk faults, races and retries is tested. The whole server is also compared with a plain model, which has two registers, every kind of check, retirement, steps back, assignments and restarts.
+Behavior under crashes, disk faults, races and retries is tested. The whole server is also compared with a plain model, which has two registers, every kind of check, conditions, retirement, steps back, assignments and restarts.
 
 The data is kept in memory and journaled to disk. These were measured on four cores, which also ran the 64 callers. Speeds vary by a fifth from run to run.
 

@@ -5,6 +5,7 @@ import server/http { SignedIn }
 import ./access
 import ./fields { Edits, Fields }
 import ./probation { Standing }
+import ./routes/conditions { Condition }
 import ./routes/debts
 import ./routes/history
 import ./routes/paging { Wanted }
@@ -260,14 +261,16 @@ pub fn observing_changes_no_write(
   id: Str,
   edits: Edits,
   mode: records.Mode,
+  condition: Condition,
   now: Moment,
 ) -> ProofOnly<Bool> fails nothing {
   claim result
 
   spec were_alike = look_alike(one, other, client, record_type)
   discloses_the_same(one, other, client, record_type)
-  first = answer(() => records.save(edit one, client, record_type, id, edits, mode, now))
-  second = answer(() => records.save(edit other, client, record_type, id, edits, mode, now))
+  first = answer(() => records.save(edit one, client, record_type, id, edits, mode, condition, now))
+  second =
+    answer(() => records.save(edit other, client, record_type, id, edits, mode, condition, now))
   prove if were_alike { identical(first, second) }
   prove if were_alike { have_same_records(one, other) }
   proof_only(if were_alike { identical(first, second) and have_same_records(one, other) })
@@ -301,6 +304,7 @@ pub fn observing_changes_no_standing(
   id: Str,
   edits: Edits,
   mode: records.Mode,
+  condition: Condition,
   now: Moment,
   shared: Str,
 ) -> ProofOnly<Bool> fails nothing {
@@ -308,8 +312,9 @@ pub fn observing_changes_no_standing(
 
   spec were_alike = look_alike(one, other, client, record_type)
     and stand_alike(one, other, client, record_type, shared)
-  first = answer(() => records.save(edit one, client, record_type, id, edits, mode, now))
-  second = answer(() => records.save(edit other, client, record_type, id, edits, mode, now))
+  first = answer(() => records.save(edit one, client, record_type, id, edits, mode, condition, now))
+  second =
+    answer(() => records.save(edit other, client, record_type, id, edits, mode, condition, now))
   prove if were_alike { (first is :reply(_)) == (second is :reply(_)) }
   proof still_stand_alike((old one, old other), (one, other), client, record_type, id, now, shared)
   proof_only(if were_alike { stand_alike(one, other, client, record_type, shared) })
@@ -321,12 +326,13 @@ pub fn observing_changes_no_deletion(
   client: Str,
   record_type: Str,
   id: Str,
+  condition: Condition,
   now: Moment,
 ) -> ProofOnly<Bool> fails nothing {
   claim result
 
   spec were_alike = look_alike(one, other, client, record_type)
-  first = answer(() => records.remove(edit one, client, record_type, id, now))
-  second = answer(() => records.remove(edit other, client, record_type, id, now))
+  first = answer(() => records.remove(edit one, client, record_type, id, condition, now))
+  second = answer(() => records.remove(edit other, client, record_type, id, condition, now))
   proof_only(if were_alike { identical(first, second) and have_same_records(one, other) })
 }

@@ -9,6 +9,7 @@ import ../access
 import ../fields { Edits, Fields, Name, RecordId }
 import ../state { database, Record, State }
 import ../verdict { Applied, Verdict }
+import ./conditions { Condition }
 import ./paging { Listing, Wanted }
 
 pub fn add_routes(edit router: http.Router<Text>) {
@@ -113,8 +114,9 @@ fn write(
   // This also keeps a stored reply from a client that has since lost its access.
   access.permit_writing(database.state(), caller.id, record_type)
 
+  condition = conditions.sent_with(request)
   response = database.write(request, caller, (state, tx) => {
-    save(edit state, tx.user_id, record_type, id, edits, mode, tx.now)
+    save(edit state, tx.user_id, record_type, id, edits, mode, condition, tx.now)
   }) catch error.Error { cause: :already_done, .. } {
     return reply_not_kept()
   }
@@ -131,11 +133,13 @@ pub fn save(
   id: Str,
   edits: Edits,
   mode: Mode,
+  condition: Condition,
   now: Moment,
 ) -> Response {
   claim if succeeds {
-    proposed = proposal((old state).records.row((record_type, id)), edits, mode)
-    state.is_after_write(old state, client, record_type, id, proposed, now)
+    was = (old state).records.row((record_type, id))
+    condition.holds(exists: was is not none)
+      and state.is_after_write(old state, client, record_type, id, proposal(was, edits, mode), now)
   } else {
     identical(state, old state)
   }
@@ -151,6 +155,7 @@ pub fn save(
 
   stored = state.records.get((record_type, id))
   if mode == :merge and stored is none { fail error.not_found() }
+  if not condition.holds(exists: stored is not none) { fail conditions.unmet() }
 
   proposed = proposal(stored, edits, mode)
   judged = state.write_record(client, record_type, id, proposed, now)
@@ -203,14 +208,29 @@ fn reply_not_kept() -> Response {
 }
 
 fn delete(caller: SignedIn<Text>, request: Request, record_type: Name, id: RecordId) -> Response {
+  condition = conditions.sent_with(request)
   database.write(request, caller, (state, tx) => {
-    remove(edit state, tx.user_id, record_type, id, tx.now)
+    remove(edit state, tx.user_id, record_type, id, condition, tx.now)
   })
 }
 
-pub fn remove(edit state: State, client: Str, record_type: Str, id: Str, now: Moment) -> Response {
+pub fn remove(
+  edit state: State,
+  client: Str,
+  record_type: Str,
+  id: Str,
+  condition: Condition,
+  now: Moment,
+) -> Response {
+  claim if succeeds {
+    condition.holds(exists: (old state).records.row((record_type, id)) is not none)
+  } else {
+    identical(state, old state)
+  }
+
   access.permit_writing(state, client, record_type)
   if not state.records.has((record_type, id)) { fail error.not_found() }
+  if not condition.holds(exists: true) { fail conditions.unmet() }
   state.remove_record(record_type, id, now)
   http.empty(204)
 }

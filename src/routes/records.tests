@@ -1,5 +1,5 @@
 import tasks
-import server/scenarios { TestClient, kill, start }
+import server/scenarios { TestClient, anonymous, kill, start }
 import ../scenes {
   auditor, constrain, enroll, patch_person, put_person, set_up_county_register, set_up_register,
   standing_of, steward, with_server,
@@ -113,5 +113,53 @@ test "of twenty callers that create a record only if it's new, just one does" {
     expect statuses.count(it => it == 412) == 19
     expect statuses.find(201) is some(winner)
       and tax.get("/types/person/records/race").text_at("fields.name") == "caller {winner}"
+  })
+}
+
+test "a write's other faults come before its condition, and a 412 doesn't use up its key" {
+  with_server(() => {
+    tax = set_up_register().with_header("idempotency-key", "k")
+    for (caller, status) in [(tax, 400), (anonymous(), 401), (steward(), 403)] {
+      expect put_person(caller.with_header("if-match", "*"), "a", `{"age":"3"}`).status() == status
+    }
+
+    expect put_person(tax.with_header("if-match", "*"), "a", `{}`).status() == 412
+    expect put_person(tax, "a", `{}`).status() == 201
+
+    deleting = tax.with_header("idempotency-key", "d").with_header("if-match", "*")
+    for _ in 0..2 {
+      expect deleting.delete("/types/person/records/a").status() == 204
+    }
+  })
+}
+
+// Sends a PUT with header lines that a TestClient can't send, and returns its status.
+fn put_with_lines(key: Str, id: Str, lines: [u8]) -> Int? {
+  request = concat([
+    "PUT /types/person/records/{id} HTTP/1.1\r\nhost: localhost\r\nauthorization: Bearer {key}\r\n",
+    lines,
+    "\r\ncontent-type: application/json\r\ncontent-length: 13\r\n\r\n",
+    `{"fields":{}}`,
+  ])
+  reply = scenarios.write_bytes("raw", request, 2s).bytes()
+  (try reply.words().get(1)).to_int()
+}
+
+test "any If-Match but * fails, and any If-None-Match but * is ignored, as dates are" {
+  with_server(() => {
+    _ = set_up_register()
+    key = steward().post("/clients/tax/key", "").text_at("key")
+    expect put_with_lines(key, "a", "If-Unmodified-Since: Sun, 24 Feb 1918 00:00:00 GMT") == 201
+
+    others: List<List<u8>> = [[], [0xff], copy `"x", *`.bytes, `"x", `.repeat(1_000).into_bytes()]
+    for other in others {
+      expect put_with_lines(key, "a", concat(["If-Match: ", other])) == 412
+      expect put_with_lines(key, "a", concat(["If-None-Match: ", other])) == 200
+    }
+
+    expect put_with_lines(key, "a", "If-Match: \t* ") == 200
+    expect put_with_lines(key, "a", "If-None-Match: \t* ") == 412
+    expect put_with_lines(key, "a", "If-None-Match: *\r\nIf-None-Match: *") == 412
+    expect put_with_lines(key, "a", "If-None-Match: *\r\nConnection: if-none-match") == 412
   })
 }
