@@ -135,7 +135,7 @@ type Verb = put(Person) | patch(Edit) | delete
 type Action =
   | put(Who, Id, Person)
   | patch(Who, Id, Edit)
-  | behave(Who)         // two clean writes, so that runs reach enforcement
+  | behave(Who)         // two clean records, so that runs reach enforcement
   | misbehave(Who, Id)  // a write that breaks most rules, so that refusals surge
   | delete(Who, Id)
   | conditional(Who, Id, Verb, Condition)
@@ -354,7 +354,10 @@ fn Model.run(edit self, clients: [TestClient], register: Register, action: Actio
     }
     :behave(who) => {
       other = Person { age: :forty, called: :jaan, code: :his, born: :late }
-      for person in [other, Person {}] { @run(clients, register, :put(who, :c, person)) }
+      for (id, person) in [(Id.b, other), (Id.c, Person {})] {
+        @run(clients, register, :delete(who, id))
+        @run(clients, register, :put(who, id, person))
+      }
     }
     :misbehave(who, id) => {
       person = Person { age: :five, called: :juri, code: :mistyped, born: :unreal }

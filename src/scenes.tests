@@ -71,12 +71,10 @@ pub fn standing_of(constraint: Str, client: Str) -> Reply {
   auditor().get("/types/person/constraints/{constraint}/clients/{client}")
 }
 
-// Makes this many checked writes that satisfy `adult`, and leaves no record behind.
+// Writes this many records that satisfy `adult`, and leaves none behind.
 pub fn write_adults(client: TestClient, count: Int) {
   for number in 0..count {
-    expect put_person(client, "spare", "\{\"age\":{20 + number}\}").status()
-      == if number == 0 { 201 } else { 200 }
+    expect put_person(client, "spare-{number}", `{"age":20}`).status() == 201
+    _ = client.delete("/types/person/records/spare-{number}")
   }
-
-  _ = client.delete("/types/person/records/spare")
 }

@@ -119,10 +119,11 @@ fn stepped_back_transcript(turns: [Turn], is_observed: Bool) -> List<Text> {
     (tax, police) = (set_up(), enroll("police"))
     policy = `{"writes_to_warn":2,"writes_to_enforce":1,"surge_refusals":1000,"surge_window":1000}`
     if is_observed { _ = constrain("code", code_check, policy) }
-    for _ in 0..3 {
+    for number in 0..3 {
       for client in [tax, police] {
-        expect put_person(client, "spare", `{"age":20,"code":"37605030299"}`).status() == 201
-        _ = client.delete("/types/person/records/spare")
+        expect put_person(client, "spare-{number}", `{"age":20,"code":"37605030299"}`).status()
+          == 201
+        _ = client.delete("/types/person/records/spare-{number}")
       }
     }
 

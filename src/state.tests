@@ -28,7 +28,8 @@ fn sample() -> State {
   state.save_record("person", "old", Record { fields: aged(5) }, now())
   state.add_constraint("person", "adult", adult())
   for age in 20..23 {
-    _ = state.write_record("tax", "person", "new", aged(age), now())
+    state.write_as_tax(age)
+    state.remove_record("person", "{age}", now())
   }
 
   _ = state.write_record("police", "person", "new", aged(30), now())
@@ -103,7 +104,7 @@ fn State.force(edit self, standing: Standing) {
 test "a client advances only after its run of clean writes" {
   earned = Standing { stage: :warn, moves: 1, checked: 2 }
   expect broken("police", state => {
-    state.save_aged("new", 40)
+    state.save_aged("other", 40)
     state.force(earned)
   }) == ""
 
@@ -122,7 +123,7 @@ test "a client advances only after its run of clean writes" {
 test "every change of stage is in the history, which is never rewritten" {
   earned = Standing { stage: :warn, moves: 1, checked: 2 }
   expect broken("police", state => {
-    state.save_aged("new", 40)
+    state.save_aged("other", 40)
     state.standings.put(("person", "adult", "police"), earned)
   }).contains("in the history")
 
@@ -199,7 +200,7 @@ fn broken_by_forging(cause: Cause, forge: fn(edit StageChange)) -> Text {
   broken_in(sample_after([5]), user, state => {
     match cause {
       :clean_run => {
-        _ = state.write_record("police", "person", "new", aged(40), now())
+        _ = state.write_record("police", "person", "other", aged(40), now())
       }
       :surge => state.write_as_tax(6)
       :steward => state.ease_tax("kadri")
@@ -606,8 +607,8 @@ test "a client's request takes little memory, whatever the constraints hold" (ch
   for age in 40..44 {
     state = in_little_memory(state, after => {
       _ = after.applied_to("tax", "person")  // Every read does this.
-      _ = after.write_record("tax", "person", "new", aged(age), now())
-      after.remove_record("person", "new", now())
+      _ = after.write_record("tax", "person", "{age}", aged(age), now())
+      after.remove_record("person", "{age}", now())
     })
   }
 }
