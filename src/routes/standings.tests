@@ -1,7 +1,7 @@
 import server/scenarios { TestClient, kill, start }
 import ../scenes {
-  adult, auditor, constrain, debts_of, enroll, patch_person, put_person, set_up_register,
-  standing_of, steward, with_server, write_adults,
+  adult, auditor, constrain, debts_of, enroll, patch_person, put_person, set_up_county_register,
+  set_up_register, standing_of, steward, with_server, write_adults,
 }
 
 with scenarios
@@ -215,5 +215,29 @@ test "a record counts toward a surge again once its first refusal has left the w
     expect standing_of("valid-code", "police").text_at("stage") == "enforce"
     put_each(police, "r", bad_code, 422)
     expect standing_of("valid-code", "police").text_at("stage") == "warn"
+  })
+}
+
+test "a probe that creates and deletes one record adds one to the run, even across a restart" {
+  with_server(() => {
+    tax = set_up_county_register()
+    _ = constrain("valid-code", `{"kind":"personal_code","field":"code"}`, `{"writes_to_warn":3}`)
+    for round in 1..=10 {
+      put_each(tax, "probe", good_code, 201)
+      expect tax.delete("/types/person/records/probe").status() == 204
+      if round == 5 {
+        kill()
+        start([])
+      }
+    }
+
+    expect progress("valid-code", "tax") == "observe clean_run=1 checked=10 failures=0"
+
+    put_each(tax, "c probe", good_code, 201)
+    expect progress("valid-code", "tax") == "warn clean_run=0 checked=12 failures=0"
+    expect auditor().get("/history").int_at("items.0.reason.clean_writes") == 3
+
+    expect patch_person(tax, "probe", `{"code":"49001010093"}`).status() == 200
+    expect progress("valid-code", "tax") == "warn clean_run=1 checked=13 failures=0"
   })
 }
