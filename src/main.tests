@@ -21,6 +21,20 @@ test "writes that arrive together are each counted once, and each stage is enter
   })
 }
 
+test "clean writes of one record that arrive together add one to the run" {
+  with_server(() => {
+    tax = set_up_register()
+    _ = constrain("adult", adult)
+    _ = simulate(
+      only: [],
+      () => tasks.map_index(4, at => put_person(tax, "a", "\{\"age\":{20 + at}\}")),
+    )
+    standing = standing_of("adult", "tax")
+    expect standing.text_at("stage") == "observe"
+    expect standing.int_at("checked") == 4 and standing.int_at("clean_run") == 1
+  })
+}
+
 test "resends of one record that arrive together are all refused" {
   with_server(() => {
     tax = set_up_register()

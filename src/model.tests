@@ -189,17 +189,22 @@ fn has_values(rule: Rule, person: Person) -> Bool {
 
 type Level = observe | warn | enforce
 
-// `failed` has this stage's checked writes. `places` has those that weren't repeats, each as the
-// record that failed, or none if it was clean.
+// `passed` has this stage's checked writes, each as the record that was clean, or none if it
+// failed. `places` has those that weren't repeats, each as the record that failed, or none if it
+// was clean.
 data Track {
   level: Level = :observe,
-  failed: List<Bool> = [],
+  passed: List<Id?> = [],
   places: List<Id?> = [],
   checked: Int = 0,
   failures: List<(Id, Level)> = [],
 }
 
-fn Track.clean_run(self) -> Int { @failed.reversed().find(true) else @failed.size }
+fn Track.clean_run(self) -> Int {
+  var run = copy @passed.last_items(@passed.reversed().find(none) else @passed.size)
+  run.dedup()
+  run.size
+}
 
 // Something that happened to a record, and decided who owes its debts for these constraints.
 data Event {
@@ -230,7 +235,7 @@ fn Model.track(self, register: Register, who: Who, rule: Rule) -> Track {
 fn Model.move(edit self, register: Register, who: Who, rule: Rule, level: Level, reason: Str) {
   track = @track(register, who, rule)
   @history.push("{register.name} {rule.name} {who.name} {track.level.name} {level.name} {reason}")
-  @tracks[(register, who, rule)] = Track { ..track, level, failed: [], places: [] }
+  @tracks[(register, who, rule)] = Track { ..track, level, passed: [], places: [] }
 }
 
 fn Model.note(edit self, register: Register, who: Who, rule: Rule, id: Id, has_failed: Bool) {
@@ -242,7 +247,7 @@ fn Model.note(edit self, register: Register, who: Who, rule: Rule, id: Id, has_f
     track.places.push(if has_failed { some(id) } else { none })
   }
 
-  track.failed.push(has_failed)
+  track.passed.push(if has_failed { none } else { some(id) })
   track.checked += 1
   if has_failed { track.failures.push((id, track.level)) }
   @tracks[(register, who, rule)] = track
@@ -722,6 +727,19 @@ test "they agree on every condition of every write, whether or not its record ex
   for verb in verbs {
     write = Action.conditional(:tax, :a, verb, condition)
     actions += [:delete(:police, :a), write, :put(:police, :a, Person { age: :five }), write]
+  }
+
+  play(enforcing(:person, [:adult]) + steps_in(:person, actions))
+}
+
+test "they agree on runs and surges, in whatever order records are written again" (
+  writes: List<(Who, Id, Age, Bool)>,
+) with scenarios {
+  set_time_limit(5m)
+  var actions = List<Action>()
+  for (who, id, age, is_deleted) in writes {
+    actions += [:put(who, id, Person { age }), :patch(who, id, :age(:forty))]
+    if is_deleted { actions.push(:delete(who, id)) }
   }
 
   play(enforcing(:person, [:adult]) + steps_in(:person, actions))
