@@ -24,6 +24,7 @@
 17. My history has only my own changes of stage, in the order in which they happened.
 18. Assigning debts never takes the room that agencies need for their writes.
 19. A write whose condition fails changes nothing.
+20. However often I write it, one record alone adds at most one to my run.
 
 ## Other rules
 - Under enforcement, a bad value may not replace another. A write that changes any field that a constraint reads has to satisfy it.

@@ -68,6 +68,8 @@ A write is *checked* for a constraint if it creates the record or changes a fiel
 
 A constraint's `policy` has `writes_to_warn` (100) and `writes_to_enforce` (1,000), which are clean writes in a row. A client goes back from enforce to warn when that constraint has refused `surge_refusals` (10) different records in its window, which is its last `surge_window` (50) checked writes. Another refusal of a record id that's in the window is a *repeat*. It gets 422 and is counted, but takes no place in the window and pushes nothing out.
 
+A clean write leaves the run as it is if the last write that the run counted had the same record id, even if the record was deleted in between. It still adds to `checked`, and takes its place in the window. A run that has just started again, or that an earlier version saved, has no last write. Only that one id is remembered, so a probe that changes its id still counts, even if it goes back and forth between two.
+
 ## Who owes a debt
 
 A debt is owed by the client whose saved write last created the record, or set, altered or removed a field that the check reads. That holds at every stage, even if the write came before the constraint or the field, and even if the client has since lost the register or its key. A debt that changes hands keeps its `found_at`.
@@ -96,7 +98,7 @@ These limits apply to all of the proofs:
 - They take the store's library at its word, and say nothing of a call that panics or runs out of memory or time.
 - Rules about what's stored are proved of every route and job (src/invariants.stet). Rules about replies stop at the function that each handler calls. Passing it the right caller and inputs, and sending its answer with the right status and headers, are only tested. So are replies to retries.
 - What each kind of check accepts is only tested.
-- They take what an earlier version saved as it is. So a run from then may include records without the checked field, and resends of one record from then may count toward a surge. Opening such files was tried by hand.
+- They take what an earlier version saved as it is. So a run from then may include records without the checked field, or one record many times, and resends of one record from then may count toward a surge. Opening such files was tried by hand.
 
 **Observing is silent** (src/silence.stet), so long as memory is under half full.
 - Proved: constraints that are only observing a client don't change the reply or the error that it gets when it reads, lists, writes or deletes records. That holds if it was stepped back to observe, and whatever stage other clients are at. Its write also leaves the same records, and the same stage and counters for its other constraints.
@@ -116,7 +118,7 @@ These limits apply to all of the proofs:
 
 **Counting, and moving forward.**
 - Proved: a checked write counts once as failed if it violates the constraint, and once as clean if it passes and is saved. Nothing else counts as clean, not even a record without the field, and no route saves a checked write without counting it.
-- Proved: a client's run is the number of its clean writes in a row at that stage. Its stage tightens by one step, exactly when that run reaches the policy's number.
+- Proved: a client's run is the number of its clean writes in a row at that stage, leaving out each that follows one of the same record. So one record alone adds at most one. Its stage tightens by one step, exactly when that run reaches the policy's number.
 - That the store keeps a refusal's count, and that a retry with the same key isn't counted again, are only tested.
 
 **Moving back** (src/evidence.stet).

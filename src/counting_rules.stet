@@ -22,7 +22,7 @@ spec fn State.saved_since(self, before: State, key: (Text, Text)) -> Record? {
 spec fn State.has_counted_every_save(self, before: State, client: Str) -> Bool {
   every key: (Text, Text), other: (Text, Text) {
     if @saved_since(before, key) is some(saved) {
-      @has_counted_save(before, client, key.0, before.records.row(key), saved)
+      @has_counted_save(before, client, key.0, key.1, before.records.row(key), saved)
         and (other == key or @saved_since(before, other) is none)
     }
   }
@@ -64,7 +64,7 @@ fn State.guard_counting(self, before: State, is_steward: Bool, edit tx: Tx) {
   counted = @records.all_changes(before.records, (key, was, now) => {
     saved = now else return true
     is_alone = @records.all_changes(before.records, (other, _, row) => other == key or row is none)
-    is_alone and @has_counted_save(before, tx.user_id, key.0, was, saved)
+    is_alone and @has_counted_save(before, tx.user_id, key.0, key.1, was, saved)
   })
 
   tx.guard_rule("every saved write is counted for what it shows", counted)

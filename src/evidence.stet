@@ -4,12 +4,19 @@
 // Throughout, `seen` has each checked write in the client's stage, oldest first.
 part of probation
 
-// A failed write has its record, unless that wasn't saved.
-type Seen = clean | failed(Text?) | repeat
+// A write has its record, unless an earlier version didn't save that.
+type Seen = clean(Text?) | failed(Text?) | repeat
 
+spec fn clean_record_at_end(seen: [Seen]) -> Text? {
+  if seen.last() is some(:clean(record)) { record } else { none }
+}
+
+// This leaves out each write that follows one of the same record.
 spec fn clean_writes_at_end(seen: [Seen]) -> Int {
-  last = seen.last() else return 0
-  if last is :clean { clean_writes_at_end(seen[..seen.size - 1]) + 1 } else { 0 }
+  some(:clean(record)) = seen.last() else return 0
+  earlier = seen[..seen.size - 1]
+  is_same = record is not none and record == clean_record_at_end(earlier)
+  clean_writes_at_end(earlier) + if is_same { 0 } else { 1 }
 }
 
 // Here and below, a repeat isn't one of the last `writes`.
@@ -17,7 +24,7 @@ spec fn failures_in_last(seen: [Seen], writes: Int) -> Int {
   last = seen.last() else return 0
   if writes <= 0 { return 0 }
   if last is :repeat { return failures_in_last(seen[..seen.size - 1], writes) }
-  failures_in_last(seen[..seen.size - 1], writes - 1) + if last is :clean { 0 } else { 1 }
+  failures_in_last(seen[..seen.size - 1], writes - 1) + if last is :clean(_) { 0 } else { 1 }
 }
 
 spec fn failed_in_last(seen: [Seen], record: Str, writes: Int) -> Bool {
@@ -40,7 +47,10 @@ spec fn Standing.refused_in_last(self, record: Str, writes: Int) -> Bool {
 
 spec fn Standing.sums_up(self, policy: Policy, seen: [Seen]) -> Bool {
   if @clean_run != clean_writes_at_end(seen) { return false }
-  if @stage != :enforce { return @recent_refusals.is_empty() }
+  if @last_in_run != clean_record_at_end(seen) { return false }
+  if policy.run_needed(@stage) is some(needed) {
+    return @clean_run < needed and @recent_refusals.is_empty()
+  }
 
   @recent_refusals.size < policy.surge_refusals
     and (every it in @recent_refusals {
@@ -94,7 +104,10 @@ pub fn counting_follows_the_writes(
   spec is_repeat = was.stage == :enforce
     and outcome is :failed(again)
     and failed_in_last(earlier, again.record, policy.surge_window)
-  spec latest = if outcome is :failed(failure) { Seen.failed(failure.record) } else { Seen.clean }
+  spec latest = match outcome {
+    :clean(id) => Seen.clean(id)
+    :failed(failure) => Seen.failed(failure.record)
+  }
 
   spec seen = earlier + [if is_repeat { Seen.repeat } else { latest }]
   spec took_a_place = was.stage == :enforce and move is none and standing.repeats == was.repeats
@@ -103,7 +116,7 @@ pub fn counting_follows_the_writes(
   prove every writes in 1..=policy.surge_window {
     if took_a_place {
       standing.refusals_in_last(writes)
-        == was.refusals_in_last(writes - 1) + if outcome is :clean { 0 } else { 1 }
+        == was.refusals_in_last(writes - 1) + if outcome is :clean(_) { 0 } else { 1 }
     }
   }
 
@@ -139,6 +152,31 @@ pub fn stepping_back_forgets_the_writes(
 
   move = standing.step_back(to, decision)
   proof_only(if move is none { standing == old standing } else { standing.sums_up(policy, []) })
+}
+
+// This is true of any run whose length is `start`.
+spec fn Standing.has_only_gained(self, start: Int, record: Str) -> Bool {
+  @clean_run <= start or (@clean_run == start + 1 and @last_in_run == record)
+}
+
+// So long as a client only writes this record, its run is at most one longer than it was.
+pub fn one_record_adds_at_most_one(
+  edit standing: Standing,
+  policy: Policy,
+  start: Size,
+  outcome: Outcome,
+) -> ProofOnly<Bool> {
+  claim result
+
+  spec record = match outcome {
+    :clean(id) => id
+    :failed(failure) => failure.record
+  }
+
+  _ = standing.count(policy, outcome)
+  proof_only(
+    if (old standing).has_only_gained(start, record) { standing.has_only_gained(start, record) }
+  )
 }
 
 // This is true of the empty window that each stage starts with.

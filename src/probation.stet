@@ -39,7 +39,7 @@ pub fn Policy.run_needed(self, stage: Stage) -> Int? {
 pub data Failure is Json { record: Text, at: Moment }
 
 // What one checked write showed.
-pub type Outcome = clean | failed(Failure)
+pub type Outcome = clean(record: Text) | failed(Failure)
 
 pub type Reason = clean_run(CleanRun) | surge(Surge) | steward(Decision)
 pub Reason is Json { tag = :member("kind") }
@@ -66,8 +66,9 @@ pub data Standing {
   repeats: Size = 0,
   last_failure: Failure? = none,
 
-  // These two start again in each stage. A refusal is kept until it leaves the window.
+  // These start again in each stage. A refusal is kept until it leaves the window.
   clean_run: Size = 0,
+  last_in_run: Text? = none,  // its last record, unless it's empty or an earlier version saved it
   recent_refusals: List<Refusal> = [],
 }
 
@@ -83,6 +84,7 @@ pub Standing is store.Row {
       repeats: 0,
       last_failure: old.last_failure,
       clean_run: old.clean_run,
+      last_in_run: none,
       recent_refusals: old.recent_refusals.map(place => Refusal { place, record: none }),
     }
   }
@@ -127,8 +129,9 @@ spec fn Standing.stage_after(self, policy: Policy, outcome: Outcome) -> Stage {
   is_surge = 1 + @recent_refusals.count(it => it.place > place - policy.surge_window)
     >= policy.surge_refusals
   match (@stage, outcome) {
-    (:observe, :clean) if run >= policy.writes_to_warn => :warn
-    (:warn, :clean) if run >= policy.writes_to_enforce => :enforce
+    (_, :clean(record)) if @last_in_run == record => @stage
+    (:observe, :clean(_)) if run >= policy.writes_to_warn => :warn
+    (:warn, :clean(_)) if run >= policy.writes_to_enforce => :enforce
     (:enforce, :failed(failure)) if is_surge and not @holds_refusal_of(failure.record) => :warn
     else => @stage
   }
@@ -137,14 +140,20 @@ spec fn Standing.stage_after(self, policy: Policy, outcome: Outcome) -> Stage {
 // Whether this is `was` with one more checked write.
 pub spec fn Standing.has_counted(self, was: Standing, policy: Policy, outcome: Outcome) -> Bool {
   @stage == was.stage_after(policy, outcome) and @checked == was.checked + 1 and match outcome {
-    :clean => @failures == was.failures
+    :clean(record) => @failures == was.failures
       and @refusals == was.refusals
       and @last_failure == was.last_failure
-      and @clean_run == if @stage == was.stage { was.clean_run + 1 } else { 0 }
+      and if @stage == was.stage {
+        @last_in_run == record
+          and @clean_run == was.clean_run + if was.last_in_run == record { 0 } else { 1 }
+      } else {
+        @clean_run == 0 and @last_in_run is none
+      }
     :failed(failure) => @failures == was.failures + 1
       and @refusals == was.refusals + (if was.stage == :enforce { 1 } else { 0 })
       and @last_failure == failure
       and @clean_run == 0
+      and @last_in_run is none
   }
 }
 
@@ -164,14 +173,17 @@ pub fn Standing.count(edit self, policy: Policy, outcome: Outcome) -> Move? {
 
   @checked += 1
   match outcome {
-    :clean => @count_clean(policy)
+    :clean(record) => @count_clean(policy, record)
     :failed(failure) => @count_failure(policy, failure)
   }
 }
 
-fn Standing.count_clean(edit self, policy: Policy) -> Move? {
-  @clean_run += 1
+fn Standing.count_clean(edit self, policy: Policy, record: Str) -> Move? {
   @slide_window(policy)
+  if @last_in_run == record { return none }
+
+  @clean_run += 1
+  @last_in_run = record
   needed = try policy.run_needed(@stage)
   if @clean_run < needed { return none }
 
@@ -182,7 +194,7 @@ fn Standing.count_clean(edit self, policy: Policy) -> Move? {
 fn Standing.count_failure(edit self, policy: Policy, failure: Failure) -> Move? {
   @failures += 1
   @last_failure = failure
-  @clean_run = 0
+  @restart_run()
   if @stage != :enforce { return none }
 
   @refusals += 1
@@ -197,6 +209,11 @@ fn Standing.count_failure(edit self, policy: Policy, failure: Failure) -> Move? 
 
   surge = Surge { refusals: @recent_refusals.size, within_writes: policy.surge_window }
   @move_to(:warn, :surge(surge))
+}
+
+fn Standing.restart_run(edit self) {
+  @clean_run = 0
+  @last_in_run = none
 }
 
 // Gives the write that has just been counted its place in the window.
@@ -220,7 +237,7 @@ fn Standing.move_to(edit self, to: Stage, take reason: Reason) -> Move {
   move = Move { from: @stage, to, reason }
   @stage = to
   @moves += 1
-  @clean_run = 0
+  @restart_run()
   @recent_refusals.clear()
   move
 }

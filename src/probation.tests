@@ -1,12 +1,16 @@
 const quick = Policy { writes_to_warn: 2, writes_to_enforce: 3, surge_refusals: 2, surge_window: 3 }
 
-// Takes writes as "." for clean and a letter for the record that failed, and returns the first
-// letter of the stage after each one.
+// Takes writes as "." for a new clean record, a digit for that clean record and a letter for the
+// record that failed. Returns the first letter of the stage after each one.
 fn stages(writes: Str, policy: Policy = quick) -> Text {
   var standing = Standing {}, letters = ""
-  for write in writes.bytes {
-    failure = Failure { record: "{Char(write)}", at: Moment.epoch() }
-    _ = standing.count(policy, if write == '.' { :clean } else { :failed(failure) })
+  for at, write in writes.bytes {
+    _ = standing.count(policy, match write {
+      '.' => :clean("new-{at}")
+      '0'..='9' => :clean("{Char(write)}")
+      else => :failed(Failure { record: "{Char(write)}", at: Moment.epoch() })
+    })
+
     letters.add(standing.stage.name[..1])
   }
 
@@ -18,6 +22,16 @@ test "each stage takes its own run of clean writes" { expect stages(".......") =
 test "a failure starts the run again" {
   expect stages(".x.x..") == "ooooow"
   expect stages("....x...") == "owwwwwwe"
+}
+
+test "a record adds to a run again once another has, or the run has started again" {
+  expect stages("1111") == "oooo"
+  expect stages("112212") == "oowwwe"
+  expect stages("1x112") == "oooow"
+}
+
+test "a clean write that adds nothing to the run still takes its place in the window" {
+  expect stages(".....x11y") == "owwweeeee"
 }
 
 test "failures before enforcement move nobody back, and aren't part of a surge" {

@@ -14,16 +14,21 @@ fn State.policy_for(self, key: StandingKey) -> Policy? {
   })
 }
 
-// A run grows by one of the client's own writes at a time, and starts again in each stage. A stage
-// only tightens by one, with the write that completes a run.
+// A run grows by one of the client's own writes at a time, each of another record than the last,
+// and starts again in each stage. A stage only tightens by one, with the write that completes a
+// run.
 fn is_earned_step(policy: Policy, was: Standing, now: Standing, is_own_write: Bool) -> Bool {
   is_clean = is_own_write and now.checked == was.checked + 1 and now.failures == was.failures
+  if is_clean and now.stage == was.stage {
+    return now.clean_run == was.clean_run + if now.last_in_run == was.last_in_run { 0 } else { 1 }
+  }
+
   run = if is_clean { was.clean_run + 1 } else { 0 }
-  match (was.stage, now.stage) {
-    (:observe, :warn) => run >= policy.writes_to_warn and now.clean_run == 0
-    (:warn, :enforce) => run >= policy.writes_to_enforce and now.clean_run == 0
+  now.clean_run == 0 and now.last_in_run is none and match (was.stage, now.stage) {
+    (:observe, :warn) => run >= policy.writes_to_warn
+    (:warn, :enforce) => run >= policy.writes_to_enforce
     (:observe, :enforce) => false
-    else => now.clean_run == if now.stage == was.stage { run } else { 0 }
+    else => true
   }
 }
 
@@ -63,12 +68,14 @@ fn is_tallied(policy: Policy, was: Standing, now: Standing, is_own_write: Bool) 
 }
 
 // Whether a record that was saved since `before` has been counted by just the constraints that it
-// tests, and as a failure by just those of them that it violates.
+// tests, and as a failure by just those of them that it violates. If it's clean, it becomes its
+// run's last record, and can't complete a run whose last record it was already.
 fn State.has_counted_save(
   self,
   before: State,
   client: Str,
   record_type: Str,
+  id: Str,
   stored: Record?,
   saved: Record,
 ) -> Bool {
@@ -77,8 +84,11 @@ fn State.has_counted_save(
     (was, now) = (before.standing(record_type, name, client), @standing(record_type, name, client))
     is_tested = check.has_input(saved.fields)
       and not (stored is some(earlier) and not check.is_affected(earlier.fields, saved.fields))
+    has_failed = is_tested and check.is_violated_by(saved.fields)
+    is_in_run = if now.stage == was.stage { now.last_in_run == id } else { was.last_in_run != id }
     (now.checked > was.checked) == is_tested
-      and (now.failures > was.failures) == (is_tested and check.is_violated_by(saved.fields))
+      and (now.failures > was.failures) == has_failed
+      and (not is_tested or has_failed or is_in_run)
   })
 }
 

@@ -114,10 +114,27 @@ test "a client advances only after its run of clean writes" {
     Standing { ..earned, failures: 1 },
     Standing { ..earned, stage: :enforce },
     Standing { ..earned, clean_run: 2 },
+    Standing { ..earned, last_in_run: "other" },
     Standing { checked: 2, clean_run: 3 },
+    Standing { checked: 2, clean_run: 2, last_in_run: "new" },
   ] {
     expect broken("police", state => state.force(unearned)).contains("advances only")
   }
+}
+
+test "the record that a run last counted can't lengthen or complete it" {
+  same = Standing { checked: 2, clean_run: 1, last_in_run: "new" }
+  standing = each(
+    same,
+    Standing { checked: 2, clean_run: 2, last_in_run: "other" },
+    Standing { stage: :warn, moves: 1, checked: 2 },
+  )
+  rule = broken("police", state => {
+    state.save_aged("new", 40)
+    state.force(standing)
+  })
+
+  expect if standing == same { rule == "" } else { rule.contains("counted for what it shows") }
 }
 
 test "every change of stage is in the history, which is never rewritten" {
@@ -270,6 +287,7 @@ fn broken_by_counting(fields: Fields, checked: Size, failures: Size) -> Text {
       standing.checked += checked
       standing.failures += failures
       standing.clean_run += checked - failures
+      if checked > failures { standing.last_in_run = "old" }
     })
   })
 }

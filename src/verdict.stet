@@ -69,5 +69,5 @@ pub proof fn observing_changes_no_verdict(
 pub fn outcome(check: Check, write: Write, is_accepted: Bool, failure: Failure) -> Outcome? {
   if not write.tests(check) { return none }
   if check.is_violated_by(write.proposed) { return :failed(failure) }
-  if is_accepted { :clean } else { none }
+  if is_accepted { :clean(failure.record) } else { none }
 }

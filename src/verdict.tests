@@ -30,7 +30,7 @@ test "an old violation may remain, or be mended" {
 
 test "only a write that tests a check counts, and it's only clean if it was accepted" {
   failure = Failure { record: "1", at: Moment.epoch() }
-  expect outcome(adult(), write_of("null", `{"age":20}`), true, failure) == :clean
+  expect outcome(adult(), write_of("null", `{"age":20}`), true, failure) == :clean("1")
   expect outcome(adult(), write_of("null", `{"age":20}`), false, failure) is none
   expect outcome(adult(), write_of("null", `{"age":2}`), each(true, false), failure)
     == :failed(failure)

@@ -73,7 +73,7 @@ pub fn State.write_record(
   claim if result.is_accepted() {
     (stored, saved) = ((old @records).row((record_type, id)), Record { fields: proposed })
     (old self).is_no_worse(client, record_type, stored, saved)
-      and @has_counted_save(old self, client, record_type, stored, saved)
+      and @has_counted_save(old self, client, record_type, id, stored, saved)
   }
 
   claim every key: StandingKey {
@@ -128,7 +128,7 @@ spec fn State.has_counted_write(
       } else if constraint.check.is_violated_by(proposed) {
         standing.has_counted(was, constraint.policy, :failed(Failure { record: id, at: now }))
       } else if is_accepted {
-        standing.has_counted(was, constraint.policy, :clean)
+        standing.has_counted(was, constraint.policy, :clean(id))
       } else {
         standing == was
       }
