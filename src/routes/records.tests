@@ -1,8 +1,8 @@
 import tasks
-import server/scenarios { TestClient, anonymous, kill, start }
+import server/scenarios { Reply, TestClient, anonymous, kill, start }
 import ../scenes {
-  auditor, constrain, enroll, patch_person, put_person, set_up_county_register, set_up_register,
-  standing_of, steward, with_server,
+  auditor, constrain, debts_of, enroll, patch_person, put_person, set_up_county_register,
+  set_up_register, standing_of, steward, with_server,
 }
 
 with scenarios
@@ -161,5 +161,51 @@ test "any If-Match but * fails, and any If-None-Match but * is ignored, as dates
     expect put_with_lines(key, "a", "If-None-Match: \t* ") == 412
     expect put_with_lines(key, "a", "If-None-Match: *\r\nIf-None-Match: *") == 412
     expect put_with_lines(key, "a", "If-None-Match: *\r\nConnection: if-none-match") == 412
+  })
+}
+
+fn county_is(county: Str) -> Text {
+  json.object().put("kind", "one_of").put("field", "county").put("values", [county]).finish()
+}
+
+fn mari_of(county: Str) -> Text {
+  json.object().put("name", "Mari").put("county", county).finish()
+}
+
+// Returns tax, on which "named", "known-county" and "short-county" are enforced.
+fn set_up_text_checks() -> TestClient {
+  tax = set_up_county_register()
+  policy = `{"writes_to_warn":1,"writes_to_enforce":1}`
+  _ = constrain("named", `{"kind":"required","field":"name"}`, policy)
+  _ = constrain("known-county", county_is("V\u{f5}ru"), policy)
+  _ = constrain("short-county", `{"kind":"length","field":"county","max":4}`, policy)
+  for id in ["1", "2"] { _ = put_person(tax, id, mari_of("V\u{f5}ru")) }
+  expect auditor().get("/history").int_at("items.size") == 6
+  tax
+}
+
+fn expect_refused_only_by(constraint: Str, reply: Reply) {
+  expect reply.status() == 422 and reply.int_at("refusals.size") == 1
+  expect reply.text_at("refusals.0.constraint") == constraint
+}
+
+test "a name with a combining tilde is judged in its composed form, and kept as it was sent" {
+  with_server(() => {
+    tax = set_up_text_checks()
+    saved = put_person(tax, "v", mari_of("Vo\u{303}ru"))
+    expect saved.status() == 201 and saved.json_at("debts") == "[]"
+    expect tax.get("/types/person/records/v").text_at("fields.county") == "Vo\u{303}ru"
+    for county in ["Voru", "v\u{f5}ru"] {
+      expect_refused_only_by("known-county", put_person(tax, "v", mari_of(county)))
+    }
+
+    added = constrain("decomposed", county_is("Vo\u{303}ru"))
+    expect added.int_at("debts") == 0 and added.json_at("check") == county_is("Vo\u{303}ru")
+
+    // Sending the other form is a change, and so a checked write.
+    kill()
+    start([])
+    expect put_person(tax, "v", mari_of("V\u{f5}ru")).text_at("fields.county") == "V\u{f5}ru"
+    expect standing_of("decomposed", "tax").int_at("checked") == 1 and debts_of("decomposed") == "0"
   })
 }
