@@ -22,10 +22,50 @@ test "range includes both ends, and may have only one" {
   expect passes(`{"kind":"range","field":"a","max":0}`, `{"a":-9223372036854775808}`)
 }
 
-test "one_of compares exactly" {
+test "one_of minds capitals" {
   check = `{"kind":"one_of","field":"a","values":["EE","FI"]}`
   expect passes(check, each(`{}`, `{"a":"FI"}`))
   expect not passes(check, each(`{"a":"ee"}`, `{"a":""}`))
+}
+
+// Each letter is one character in NFC, and is given with three ways to write it.
+table Letter      | composed: Str | decomposed: Str            | other: Str {
+  o               | "o"           | "o"                        | "o"
+  k               | "K"           | "K"                        | "\u{212a}"
+  o_tilde         | "\u{f5}"      | "o\u{303}"                 | "o\u{303}"
+  capital_o_tilde | "\u{d5}"      | "O\u{303}"                 | "O\u{303}"
+  two_marks       | "\u{1ed9}"    | "o\u{323}\u{302}"          | "\u{f4}\u{323}"
+  hangul          | "\u{d55c}"    | "\u{1112}\u{1161}\u{11ab}" | "\u{d558}\u{11ab}"
+  wide_o          | "\u{ff4f}"    | "\u{ff4f}"                 | "\u{ff4f}"
+}
+
+type Form = Int where 0 <= it <= 2
+type Word = List<Letter> where it.size <= 100
+
+fn spelled(word: Word, form: Form) -> Text {
+  word.map(letter => "{[letter.composed, letter.decomposed, letter.other][form]}").join("")
+}
+
+fn holding(text: Str) -> Text { json.object().put("a", text).finish() }
+
+test "length counts letters, however they're written" (word: Word, form: Form) {
+  check = json.object()
+    .put("kind", "length")
+    .put("field", "a")
+    .put("min", word.size)
+    .put("max", word.size)
+  expect passes(check.finish(), holding(spelled(word, form)))
+}
+
+test "one_of compares letters, however either side writes them" (
+  listed: [(Word, Form); 3],
+  other: Word,
+  form: Form,
+) {
+  values = listed.map(it => spelled(it.0, it.1))
+  check = json.object().put("kind", "one_of").put("field", "a").put("values", values).finish()
+  for (word, _) in listed { expect passes(check, holding(spelled(word, form))) }
+  expect passes(check, holding(spelled(other, form))) == listed.any(it => it.0 == other)
 }
 
 test "a date is a day that exists" {
