@@ -64,6 +64,8 @@ A `PUT`, `PATCH` or `DELETE` of a record gets 412 `precondition_failed` if it ha
 | `date_order` | `earlier`, `later` | Both are dates, in order or equal |
 | `personal_code` | `field` | It's an Estonian personal code, with a real birthday and the right check digit |
 
+`length` and `one_of` judge text in its composed form (Unicode NFC), and that includes the listed values. Capitals matter. Records and checks are stored and returned as they were sent, so sending a value in its other form is a change.
+
 A write is *checked* for a constraint if it creates the record or changes a field that the check reads, and leaves the record with every such field. `required` also checks one that leaves its field missing, which is its failure. Any other write changes no counter, run or surge window, though removing a bad value pays its debt.
 
 A constraint's `policy` has `writes_to_warn` (100) and `writes_to_enforce` (1,000), which are clean writes in a row. A client goes back from enforce to warn when that constraint has refused `surge_refusals` (10) different records in its window, which is its last `surge_window` (50) checked writes. Another refusal of a record id that's in the window is a *repeat*. It gets 422 and is counted, but takes no place in the window and pushes nothing out.

@@ -22,10 +22,35 @@ pub data TwoFields { earlier: Name, later: Name }
 // Both ends are included.
 pub data Bounds { field: Name, min: Int? = none, max: Int? = none }
 
-pub type Allowed = List<FieldText> where 1 <= it.size <= 300, "must have 1 to 300 values"
+pub type Allowed = List<FieldText> where 1 <= it.size <= 300
 
 // Each request copies its register's checks several times, so the copies share this list.
-pub data Choices { field: Name, values: Frozen<Allowed> }
+pub data Choices { field: Name, values: Frozen<Listed> }
+
+// Only `sent` is saved or shown. `composed` has the NFC of each value that wasn't sent in that
+// form, since composing a long list for every record would take a request past its time.
+pub type Listed { sent: Allowed, composed: List<Text> }
+
+pub Listed is StandIn {
+  rejection = "must have 1 to 300 values"
+
+  fn stand_in(self) -> List<FieldText> { copy @sent }
+
+  fn from_stand_in(take values: List<FieldText>) -> Listed? {
+    sent = try Allowed.of(values)
+    composed = sent.filter_map(value => {
+      nfc = unicode.nfc(value)
+      if nfc == value { none } else { some(nfc) }
+    })
+
+    Listed { sent, composed }
+  }
+}
+
+fn Listed.has(self, text: Str) -> Bool {
+  nfc = unicode.nfc(text)
+  @sent.any(value => value == nfc) or @composed.has(nfc)
+}
 
 pub fn Check.is_violated_by(self, record: Fields) -> Bool {
   match self {
@@ -34,7 +59,8 @@ pub fn Check.is_violated_by(self, record: Fields) -> Bool {
       some(:text(text)) => unicode.trim(text).is_empty()
       some(:integer(_)) | some(:boolean(_)) => false
     }
-    :length(on) => text_at(record, on.field) is some(text) and not on.has(text.char_count())
+    :length(on) =>
+      text_at(record, on.field) is some(text) and not on.has(unicode.nfc(text).char_count())
     :range(on) => record.get(on.field) is some(:integer(number)) and not on.has(number)
     :one_of(on) => text_at(record, on.field) is some(text) and not on.values.value.has(text)
     :date(on) => text_at(record, on.field) is some(text) and Date.parse(text) is none

@@ -68,6 +68,13 @@ test "one_of compares letters, however either side writes them" (
   expect passes(check, holding(spelled(other, form))) == listed.any(it => it.0 == other)
 }
 
+test "a text's composed form may be longer than a field can hold" {
+  longest = "\u{344}".repeat(500)  // Each of these becomes two characters.
+  listing = json.object().put("kind", "one_of").put("field", "a").put("values", [longest]).finish()
+  expect passes(listing, holding(longest)) and not passes(listing, holding(longest[2..]))
+  expect passes(`{"kind":"length","field":"a","min":1000}`, holding(longest))
+}
+
 test "a date is a day that exists" {
   check = `{"kind":"date","field":"a"}`
   expect passes(check, each(`{}`, `{"a":"2024-02-29"}`, `{"a":"9999-12-31"}`))

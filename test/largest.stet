@@ -11,7 +11,8 @@ fn all_fields(value: Str) -> Text {
   object.finish()
 }
 
-fn longest_text(number: Int) -> Text { number.zero_pad(1_000) }
+// These 1,000 bytes have to be composed before they're compared.
+fn longest_text(number: Int) -> Text { "o\u{303}".repeat(332) + number.zero_pad(4) }
 
 fn write(agency: web.Client, id: Int, value: Int) -> json.Doc {
   body = json.object().raw("fields", all_fields(longest_text(value))).finish()

@@ -36,6 +36,17 @@ test "a check that doesn't suit the type, or a policy that makes no sense, is re
   })
 }
 
+test "a one_of has 1 to 300 values" {
+  with_server(() => {
+    _ = set_up_register()
+    for (count, status) in [(0, 400), (1, 201), (300, 201), (301, 400)] {
+      values = List.filled_by(count, number => "{number}")
+      check = json.object().put("kind", "one_of").put("field", "name").put("values", values)
+      expect constrain("c{count}", check.finish()).status() == status
+    }
+  })
+}
+
 test "a length that no text may have is refused" {
   with_server(() => {
     _ = set_up_register()
