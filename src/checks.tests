@@ -6,6 +6,8 @@ test "required wants a value that isn't blank" {
   check = `{"kind":"required","field":"a"}`
   expect passes(check, each(`{"a":"x"}`, `{"a":0}`, `{"a":false}`))
   expect not passes(check, each(`{"b":"x"}`, `{"a":""}`, `{"a":" \t\u00a0"}`))
+  expect not passes(check, `{"a":"\u200b \u200c\u0085\u200d\u3000\u2060\ufeff"}`)
+  expect passes(check, each(`{"a":"\u200e"}`, `{"a":"\u2061"}`, `{"a":"\u00ad"}`))
 }
 
 test "length counts characters, and includes both ends" {

@@ -209,3 +209,14 @@ test "a name with a combining tilde is judged in its composed form, and kept as 
     expect standing_of("decomposed", "tax").int_at("checked") == 1 and debts_of("decomposed") == "0"
   })
 }
+
+test "a name that can't be seen is refused, as a space is" {
+  with_server(() => {
+    tax = set_up_text_checks()
+    for blank in [`{"name":"\u200b"}`, `{"name":" \u2060 "}`, `{"name":"\ufeff"}`] {
+      expect_refused_only_by("named", put_person(tax, "z", blank))
+    }
+
+    expect put_person(tax, "z", `{"name":"\ufeffMari"}`).status() == 201
+  })
+}
