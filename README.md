@@ -64,7 +64,7 @@ A `PUT`, `PATCH` or `DELETE` of a record gets 412 `precondition_failed` if it ha
 | `date_order` | `earlier`, `later` | Both are dates, in order or equal |
 | `personal_code` | `field` | It's an Estonian personal code, with a real birthday and the right check digit |
 
-`length` and `one_of` judge text in its composed form (Unicode NFC), and that includes the listed values. Capitals matter. Records and checks are stored and returned as they were sent, so sending a value in its other form is a change.
+A text is blank if it has nothing but white space, U+200B to U+200D, U+2060 and U+FEFF, as for a steward's note. `length` and `one_of` judge text in its composed form (Unicode NFC), and that includes the listed values. Capitals matter. Records and checks are stored and returned as they were sent, so sending a value in its other form is a change.
 
 A write is *checked* for a constraint if it creates the record or changes a field that the check reads, and leaves the record with every such field. `required` also checks one that leaves its field missing, which is its failure. Any other write changes no counter, run or surge window, though removing a bad value pays its debt.
 

@@ -56,7 +56,7 @@ pub fn Check.is_violated_by(self, record: Fields) -> Bool {
   match self {
     :required(on) => match record.get(on.field) {
       none => true
-      some(:text(text)) => unicode.trim(text).is_empty()
+      some(:text(text)) => text.is_blank()
       some(:integer(_)) | some(:boolean(_)) => false
     }
     :length(on) =>
