@@ -220,3 +220,23 @@ test "a name that can't be seen is refused, as a space is" {
     expect put_person(tax, "z", `{"name":"\ufeffMari"}`).status() == 201
   })
 }
+
+test "an id with a control character beyond ASCII gets 400, and saves and counts nothing" {
+  with_server(() => {
+    tax = set_up_text_checks()
+    for id in ["%C2%80", "%C2%85", "a%C2%9Fb"] {
+      expect put_person(tax, id, `{"name":"Mari"}`).status() == 400
+    }
+
+    expect tax.get("/types/person/records").int_at("items.size") == 2
+    expect standing_of("named", "tax").int_at("checked") == 2
+    for id in ["%C2%A0", "V%C3%B5ru"] {
+      expect put_person(tax, id, `{"name":"Mari"}`).status() == 201
+    }
+
+    // The 400 comes before conditions and constraints, and is only for creating a record.
+    expect put_person(tax.with_header("if-match", "*"), "%C2%85", `{}`).status() == 400
+    expect patch_person(tax, "%C2%85", `{}`).status() == 404
+    expect tax.delete("/types/person/records/%C2%85").status() == 404
+  })
+}
