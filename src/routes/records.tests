@@ -240,3 +240,21 @@ test "an id with a control character beyond ASCII gets 400, and saves and counts
     expect tax.delete("/types/person/records/%C2%85").status() == 404
   })
 }
+
+// The last few characters can't be seen, or have the same last byte as U+0085.
+test "a new id is refused for every control character, wherever it is, and for no other" {
+  set_time_limit(5m)
+  codes = List.filled_by(0x21, code => code)
+    + List.filled_by(0x81, code => 0x7f + code)
+    + [0x105, 0x2005, 0x200b, 0x2028, 0x202e, 0xfeff, 0x1f605]
+  (before, after) = each(("", "z"), ("a", ""), ("\u{f5}", "z"))
+  with_server(() => {
+    tax = set_up_register()
+    for code in codes {
+      character = Char.of(u32(code)) else panic("these are all characters")
+      is_control = code < 0x20 or 0x7f <= code <= 0x9f
+      reply = put_person(tax, "{before}{character}{after}".percent_encode(), `{}`)
+      expect reply.status() == if is_control { 400 } else { 201 }
+    }
+  })
+}
