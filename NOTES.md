@@ -50,7 +50,7 @@
 - A retired constraint keeps its name, its clients' last stages and its history. Who retired it and why is shown on the constraint, and isn't a change of stage.
 - A field that the type doesn't have, or a value of the wrong kind, gets 400 with no probation. So fields can be added, but never changed or removed.
 - Without a condition, the last write to a record wins. `If-Unmodified-Since` is ignored. `If-None-Match: *` holds even beside another line of that header, and two lines of `If-Match` always get 412. A 412 doesn't use up its idempotency key.
-- A type has at most 100 fields and 100 constraints in force. A text value or a note takes at most 1,000 bytes, a record id 128, and a `one_of` has at most 300 values. An id can't have a slash or a control character, or be `.` or `..`. A `length` can't ask for more than a text may take. Names are 1 to 64 of a-z, 0-9, _ and -.
+- A type has at most 100 fields and 100 constraints in force. A text value or a note takes at most 1,000 bytes, a record id 128, and a `one_of` has at most 300 values. An id can't have a slash or a control character, or be `.` or `..`. A record that an earlier version saved with any of U+0080 to U+009F in its id works like any other until it's deleted, and creating one gets 400 before any 412. A `length` can't ask for more than a text may take. Names are 1 to 64 of a-z, 0-9, _ and -.
 - Clients have no quota, of records or of idempotency keys. Keys are kept in memory for a day, and once it's 70% full, a client with 1,000 of them gets 507 for a write with a new one.
 - Once memory is half full, every new constraint gets `no_room`, even in an empty register. So does every assignment, even one that would replace a longer note. A retired constraint's room comes back as its debts are cleared, in the background.
 - When memory or the disk is full, writes get 507.

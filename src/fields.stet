@@ -1,5 +1,6 @@
 // Names, and the fields that records are made of.
 import json { Json }
+import unicode
 
 const name_bytes = ascii_set("abcdefghijklmnopqrstuvwxyz0123456789_-")
 
@@ -18,6 +19,9 @@ pub type Layout = Map<Text, Kind>
 
 pub const max_id_bytes = 128
 pub type RecordId = Text where 1 <= it.size <= max_id_bytes
+
+// This isn't part of RecordId, since an earlier version saved ids that would fail it.
+pub fn may_be_new_id(id: Str) -> Bool { not id.chars.any(it => unicode.category(it) == :control) }
 
 pub const max_text_bytes = 1_000
 pub type FieldText = Text where it.size <= max_text_bytes, "must be at most 1,000 bytes"

@@ -155,6 +155,10 @@ pub fn save(
 
   stored = state.records.get((record_type, id))
   if mode == :merge and stored is none { fail error.not_found() }
+  if stored is none and not fields.may_be_new_id(id) {
+    fail error.bad_request("A record's id can't have a control character.")
+  }
+
   if not condition.holds(exists: stored is not none) { fail conditions.unmet() }
 
   proposed = proposal(stored, edits, mode)
