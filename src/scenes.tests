@@ -3,12 +3,14 @@ import json
 import server/scenarios { Reply, TestClient, as_user }
 import ./main
 
-pub fn with_server(scene: fn()) {
+pub fn with_server(scene: fn()) { with_machine([], autostart: true, scene) }
+
+pub fn with_machine(files: [(Str, [u8])], autostart: Bool, scene: fn()) {
   settings: List<Str> = [
     "STEWARD_TOKENS=kadri:the-steward-s-long-token",
     "AUDITOR_TOKENS=mart:the-auditor-s-long-token",
   ]
-  scenarios.run(main.main, settings: settings, scene)
+  scenarios.run(main.main, autostart, settings, files, scene)
 }
 
 pub fn steward() -> TestClient {
