@@ -71,6 +71,15 @@ pub fn Check.is_violated_by(self, record: Fields) -> Bool {
   }
 }
 
+// Raise this whenever a check comes to judge some value differently, and note that below. Its
+// stored debts are then counted again.
+pub const version = 1
+
+pub table Check.last_changed_in(self) -> Int {
+  :required(_) or :length(_) or :one_of(_) => 1
+  else                                     => 0
+}
+
 spec fn Check.field_names(self) -> [Text] {
   match self {
     :required(on) | :date(on) | :personal_code(on) => [on.field]

@@ -50,27 +50,36 @@ spec fn State.is_violation(self, record_type: Str, name: Str, id: Str) -> Bool {
     and constraint.check.is_violated_by(record.fields)
 }
 
-// Every debt is a violation, and every violation is a debt unless a sweep has yet to reach it. A
-// retired constraint's debts are never shown, so they don't matter.
+// Whether a constraint in force has its debts from a version whose check judged differently.
+fn State.is_outdated(self, key: (Text, Text)) -> Bool {
+  @constraints.read(key, it => it.retired is none and it.check.last_changed_in() > @checks_version)
+    == true
+}
+
+// A record has a debt exactly when it's a violation, unless it has yet to be swept by today's
+// check. A retired constraint's debts are never shown, so they don't matter.
+spec fn State.is_exact(self, record_type: Str, name: Str, id: Str) -> Bool {
+  is_retired =
+    @constraints.row((record_type, name)) is some(constraint) and constraint.retired is not none
+  is_ahead = @sweeps.row((record_type, name)) is some(sweep) and id >= sweep.next_id
+  is_pending =
+    @records.row((record_type, id)) is not none and (is_ahead or @is_outdated((record_type, name)))
+  is_retired or is_pending or @is_settled(record_type, name, id)
+}
+
 spec fn State.has_exact_debts(self) -> Bool {
-  every record_type: Text, name: Text, id: Text {
-    is_retired =
-      @constraints.row((record_type, name)) is some(constraint) and constraint.retired is not none
-    is_ahead = @sweeps.row((record_type, name)) is some(sweep) and id >= sweep.next_id
-    if @debts.row((record_type, name, id)) is none {
-      is_ahead or not @is_violation(record_type, name, id)
-    } else {
-      is_retired or @is_violation(record_type, name, id)
-    }
-  }
+  every record_type: Text, name: Text, id: Text { @is_exact(record_type, name, id) }
 }
 
 pub proof fn a_new_state_has_exact_debts() { claim State {}.has_exact_debts() }
 
-// Returns none until the constraint's sweep has reached the last record, and once it's retired.
+// Returns none until the constraint's sweep has reached the last record, and if it's outdated or
+// retired.
 pub fn State.debt_count(self, record_type: Str, name: Str) -> Int? {
   claim (result is not none)
-    == (@live(record_type, name) is not none and @sweeps.row((record_type, name)) is none)
+    == (@live(record_type, name) is not none
+      and @sweeps.row((record_type, name)) is none
+      and not @is_outdated((record_type, name)))
   claim if result is some(count) { count == @debts.count_in(:under((record_type, name))) }
   claim if result is not none and @has_exact_debts() {
     every id: Text {
@@ -80,12 +89,15 @@ pub fn State.debt_count(self, record_type: Str, name: Str) -> Int? {
 
   constraint = try @constraints.get((record_type, name))
   if constraint.retired is not none or @sweeps.has((record_type, name)) { return none }
+  if @is_outdated((record_type, name)) { return none }
   @debts.count_under((record_type, name))
 }
 
 // How many debts a client owes, once they're counted. The store counts no further than `1 << 50`.
 pub spec fn State.counted_for(self, record_type: Str, name: Str, client: Str) -> Int? {
-  if @live(record_type, name) is none or @sweeps.row((record_type, name)) is not none {
+  if @live(record_type, name) is none
+      or @sweeps.row((record_type, name)) is not none
+      or @is_outdated((record_type, name)) {
     return none
   }
 
@@ -116,6 +128,19 @@ pub fn State.add_constraint(edit self, record_type: Str, name: Str, constraint: 
 pub fn State.retire_constraint(edit self, record_type: Str, name: Str, retirement: Retirement) {
   _ = @constraints.update((record_type, name), constraint => { constraint.retired = retirement })
   @sweeps.put((record_type, name), Sweep { next_id: "", due: retirement.at })
+}
+
+// Starts a sweep for each outdated constraint. One that was under way has to start again, since the
+// records behind it were judged in the old way.
+pub fn State.recount_outdated(edit self, now: Moment) {
+  claim if (old self).has_exact_debts() { @has_exact_debts() }
+  claim every key: (Text, Text) { not @is_outdated(key) }
+
+  for key in @constraints.all().keys() {
+    if @is_outdated(key) { @sweeps.put(key, Sweep { next_id: "", due: now }) }
+  }
+
+  @checks_version = checks.version
 }
 
 spec fn State.records_from(self, record_type: Str, first_id: Str) -> Int {

@@ -19,6 +19,7 @@ pub State is saved_state.Stored {
       authorship: _,
       constraints,
       debts: _,
+      checks_version,
       sweeps,
       standings,
       history,
@@ -95,6 +96,10 @@ pub State is saved_state.Stored {
     kept_onward = tx.keeps_rule("a sweep is never set back or put off", onward)
     proved require kept_onward
 
+    is_once = checks_version == before.checks_version or checks_version == checks.version
+    kept_is_once = tx.keeps_rule("debts are only counted again once for each version", is_once)
+    proved require kept_is_once
+
     // These are about every row, so they're only proved. Testing them would read the whole store.
     if not tx.skips_proof {
       proved require if before.has_exact_debts() { after.has_exact_debts() }
@@ -126,8 +131,8 @@ fn State.is_no_worse(self, client: Str, record_type: Str, was: Record?, now: Rec
   })
 }
 
-// A sweep starts as soon as its constraint is added or retired. From then on each batch is due
-// right after the last, and a count only goes forward through the records.
+// A sweep starts as soon as its constraint is added, retired or found to be outdated. From then on
+// each batch is due right after the last, and a count only goes forward through the records.
 fn State.is_onward(
   self,
   before: State,
@@ -137,7 +142,8 @@ fn State.is_onward(
   at: Moment,
 ) -> Bool {
   is_retired = @constraints.read(key, it => it.retired is not none) else return false
-  if before.constraints.read(key, it => it.retired is not none) != is_retired {
+  is_recount = before.is_outdated(key) and not @is_outdated(key)
+  if is_recount or before.constraints.read(key, it => it.retired is not none) != is_retired {
     return now.due <= at + 1ms
   }
 

@@ -43,6 +43,8 @@ pub fn main() {
   // Check the settings first, since opening the data may upgrade it, and that can't be undone.
   http_config.validate(host)
   with saved_state.Store = database.open(store_options) {
+    // If there's no room for this yet, the server still starts, and tries again in the background.
+    debts.start_recounts() catch e { Log.line("couldn't start counting outdated debts: {e}") }
     cores.each(config.core_count(port), _ => {
       http.serve(
         host,

@@ -4,7 +4,8 @@
 // with no fields, whose debt was assigned to police. "named", "known-county" and "short-county"
 // each had 1 debt. In `car`, tax wrote `probe` three times, and "plated" has warned it since the
 // first.
-import server/scenarios { TestClient, becomes_true, start }
+import runtime
+import server/scenarios { TestClient, becomes_true, kill, start }
 import ./scenes {
   auditor, debts_of, holder_of_key, patch_person, put_person, standing_of, steward, with_machine,
 }
@@ -55,6 +56,31 @@ test "older debts follow today's checks, and one that remains is as it was" {
     start([])
     expect_recounted()
     expect tax_with_new_key().delete(odd_record).status() == 204 and debts_of("named") == "1"
+  })
+}
+
+test "whatever fails during the first start, no outdated count is shown" {
+  set_time_limit(5m)
+  with_older_data(() => {
+    reply = simulate(() => {
+      start([])
+      auditor().get("/types/person/constraints/named")
+    })
+
+    if reply.end is :status(200) { expect reply.json_at("debts") is "null" | "2" }
+    expect_recounted()
+  })
+}
+
+test "older data opens with no memory to spare, and is counted once there is some" {
+  with_older_data(() => {
+    runtime.simulate_memory_shortage(true)
+    start([])
+    expect steward().get(odd_record).status() == 200
+    expect debts_of("named") == "null" and auditor().get(named_debts).status() == 409
+
+    runtime.simulate_memory_shortage(false)
+    expect_recounted()
   })
 }
 

@@ -59,6 +59,9 @@ pub type State {
 
   pub readonly debts: store.Table<DebtKey, Debt, InMemory, DebtIndexes> = store.Table(),
 
+  // The `checks.version` by which the debts were counted, or are being.
+  pub readonly checks_version: Int = 0,
+
   // By record type, constraint and client.
   pub readonly standings: store.Table<(Text, Text, Text), Standing> = store.Table(),
 

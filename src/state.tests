@@ -418,7 +418,7 @@ fn State.debtors(self, name: Str) -> Text {
 
 // `save_record` by itself leaves no authors, as an earlier version did.
 test "a debt is unowned for as long as its deciding write is older than authors are" {
-  var state = State {}
+  var state = State { checks_version: checks.version }
   valid_code = Constraint { ..adult(), check: :personal_code(OneField { field: "code" }) }
   state.add_constraint("person", "valid-code", valid_code)
   for id in ["x", "y", "z"] {
@@ -483,6 +483,86 @@ test "a sweep ends with the exact count, whatever is written meanwhile" (steps: 
   }
 
   expect state.debt_count("person", "adult") == children.size
+}
+
+type Called = visible | invisible | missing
+type RecountStep = save(Slot, Called) | remove(Slot) | sweep
+
+fn named(called: Called) -> Record {
+  name: FieldText = if called == :visible { "Mari" } else { "\u{feff}" }
+  Record { fields: if called == :missing { Map() } else { Map.of_pairs([("name", :text(name))]) } }
+}
+
+fn has_name() -> Constraint {
+  Constraint { ..adult(), check: :required(OneField { field: "name" }) }
+}
+
+// An earlier version left any debts at all, and may have been partway through counting them.
+test "a recount ends with the exact debts, and keeps those that remain as they were" (
+  older: [(Called, Bool); 8],
+  reached: Slot?,
+  steps: List<RecountStep>,
+) {
+  var state = State {}, names = Map<Int, Called>(), kept = Set<Int>()
+  state.constraints.put(("person", "named"), has_name())
+  if reached is some(slot) {
+    state.sweeps.put(("person", "named"), Sweep { next_id: "{slot}", due: now() })
+  }
+
+  assigned = Assignment { by: "kadri", at: now(), note: "yours" }
+  listed = Debt { found_at: now() - 1h, owed_by: "police", assigned }
+  for slot, (called, is_listed) in older {
+    state.records.put(("person", "{slot}"), named(called))
+    names[slot] = called
+    if is_listed { state.debts.put(("person", "named", "{slot}"), listed) }
+    if is_listed and called != :visible { kept.add(slot) }
+  }
+
+  expect state.debt_count("person", "named") is none
+  state.recount_outdated(now())
+  for step in steps + List.filled(4, RecountStep.sweep) {
+    match step {
+      :save(slot, called) => {
+        state.save_record("person", "{slot}", named(called), now())
+        if names.get(slot) != called { kept.retain(other => other != slot) }
+        names[slot] = called
+      }
+      :remove(slot) => {
+        state.remove_record("person", "{slot}", now())
+        kept.retain(other => other != slot)
+        names.swap_remove(slot)
+      }
+      :sweep => if state.sweeps.size() > 0 { state.sweep("person", "named", now(), batch: 2) }
+    }
+
+    if state.debt_count("person", "named") is some(count) {
+      expect count == names.count((_, called) => called != :visible)
+    }
+  }
+
+  expect state.debt_count("person", "named") is not none
+  for slot in kept {
+    expect state.debts.get(("person", "named", "{slot}")) == listed
+  }
+}
+
+test "only a constraint in force whose check has changed is counted again, and only once" {
+  var state = sample()
+  state.add_constraint("person", "named", has_name())
+  retired = Retirement { by: "kadri", at: now(), note: "wrong" }
+  state.constraints.put(("person", "retired"), Constraint { ..has_name(), retired })
+  expect broken_in(state, "", after => after.recount_outdated(now())) == ""
+  expect broken_in(state, "", after => {
+    after.recount_outdated(now())
+    after.sweeps.put(("person", "adult"), Sweep { next_id: "", due: now() })
+  }).contains("never set back")
+
+  state.recount_outdated(now())
+  expect state.sweeps.all().keys().map(key => key.1) == ["named"]
+  state.sweep("person", "named", now())
+  state.recount_outdated(now())
+  expect state.sweeps.size() == 0
+  expect broken_in(state, "", after => { after.checks_version = 0 }).contains("once for each")
 }
 
 type Agency = police | tax

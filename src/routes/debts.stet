@@ -3,9 +3,11 @@ import error
 import json { Json }
 import server/http { Request, Response, SignedIn }
 import server/jobs
+import server/rules
 import server/saved_state { Tx }
 import server/verbs { Verbs }
 import ../access { Staff, Steward }
+import ../checks
 import ../fields { Name, RecordId }
 import ../probation { Note }
 import ../state { Assignment, database, Debt, DebtKey, measure_memory_for_assignment, State }
@@ -17,9 +19,15 @@ pub fn add_routes(edit router: http.Router<Text>) {
   router.read("GET /types/:record_type/constraints/:constraint/clients/:client/debts", list_owed)
   router.read("GET /types/:record_type/my-constraints/:constraint/debts", list_own)
   router.write("POST /types/:record_type/constraints/:constraint/debts/:record/assign", assign)
+  router.background(start_recounts)
   router.background(
     () => jobs.when_due(database, state => state.sweeps.times(it => it.due), continue_sweep)
   )
+}
+
+pub fn start_recounts() {
+  if database.state().checks_version == checks.version { return }
+  database.change(rules.no_caller(), (state, tx) => state.recount_outdated(tx.now))
 }
 
 fn continue_sweep(edit state: State, edit tx: Tx, key: (Text, Text)) {
