@@ -47,10 +47,7 @@ pub Listed is StandIn {
   }
 }
 
-fn Listed.has(self, text: Str) -> Bool {
-  nfc = unicode.nfc(text)
-  @sent.any(value => value == nfc) or @composed.has(nfc)
-}
+fn Listed.has(self, nfc: Str) -> Bool { @sent.any(value => value == nfc) or @composed.has(nfc) }
 
 pub fn Check.is_violated_by(self, record: Fields) -> Bool {
   match self {
@@ -59,10 +56,9 @@ pub fn Check.is_violated_by(self, record: Fields) -> Bool {
       some(:text(text)) => text.is_blank()
       some(:integer(_)) | some(:boolean(_)) => false
     }
-    :length(on) =>
-      text_at(record, on.field) is some(text) and not on.has(unicode.nfc(text).char_count())
+    :length(on) => composed_at(record, on.field) is some(text) and not on.has(text.char_count())
     :range(on) => record.get(on.field) is some(:integer(number)) and not on.has(number)
-    :one_of(on) => text_at(record, on.field) is some(text) and not on.values.value.has(text)
+    :one_of(on) => composed_at(record, on.field) is some(text) and not on.values.value.has(text)
     :date(on) => text_at(record, on.field) is some(text) and Date.parse(text) is none
     :date_order(on) => text_at(record, on.earlier) is some(earlier)
       and text_at(record, on.later) is some(later)
@@ -166,6 +162,8 @@ fn text_at(record: Fields, field: Str) -> Str? {
 
   if record.get(field) is some(:text(text)) { text } else { none }
 }
+
+fn composed_at(record: Fields, field: Str) -> Text? { unicode.nfc(try text_at(record, field)) }
 
 fn Bounds.has(self, number: Int) -> Bool {
   not (@min is some(low) and number < low) and not (@max is some(high) and number > high)

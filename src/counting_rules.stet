@@ -22,8 +22,12 @@ spec fn State.saved_since(self, before: State, key: (Text, Text)) -> Record? {
 spec fn State.has_counted_every_save(self, before: State, client: Str) -> Bool {
   every key: (Text, Text), other: (Text, Text) {
     if @saved_since(before, key) is some(saved) {
-      @has_counted_save(before, client, key.0, key.1, before.records.row(key), saved)
-        and (other == key or @saved_since(before, other) is none)
+      (every name: Text {
+        if before.live(key.0, name) is some(constraint) {
+          (was, now) = (before.standing(key.0, name, client), @standing(key.0, name, client))
+          has_counted_save(constraint.check, was, now, key.1, before.records.row(key), saved)
+        }
+      }) and (other == key or @saved_since(before, other) is none)
     }
   }
 }
@@ -64,7 +68,11 @@ fn State.guard_counting(self, before: State, is_steward: Bool, edit tx: Tx) {
   counted = @records.all_changes(before.records, (key, was, now) => {
     saved = now else return true
     is_alone = @records.all_changes(before.records, (other, _, row) => other == key or row is none)
-    is_alone and @has_counted_save(before, tx.user_id, key.0, key.1, was, saved)
+    is_alone and before.in_force(key.0).all((name, constraint) => {
+      earlier = before.standing(key.0, name, tx.user_id)
+      later = @standing(key.0, name, tx.user_id)
+      has_counted_save(constraint.check, earlier, later, key.1, was, saved)
+    })
   })
 
   tx.guard_rule("every saved write is counted for what it shows", counted)

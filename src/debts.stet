@@ -44,9 +44,11 @@ type Batch = Size where it >= 1
 const sweep_batch = 200
 
 // Whether a constraint that's in force is violated by the record that's stored under this id.
+// Composing a text takes memory, so a proof can't take it for granted that a check returns.
 spec fn State.is_violation(self, record_type: Str, name: Str, id: Str) -> Bool {
   @live(record_type, name) is some(constraint)
     and @records.row((record_type, id)) is some(record)
+    and constraint.check.is_violated_by(record.fields) returns _
     and constraint.check.is_violated_by(record.fields)
 }
 
@@ -58,17 +60,20 @@ fn State.is_outdated(self, key: (Text, Text)) -> Bool {
 
 // A record has a debt exactly when it's a violation, unless it has yet to be swept by today's
 // check. A retired constraint's debts are never shown, so they don't matter.
-spec fn State.is_exact(self, record_type: Str, name: Str, id: Str) -> Bool {
-  is_retired =
-    @constraints.row((record_type, name)) is some(constraint) and constraint.retired is not none
-  is_ahead = @sweeps.row((record_type, name)) is some(sweep) and id >= sweep.next_id
-  is_pending =
-    @records.row((record_type, id)) is not none and (is_ahead or @is_outdated((record_type, name)))
-  is_retired or is_pending or @is_settled(record_type, name, id)
-}
-
 spec fn State.has_exact_debts(self) -> Bool {
-  every record_type: Text, name: Text, id: Text { @is_exact(record_type, name, id) }
+  every record_type: Text, name: Text, id: Text {
+    is_retired =
+      @constraints.row((record_type, name)) is some(constraint) and constraint.retired is not none
+    is_ahead = @sweeps.row((record_type, name)) is some(sweep) and id >= sweep.next_id
+    is_pending = (is_ahead or @is_outdated((record_type, name)))
+      and @constraints.row((record_type, name)) is not none
+      and @records.row((record_type, id)) is not none
+    if @debts.row((record_type, name, id)) is none {
+      is_pending or not @is_violation(record_type, name, id)
+    } else {
+      is_pending or is_retired or @is_violation(record_type, name, id)
+    }
+  }
 }
 
 pub proof fn a_new_state_has_exact_debts() { claim State {}.has_exact_debts() }
@@ -120,8 +125,11 @@ pub fn State.unowned_count(self, record_type: Str, name: Str) -> Int? {
 
 // The first batch is swept at once, so a small register's count is there from the start.
 pub fn State.add_constraint(edit self, record_type: Str, name: Str, constraint: Constraint) {
+  claim if (old self).has_exact_debts() { @has_exact_debts() }
+
   @constraints.insert((record_type, name), constraint)
   @sweeps.put((record_type, name), Sweep { next_id: "", due: constraint.added_at })
+  prove if (old self).has_exact_debts() { @has_exact_debts() }
   @sweep(record_type, name, constraint.added_at)
 }
 
@@ -136,7 +144,18 @@ pub fn State.recount_outdated(edit self, now: Moment) {
   claim if (old self).has_exact_debts() { @has_exact_debts() }
   claim every key: (Text, Text) { not @is_outdated(key) }
 
-  for key in @constraints.all().keys() {
+  keys = @constraints.all().keys()
+  for done, key in keys {
+    invariant identical(self, State { ..old self, sweeps: @sweeps })
+    invariant every at in 0..done {
+      if @is_outdated(keys[at]) { @sweeps.row(keys[at])?.next_id == "" }
+    }
+
+    invariant every other: (Text, Text) {
+      @sweeps.row(other) == (old @sweeps).row(other)
+        or (@is_outdated(other) and @sweeps.row(other) == Sweep { next_id: "", due: now })
+    }
+
     if @is_outdated(key) { @sweeps.put(key, Sweep { next_id: "", due: now }) }
   }
 
@@ -210,8 +229,8 @@ fn State.find_debts(
   claim every id: Text {
     if id >= first_id
         and not (result is some(next_id) and id >= next_id)
-        and @is_violation(record_type, name, id) {
-      @debts.row((record_type, name, id)) is not none
+        and @records.row((record_type, id)) is not none {
+      @is_settled(record_type, name, id)
     }
   }
 

@@ -67,29 +67,24 @@ fn is_tallied(policy: Policy, was: Standing, now: Standing, is_own_write: Bool) 
     }
 }
 
-// Whether a record that was saved since `before` has been counted by just the constraints that it
-// tests, and as a failure by just those of them that it violates. If it's clean, it becomes its
-// run's last record, and can't complete a run whose last record it was already.
-fn State.has_counted_save(
-  self,
-  before: State,
-  client: Str,
-  record_type: Str,
+// Whether a standing has counted a saved record just if that tests its check, and as a failure just
+// if it violates it. A clean one becomes the run's last record, and can't complete a run whose last
+// record it was already.
+fn has_counted_save(
+  check: Check,
+  was: Standing,
+  now: Standing,
   id: Str,
   stored: Record?,
   saved: Record,
 ) -> Bool {
-  before.in_force(record_type).all((name, constraint) => {
-    check = constraint.check
-    (was, now) = (before.standing(record_type, name, client), @standing(record_type, name, client))
-    is_tested = check.has_input(saved.fields)
-      and not (stored is some(earlier) and not check.is_affected(earlier.fields, saved.fields))
-    has_failed = is_tested and check.is_violated_by(saved.fields)
-    is_in_run = if now.stage == was.stage { now.last_in_run == id } else { was.last_in_run != id }
-    (now.checked > was.checked) == is_tested
-      and (now.failures > was.failures) == has_failed
-      and (not is_tested or has_failed or is_in_run)
-  })
+  is_tested = check.has_input(saved.fields)
+    and not (stored is some(earlier) and not check.is_affected(earlier.fields, saved.fields))
+  has_failed = is_tested and check.is_violated_by(saved.fields)
+  is_in_run = if now.stage == was.stage { now.last_in_run == id } else { was.last_in_run != id }
+  (now.checked > was.checked) == is_tested
+    and (now.failures > was.failures) == has_failed
+    and (not is_tested or has_failed or is_in_run)
 }
 
 fn clean_writes(standing: Standing?) -> Int {

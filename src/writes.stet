@@ -66,6 +66,7 @@ pub fn State.write_record(
   // These are what the rules on the data need.
   claim identical(@constraints, old @constraints)
   claim @has_only_counted(old self, client, now)
+  claim @has_counted_every_save(old self, client)
   claim @has_true_authors(old self, client)
   claim @has_true_debtors(old self, client, false)
   claim if (old self).has_earned_stages() { @has_earned_stages() }
@@ -73,7 +74,6 @@ pub fn State.write_record(
   claim if result.is_accepted() {
     (stored, saved) = ((old @records).row((record_type, id)), Record { fields: proposed })
     (old self).is_no_worse(client, record_type, stored, saved)
-      and @has_counted_save(old self, client, record_type, id, stored, saved)
   }
 
   claim every key: StandingKey {
@@ -90,6 +90,17 @@ pub fn State.write_record(
   if judged.is_accepted() {
     @save_authors(client, record_type, id, write)
     @save_record(record_type, id, Record { fields: proposed }, now)
+    prove every name: Text {
+      not (old self).blocks(client, record_type, name, id, proposed)
+    }
+
+    prove (old self).is_no_worse(
+      client,
+      record_type,
+      (old @records).row((record_type, id)),
+      Record { fields: proposed },
+    )
+    prove @has_counted_write(old self, client, record_type, id, proposed, true, now)
   }
 
   judged
@@ -190,6 +201,14 @@ fn State.count_write(
 ) {
   claim identical(self, State { ..old self, standings: @standings, history: @history })
   claim @has_only_counted(old self, client, failure.at)
+
+  // Without this, a proof would allow that an outcome below is none for lack of memory.
+  claim every name: Text {
+    if (old self).live(record_type, name) is some(constraint) {
+      verdict.outcome(constraint.check, write, is_accepted, failure) returns _
+    }
+  }
+
   claim every key: StandingKey {
     if key.0 == record_type
         and key.2 == client
@@ -210,6 +229,10 @@ fn State.count_write(
   for name, constraint in in_force {
     invariant identical(self, State { ..old self, standings: @standings, history: @history })
     invariant @has_only_counted(old self, client, failure.at)
+    invariant every other, done in in_force {
+      _rest.has(other) or verdict.outcome(done.check, write, is_accepted, failure) returns _
+    }
+
     invariant every key: StandingKey {
       if key.0 == record_type
           and key.2 == client
