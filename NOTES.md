@@ -1,15 +1,14 @@
 # Notes
 
 ## Open questions
-- Should a client that a steward has stepped back to observe see its history? The ticket's 404 is only for a constraint that's retired or hasn't moved the caller, but a list would tell it of one that's only observing it, against rule 1. So it gets that 404 too, until it's warned again, and then sees every change.
-- Should a client see why a steward moved it back? The ticket gives it the auditors' `reason`, which has the steward's note, against rule 16. So it gets that reason without the note, as `{kind, by}`.
+- Should counting an earlier version's debts again wait for room? It doesn't, since the counts have to be exact, and rule 11 is only for new constraints. So the debts that it finds can fill memory, as those of later records can. At 64M, with 30,000 invisible names under 40 `required` constraints, writes got 507 until the limit was raised.
 
 ## What must always hold
 1. A constraint that's only observing me never changes a reply that I get.
 2. I never move to a stricter stage without the required number of clean, checked writes, and then only by one stage.
 3. Once a constraint is enforced on me, no write of mine brings in a new violation of it.
 4. An old violation never blocks an edit that leaves its fields alone.
-5. A constraint's debt count is exactly the number of stored records that violate it.
+5. A constraint's debt count is exactly the number of stored records that violate it, even in data from an earlier version.
 6. Every change of stage is in the history with its true reason, nothing else is, and the history is never rewritten.
 7. Only stewards define things, and only the clients that they name write to a register.
 8. A checked write of mine counts as failed if it violates the constraint, and as clean exactly when it passes and is saved.
@@ -31,6 +30,8 @@
 - Unrelated edits and resent values aren't checked writes.
 - A real surge moves a client back, whatever its motive. The move is in the history, and what the client then writes is listed as debt.
 - Stewards only move clients back, and a client then earns its way forward again. They are trusted with keys, and a change of key isn't in the history.
+- A client that a steward has stepped back to observe gets 404 for its history, by rule 1. Once it's warned again, it sees every change.
+- A client that a steward has moved back sees the reason as `{kind, by}`, without the note, by rule 16.
 - A personal code may have a birthday in the future.
 - A constraint that refuses someone else is still silent to a client that it observes, which reads the record as if the refused write had never been sent.
 - A 422 has the header `x-partly-done`, because the refusal was counted. Its retry counts nothing, and hasn't. The record itself is unchanged.
@@ -44,6 +45,7 @@
 - Once memory is half full, a reply of over 2,000 bytes isn't kept. The retry of such a `PUT` or `PATCH` gets 409 `reply_not_kept`, and the client has to read the record to see whether it was saved.
 - A client is shown only the debts of constraints that warn or refuse it. Auditors see record ids, but never a record's fields.
 - While a new constraint's debts are being counted in a register of over 200 records, its `debts` is null and its list gets 409. Both stay that way once it's retired.
+- Until a recount reaches a record, its older debt is taken to remain. So a bad value that's written there meanwhile keeps that `found_at`.
 - "Last" goes by the order in which writes were saved, and not by the clock.
 - A debt may be assigned to the client that already owes it, which replaces its `assigned`. An assignment that has ended isn't kept anywhere.
 - A client's list of debts gives staff 409 for a retired or uncounted constraint before it gives 404 for an unknown client. An assignment with a malformed body gets 400 before any of those.

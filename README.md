@@ -78,7 +78,15 @@ A debt is owed by the client whose saved write last created the record, or set, 
 
 A steward may assign a debt, which then has `assigned`, as `{by, at, note}`. That covers one constraint, and lasts until the debt is paid or assigned again, or a saved write changes a field that the check reads. The refusals, in order, are those of `GET C/debts`, 404 if the record has no such debt, 409 `not_granted`, and 409 `no_room`.
 
-Data from a version that kept no authors opens as it is. Where the deciding write is that old, the debt is *unowned*, and its `owed_by` is null. That version refuses the data once this one has saved a record or an assignment, so take a backup first.
+Data from a version that kept no authors opens as it is. Where the deciding write is that old, the debt is *unowned*, and its `owed_by` is null.
+
+## Data from an earlier version
+
+It opens with its stages, counters and history as they are. An earlier version refuses it from then on, so take a backup first.
+
+Earlier versions judged `required`, `length` and `one_of` differently. So the first start counts the debts of those constraints again, and meanwhile each has a null count, as a new one does. A debt that's found is owed by the usual rule, and one that remains keeps its `found_at` and any assignment. If memory is full, the server still starts, and those kinds have no count until there's room.
+
+Nothing checks that the debts that it finds will fit. If many records have an invisible value in a required field, raise `STET_MEMORY` first.
 
 ## Room for debts
 
@@ -94,13 +102,20 @@ An assignment keeps its note, and gets `no_room` in the same way, with the same 
 
 With room to spare, the check costs an assignment less than its speed varies from run to run. Registers that are being counted are first taken to have the longest ids. Only if that leaves no room does each assignment add up their real ones, until the count ends.
 
+## Other limits
+
+- A clock that's set back holds up a count that's under way for as long, even across a restart.
+- A deleted record's fields linger. They can stay in the data folder for a day, and in the replies that are kept for a day for retries.
+- A retired `one_of` keeps the room that its values take. A value that wasn't sent in NFC is held in both forms.
+- After a kill, a journal that has lost its end still opens, perhaps with no warning. The lost changes are undone, even the revoking of a key. This matters to whoever copies the data folder.
+
 ## What's proved, and what isn't
 
 These limits apply to all of the proofs:
 - They take the store's library at its word, and say nothing of a call that panics or runs out of memory or time.
 - Rules about what's stored are proved of every route and job (src/invariants.stet). Rules about replies stop at the function that each handler calls. Passing it the right caller and inputs, and sending its answer with the right status and headers, are only tested. So are replies to retries.
 - What each kind of check accepts is only tested.
-- They take what an earlier version saved as it is. So a run from then may include records without the checked field, or one record many times, and resends of one record from then may count toward a surge. Opening such files was tried by hand.
+- They take what an earlier version saved as it is. So a run from then may include records without the checked field, or one record many times, and resends of one record from then may count toward a surge. Opening the last version's files is tested, and older ones were tried by hand.
 
 **Observing is silent** (src/silence.stet), so long as memory is under half full.
 - Proved: constraints that are only observing a client don't change the reply or the error that it gets when it reads, lists, writes or deletes records. That holds if it was stepped back to observe, and whatever stage other clients are at. Its write also leaves the same records, and the same stage and counters for its other constraints.
@@ -134,9 +149,9 @@ These limits apply to all of the proofs:
 - What staff are shown, including the steward's note and the numbering across clients, is only tested.
 
 **Debts.**
-- Proved: whenever a constraint has a count, its debts are exactly the stored records that violate it, and the count is their number. That staff's lists, and a record that's read, show the right debts is only tested.
-- Proved: a constraint in force has a count as soon as its counting ends. Counting goes in batches, and each one ends it or leaves fewer records to go, with the next due a millisecond later. Nothing sets it back while the constraint is in force. So it ends if its batches are run, unless records are added ahead of it faster than it goes.
-- That the batches are run, even after a crash, and that each takes a full batch of records, are only tested. They wait while memory is full.
+- Proved: whenever a constraint has a count, its debts are exactly the stored records that violate it, and the count is their number. In an earlier version's data, that holds whichever stored records it listed for `required`, `length` and `one_of`, and takes its other debts to be right. That staff's lists, and a record that's read, show the right debts is only tested.
+- Proved: a constraint in force has a count as soon as its counting ends. Counting goes in batches, and each one ends it or leaves fewer records to go, with the next due a millisecond later. Nothing sets it back while the constraint is in force, except that it starts again, once, if an earlier version's check judged differently. So it ends if its batches are run, unless records are added ahead of it faster than it goes.
+- That such a recount starts, that the batches are run, even after a crash, and that each takes a full batch of records, are only tested. They wait while memory is full.
 
 **Who owes** (src/debtor_rules.stet).
 - Proved: a debt goes to the client whose saved write last created the record or changed what the check reads, even if the constraint was added later. It's unowned if that write was saved by a version that kept no authors.
