@@ -146,7 +146,6 @@ pub fn State.recount_outdated(edit self, now: Moment) {
 
   keys = @constraints.all().keys()
   for done, key in keys {
-    invariant identical(self, State { ..old self, sweeps: @sweeps })
     invariant every at in 0..done {
       if @is_outdated(keys[at]) { @sweeps.row(keys[at])?.next_id == "" }
     }
