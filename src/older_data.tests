@@ -5,7 +5,7 @@
 // each had 1 debt. In `car`, tax wrote `probe` three times, and "plated" has warned it since the
 // first.
 import runtime
-import server/scenarios { TestClient, becomes_true, kill, start }
+import server/scenarios { TestClient, becomes_true, start }
 import ./scenes {
   auditor, debts_of, holder_of_key, patch_person, put_person, standing_of, steward, with_machine,
 }
