@@ -6,7 +6,7 @@ import server/request_search
 import server/scenarios { Reply, TestClient }
 import ./scenes {
   adult, auditor, constrain, debts_of, enroll, holder_of_key, patch_person, put_person,
-  set_up_register, standing_of, steward, with_server, write_adults,
+  put_with_key, set_up_register, standing_of, steward, with_server, write_adults,
 }
 
 with scenarios
@@ -89,10 +89,6 @@ test "whatever fails as two writes and an assignment race, just one client owes 
   })
 }
 
-fn keyed_write(client: TestClient, id: Str, fields: Str) -> Reply {
-  put_person(client.with_header("idempotency-key", id), id, fields)
-}
-
 test "whatever fails, a retried surge is counted once, and its move and its debt are kept" {
   set_time_limit(5m)
   with_server(() => {
@@ -101,8 +97,8 @@ test "whatever fails, a retried surge is counted once, and its move and its debt
     write_adults(tax, 5)
 
     // Two are refused, which is a surge, so the other gets in with a warning.
-    first = simulate(() => tasks.map_index(3, at => keyed_write(tax, "{at}", `{"age":5}`)))
-    retried = tasks.map_index(3, at => keyed_write(tax, "{at}", `{"age":5}`).status())
+    first = simulate(() => tasks.map_index(3, at => put_with_key(tax, "{at}", `{"age":5}`)))
+    retried = tasks.map_index(3, at => put_with_key(tax, "{at}", `{"age":5}`).status())
     expect retried.sorted() == [201, 422, 422]
     for at, reply in first {
       if reply.end is :status(201 | 422) { expect reply.status() == retried[at] }

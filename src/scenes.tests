@@ -21,7 +21,8 @@ pub fn auditor() -> TestClient {
   as_user("mart").with_header("authorization", "Bearer [REDACTED]")
 }
 
-pub const person_type = `{"name":"person","fields":{"name":"text","code":"text","age":"integer"}}`
+pub const person_type = `{"name":"person","fields":{"name":"text","code":"text","age":"integer",`
+  + `"county":"text","born":"text","died":"text"}}`
 
 pub fn holder_of_key(name: Str, issued: Reply) -> TestClient {
   as_user(name).with_login(issued, token_at: "key")
@@ -39,15 +40,13 @@ pub fn set_up_register() -> TestClient {
   enroll("tax")
 }
 
-// The same, but with a county in place of an age.
-pub fn set_up_county_register() -> TestClient {
-  person = `{"name":"person","fields":{"name":"text","code":"text","county":"text"}}`
-  expect steward().post("/types", person).status() == 201
-  enroll("tax")
-}
-
 pub fn put_person(client: TestClient, id: Str, fields: Str) -> Reply {
   client.put("/types/person/records/{id}", "\{\"fields\":{fields}\}")
+}
+
+// The record's id is also the write's idempotency key.
+pub fn put_with_key(client: TestClient, id: Str, fields: Str) -> Reply {
+  put_person(client.with_header("idempotency-key", id), id, fields)
 }
 
 pub fn patch_person(client: TestClient, id: Str, fields: Str) -> Reply {
@@ -62,6 +61,31 @@ const quick_policy =
 pub fn constrain(name: Str, check: Str, policy: Str = quick_policy) -> Reply {
   body = json.object().put("name", name).raw("check", check).raw("policy", policy).finish()
   steward().post("/types/person/constraints", body)
+}
+
+pub const code_check = `{"kind":"personal_code","field":"code"}`
+pub const good_code = `{"code":"37605030299"}`
+pub const bad_code = `{"code":"123"}`
+pub const valid_code = "/types/person/constraints/valid-code"
+
+// Defines the person register with the constraint "valid-code", and returns its client tax.
+pub fn set_up_valid_code(policy: Str) -> TestClient {
+  tax = set_up_register()
+  expect constrain("valid-code", code_check, policy).status() == 201
+  tax
+}
+
+pub fn step_tax_back(constraint: Str, to: Str, note: Str = "not ready") {
+  path = "/types/person/constraints/{constraint}/clients/tax/step-back"
+  asked = json.object().put("to", to).put("note", note).finish()
+  expect steward().post(path, asked).status() == 200
+}
+
+// These fields of each item in a list, as in ["a tax", "b null"]. Anything but a text is in JSON.
+pub fn columns(reply: Reply, names: [Str]) -> List<Text> {
+  json.parse(reply.body).at("items").list(f: item => {
+    names.map(name => item.at(name).as_text() else item.at(name).json()).join(" ")
+  })
 }
 
 // A constraint's debt count, as JSON.

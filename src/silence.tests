@@ -2,8 +2,8 @@
 // tax is sent.
 import server/scenarios { Reply, TestClient, wait }
 import ./scenes {
-  adult, constrain, enroll, patch_person, put_person, set_up_register, standing_of, steward,
-  with_server, write_adults,
+  adult, code_check, constrain, enroll, patch_person, put_person, put_with_key, set_up_register,
+  standing_of, step_tax_back, with_server, write_adults,
 }
 
 with scenarios
@@ -36,8 +36,7 @@ type Call =
 fn send(client: TestClient, call: Call) -> Reply {
   match call {
     :put(slot, sent) => put_person(client, "{slot}", sent.json)
-    :keyed_put(slot, sent) =>
-      put_person(client.with_header("idempotency-key", "{slot}"), "{slot}", sent.json)
+    :keyed_put(slot, sent) => put_with_key(client, "{slot}", sent.json)
     :patch(slot, sent) => patch_person(client, "{slot}", sent.json)
     :delete(slot) => client.delete("/types/person/records/{slot}")
     :get(slot) => client.get("/types/person/records/{slot}")
@@ -65,8 +64,6 @@ fn whole(reply: Reply) -> Text {
 // The run with the constraint has more requests, which take time. So both runs take each turn at
 // the same second, or their `date` headers would drift apart.
 fn wait_for_turn(began: Moment, turn: Int) { wait(began + 10s + 1s * turn - Clock.now()) }
-
-const code_check = `{"kind":"personal_code","field":"code"}`
 
 // Returns tax, on which "adult" is enforced, and which owes it two debts. Record 0 has a bad code.
 fn set_up() -> TestClient {
@@ -105,11 +102,6 @@ type Turn = tax(Call) | police_is_refused(Slot) | police_mends(Slot)
 
 fn stage_of(client: Str) -> Text { standing_of("code", client).text_at("stage") }
 
-fn step_tax_back() {
-  path = "/types/person/constraints/code/clients/tax/step-back"
-  expect steward().post(path, `{"to":"observe","note":"not ready"}`).status() == 200
-}
-
 // Here "code" has been enforced on both clients. It still is on police, but tax is stepped back to
 // observe, and again whenever it earns a warning.
 fn stepped_back_transcript(turns: [Turn], is_observed: Bool) -> List<Text> {
@@ -129,7 +121,7 @@ fn stepped_back_transcript(turns: [Turn], is_observed: Bool) -> List<Text> {
 
     if is_observed {
       expect stage_of("tax") == "enforce"
-      step_tax_back()
+      step_tax_back("code", "observe")
     }
 
     for at, turn in turns {
@@ -137,7 +129,7 @@ fn stepped_back_transcript(turns: [Turn], is_observed: Bool) -> List<Text> {
       match turn {
         :tax(call) => {
           replies.push(whole(send(tax, call)))
-          if is_observed and stage_of("tax") == "warn" { step_tax_back() }
+          if is_observed and stage_of("tax") == "warn" { step_tax_back("code", "observe") }
         }
         // Without the constraint this would be saved, so there it isn't sent.
         :police_is_refused(slot) => if is_observed {

@@ -3,8 +3,8 @@ import runtime
 import tasks
 import server/scenarios { Reply, TestClient, becomes_true, kill, move_clock, start, wait }
 import ../scenes {
-  adult, auditor, constrain, debts_of, enroll, patch_person, put_person, set_up_register, steward,
-  with_server,
+  adult, auditor, bad_code, code_check, columns, constrain, debts_of, enroll, good_code,
+  patch_person, put_person, set_up_register, steward, valid_code, with_server,
 }
 
 with scenarios
@@ -69,17 +69,12 @@ test "sweeps of several batches all finish, even if the server is killed as they
   })
 }
 
-const good_code = `{"code":"37605030299"}`
-const valid_code = "/types/person/constraints/valid-code"
-
 data Agencies { tax: TestClient, police: TestClient, court: TestClient }
 
 // Adds "valid-code" to a register that three agencies have written to. Court has since lost it.
 fn set_up_debts() -> Agencies {
-  person = `{"name":"person","fields":{"name":"text","code":"text","born":"text","died":"text"}}`
-  expect steward().post("/types", person).status() == 201
-  (tax, police, court) = (enroll("tax"), enroll("police"), enroll("court"))
-  for id in ["a", "b"] { _ = put_person(tax, id, `{"code":"123"}`) }
+  (tax, police, court) = (set_up_register(), enroll("police"), enroll("court"))
+  for id in ["a", "b"] { _ = put_person(tax, id, bad_code) }
   _ = put_person(tax, "c", good_code)
   _ = patch_person(police, "a", `{"name":"Mari"}`)
   _ = put_person(police, "b", `{"name":"Jaan","code":"123"}`)
@@ -88,26 +83,18 @@ fn set_up_debts() -> Agencies {
   expect steward().put("/clients/court/types", `{"types":[]}`).status() == 200
 
   policy = `{"writes_to_warn":1,"writes_to_enforce":2}`
-  expect constrain("valid-code", `{"kind":"personal_code","field":"code"}`, policy).status() == 201
+  expect constrain("valid-code", code_check, policy).status() == 201
   Agencies { tax, police, court }
 }
 
-// These fields of each item in a list, as in "a tax, b null".
-fn columns(reply: Reply, names: [Str]) -> Text {
-  json.parse(reply.body)
-    .at("items")
-    .list(f: item => names.map(name => item.at(name).json().replace(`"`, "")).join(" "))
-    .join(", ")
-}
-
-fn debtors(constraint: Str) -> Text {
+fn debtors(constraint: Str) -> List<Text> {
   columns(auditor().get("/types/person/constraints/{constraint}/debts"), ["record", "owed_by"])
 }
 
 test "a debt is owed by whoever last saved a change to what the check reads" {
   with_server(() => {
     Agencies { tax, police, .. } = set_up_debts()
-    expect debtors("valid-code") == "a tax, b tax, c police, d court"
+    expect debtors("valid-code") == ["a tax", "b tax", "c police", "d court"]
     dates = columns(auditor().get("{valid_code}/debts"), ["found_at"])
 
     wait(1h)
@@ -115,7 +102,7 @@ test "a debt is owed by whoever last saved a change to what the check reads" {
     for id in ["e", "f", "g"] { _ = put_person(tax, id, good_code) }
     expect patch_person(tax, "c", `{"code":"000"}`).status() == 422
     expect steward().delete("/clients/court/key").status() == 200
-    expect debtors("valid-code") == "a tax, b police, c police, d court"
+    expect debtors("valid-code") == ["a tax", "b police", "c police", "d court"]
     expect columns(auditor().get("{valid_code}/debts"), ["found_at"]) == dates
   })
 }
@@ -134,8 +121,8 @@ test "either of a check's fields decides who owes, and so does a removal or a cr
 
     _ = constrain("dates", `{"kind":"date_order","earlier":"born","later":"died"}`)
     _ = constrain("has-code", `{"kind":"required","field":"code"}`)
-    expect debtors("dates") == "h police, i tax"
-    expect debtors("has-code") == "e police, h tax, i police"
+    expect debtors("dates") == ["h police", "i tax"]
+    expect debtors("has-code") == ["e police", "h tax", "i police"]
   })
 }
 
@@ -151,7 +138,7 @@ test "a record that's created again starts afresh, and its creator owes a field 
 
     _ = constrain("has-code", `{"kind":"required","field":"code"}`)
     _ = constrain("has-town", `{"kind":"required","field":"town"}`)
-    expect debtors("has-code") == "a tax" and debtors("has-town") == "a tax"
+    expect debtors("has-code") == ["a tax"] and debtors("has-town") == ["a tax"]
   })
 }
 
@@ -160,14 +147,14 @@ test "staff see each client's debts, and a client that has left is listed for as
     police = set_up_debts().police
     expect debts_of("valid-code") == "4" and auditor().get(valid_code).int_at("unowned_debts") == 0
     clients = "{valid_code}/clients"
-    expect columns(auditor().get(clients), ["client", "debts"]) == "court 1, police 1, tax 2"
+    expect columns(auditor().get(clients), ["client", "debts"]) == ["court 1", "police 1", "tax 2"]
 
     _ = patch_person(police, "d", `{"code":"999"}`)
-    expect columns(auditor().get(clients), ["client", "debts"]) == "police 2, tax 2"
+    expect columns(auditor().get(clients), ["client", "debts"]) == ["police 2", "tax 2"]
     first = auditor().get("{clients}/police/debts?limit=1")
     expect first.json_at("items.0") == auditor().get("{valid_code}/debts").json_at("items.2")
     second = auditor().get("{clients}/police/debts?limit=1&from={first.text_at("next")}")
-    expect columns(second, ["record"]) == "d" and second.json_at("next") == "null"
+    expect columns(second, ["record"]) == ["d"] and second.json_at("next") == "null"
 
     expect police.get("{clients}/police/debts").status() == 403
     expect auditor().get("{clients}/nobody/debts").status() == 404
@@ -185,31 +172,31 @@ test "an agency gets its own debts a page at a time, once the constraint warns i
 
     _ = put_person(tax, "e", good_code)
     shown: List<Str> = ["constraint", "stage", "debts", "clean_run", "run_needed"]
-    expect columns(tax.get("/types/person/my-constraints"), shown) == "valid-code warn 2 0 2"
+    expect columns(tax.get("/types/person/my-constraints"), shown) == ["valid-code warn 2 0 2"]
     first = tax.get("{own_list}?limit=1")
     found_at = auditor().get("{valid_code}/debts").text_at("items.0.found_at")
     expect first.json_at("items.0")
       == json.object().put("record", "a").put("found_at", found_at).finish()
     second = tax.get("{own_list}?limit=1&from={first.text_at("next")}")
-    expect columns(second, ["record"]) == "b" and second.json_at("next") == "null"
+    expect columns(second, ["record"]) == ["b"] and second.json_at("next") == "null"
     for caller in [court, steward(), auditor()] { expect caller.get(own_list).status() == 403 }
 
     _ = patch_person(police, "b", `{"code":"999"}`)
-    expect columns(auditor().get("{valid_code}/clients/police/debts"), ["record"]) == "b, c"
+    expect columns(auditor().get("{valid_code}/clients/police/debts"), ["record"]) == ["b", "c"]
     for id in ["f", "g"] { _ = put_person(tax, id, good_code) }
     expect patch_person(tax, "c", `{"code":"000"}`).status() == 422
-    expect columns(tax.get(own_list), ["record"]) == "a"
-    expect columns(tax.get("/types/person/my-constraints"), shown) == "valid-code enforce 1 0 null"
+    expect columns(tax.get(own_list), ["record"]) == ["a"]
+    expect columns(tax.get("/types/person/my-constraints"), shown)
+      == ["valid-code enforce 1 0 null"]
   })
 }
 
 test "while debts are being counted nobody has a count, and an observed client isn't told why" {
   with_server(() => {
     (tax, police, court) = (set_up_register(), enroll("police"), enroll("court"))
-    for number in 0..1_001 { _ = put_person(court, "{number}", `{"code":"123"}`) }
+    for number in 0..1_001 { _ = put_person(court, "{number}", bad_code) }
     _ = steward().put("/clients/court/types", `{"types":[]}`)
-    added =
-      constrain("valid-code", `{"kind":"personal_code","field":"code"}`, `{"writes_to_warn":1}`)
+    added = constrain("valid-code", code_check, `{"writes_to_warn":1}`)
     expect added.json_at("debts") == "null" and added.json_at("unowned_debts") == "null"
 
     move_clock(-1h)  // This holds up the sweep, whose next batch is no longer due.
@@ -220,11 +207,12 @@ test "while debts are being counted nobody has a count, and an observed client i
     expect tax.get("/types/person/my-constraints/valid-code/history").int_at("items.size") == 1
     expect hand_over("e", "nobody").text_at("error") == "counting"
     expect auditor().get("{clients}/court/debts").text_at("error") == "counting"
-    expect columns(auditor().get(clients), ["client", "debts"]) == "police null, tax null"
+    expect columns(auditor().get(clients), ["client", "debts"]) == ["police null", "tax null"]
 
     wait(2h)
     expect tax.get(own_list).json_at("items") == "[]"
-    expect columns(auditor().get(clients), ["client", "debts"]) == "court 1001, police 0, tax 0"
+    expect columns(auditor().get(clients), ["client", "debts"])
+      == ["court 1001", "police 0", "tax 0"]
   })
 }
 
@@ -248,7 +236,7 @@ test "only a steward assigns a debt, with a note, and only to a client that has 
     expect hand_over("e", "court").status() == 404
     for caller in [auditor(), tax] { expect hand_over("d", "tax", caller).status() == 403 }
     expect steward().post("{valid_code}/debts/d/assign", `{"to":"tax","note":" "}`).status() == 400
-    expect debtors("valid-code") == "a tax, b tax, c police, d court"
+    expect debtors("valid-code") == ["a tax", "b tax", "c police", "d court"]
 
     _ = steward().post("{valid_code}/retire", `{"note":"a mistake"}`)
     expect hand_over("e", "court").text_at("error") == "retired"
@@ -275,16 +263,17 @@ test "an assignment lasts until the value changes, and changes nothing else" {
 
     standings = auditor().get("{valid_code}/clients")
     expect columns(standings, ["client", "stage", "checked", "debts"])
-      == "police observe 1 2, tax enforce 4 2"
+      == ["police observe 1 2", "tax enforce 4 2"]
     expect auditor().get("/history").int_at("items.size") == 2
     expect patch_person(tax, "d", `{"name":"Mari"}`).status() == 200
     expect auditor().get("{valid_code}/debts").json_at("items.3") == assigned.body
-    expect columns(tax.get(own_list), ["record"]) == "a, d" and not tax.get(own_list).contains(note)
+    expect columns(tax.get(own_list), ["record"]) == ["a", "d"]
+      and not tax.get(own_list).contains(note)
 
     _ = patch_person(police, "d", `{"code":"111"}`)
     _ = patch_person(tax, "a", good_code)
     expect columns(auditor().get("{valid_code}/debts"), ["record", "owed_by", "assigned"])
-      == "b police null, c police null, d police null"
+      == ["b police null", "c police null", "d police null"]
     expect tax.get(own_list).json_at("items") == "[]" and debts_of("valid-code") == "3"
     expect police.get(own_list).status() == 404
   })

@@ -1,17 +1,13 @@
 import server/scenarios { Reply, TestClient, kill, move_clock, start }
 import ../scenes {
-  adult, auditor, constrain, enroll, put_person, set_up_register, steward, with_server,
-  write_adults,
+  adult, auditor, bad_code, columns, constrain, enroll, good_code, put_person, set_up_register,
+  set_up_valid_code, step_tax_back, steward, valid_code, with_server, write_adults,
 }
 
 with scenarios
 
-fn summary(change: json.Node) -> Text {
-  "{change.at("client").text()} {change.at("from").text()}>{change.at("to").text()} {change.at("reason").json()}"
-}
-
 fn history_at(path: Str) -> List<Text> {
-  json.parse(auditor().get(path).body).at("items").list(f: change => summary(change))
+  columns(auditor().get(path), ["client", "from", "to", "reason"])
 }
 
 test "each change of stage is listed in order, with its evidence" {
@@ -26,10 +22,10 @@ test "each change of stage is listed in order, with its evidence" {
     start([])
     all = history_at("/history")
     expect all == [
-      `tax observe>warn {"kind":"clean_run","clean_writes":2,"needed":2}`,
-      `tax warn>enforce {"kind":"clean_run","clean_writes":3,"needed":3}`,
-      `police observe>warn {"kind":"clean_run","clean_writes":2,"needed":2}`,
-      `tax enforce>warn {"kind":"surge","refusals":2,"within_writes":4}`,
+      `tax observe warn {"kind":"clean_run","clean_writes":2,"needed":2}`,
+      `tax warn enforce {"kind":"clean_run","clean_writes":3,"needed":3}`,
+      `police observe warn {"kind":"clean_run","clean_writes":2,"needed":2}`,
+      `tax enforce warn {"kind":"surge","refusals":2,"within_writes":4}`,
     ]
     expect history_at("/types/person/constraints/adult/clients/tax/history")
       == [all[0], all[1], all[3]]
@@ -44,34 +40,20 @@ test "each change of stage is listed in order, with its evidence" {
 }
 
 const own_list = "/types/person/my-constraints/valid-code/history"
-const valid_code = "/types/person/constraints/valid-code"
-const good_code = `{"code":"37605030299"}`
-
-// Returns tax and police.
-fn set_up_valid_code() -> (TestClient, TestClient) {
-  agencies = (set_up_register(), enroll("police"))
-  policy = `{"writes_to_warn":1,"writes_to_enforce":2,"surge_refusals":2,"surge_window":5}`
-  expect constrain("valid-code", `{"kind":"personal_code","field":"code"}`, policy).status() == 201
-  agencies
-}
-
-fn moves_in(reply: Reply) -> List<Text> {
-  json.parse(reply.body).at("items").list(f: change => {
-    "{change.at("from").text()}>{change.at("to").text()} {change.at("reason").json()}"
-  })
-}
+const code_policy = `{"writes_to_warn":1,"writes_to_enforce":2,"surge_refusals":2,"surge_window":5}`
 
 fn expect_no_such_constraint(client: TestClient) {
   (reply, unknown) = (client.get(own_list), client.get(own_list.replace("valid-code", "nothing")))
   expect reply.status() == 404 and unknown.status() == 404 and reply.body == unknown.body
 }
 
-const to_warn = `observe>warn {"kind":"clean_run","clean_writes":1,"needed":1}`
-const to_enforce = `warn>enforce {"kind":"clean_run","clean_writes":2,"needed":2}`
+const move_fields: List<Str> = ["from", "to", "reason"]
+const to_warn = `observe warn {"kind":"clean_run","clean_writes":1,"needed":1}`
+const to_enforce = `warn enforce {"kind":"clean_run","clean_writes":2,"needed":2}`
 
 test "an agency sees its own changes of stage, from the first until the constraint is retired" {
   with_server(() => {
-    (tax, police) = set_up_valid_code()
+    (tax, police) = (set_up_valid_code(code_policy), enroll("police"))
     expect_no_such_constraint(tax)
     _ = put_person(tax, "a", good_code)
     first = json.object()
@@ -83,16 +65,17 @@ test "an agency sees its own changes of stage, from the first until the constrai
 
     _ = put_person(police, "p", good_code)
     for id in ["b", "c"] { _ = put_person(tax, id, good_code) }
-    expect moves_in(tax.get(own_list)) == [to_warn, to_enforce]
-    expect moves_in(police.get(own_list)) == [to_warn]
+    expect columns(tax.get(own_list), move_fields) == [to_warn, to_enforce]
+    expect columns(police.get(own_list), move_fields) == [to_warn]
 
-    for id in ["d", "e"] { expect put_person(tax, id, `{"code":"123"}`).status() == 422 }
+    for id in ["d", "e"] { expect put_person(tax, id, bad_code).status() == 422 }
     page = tax.get("{own_list}?limit=2")
-    expect moves_in(page) == [to_warn, to_enforce]
+    expect columns(page, move_fields) == [to_warn, to_enforce]
     last = tax.get("{own_list}?limit=2&from={page.text_at("next")}")
-    expect moves_in(last) == [`enforce>warn {"kind":"surge","refusals":2,"within_writes":5}`]
+    expect columns(last, move_fields)
+      == [`enforce warn {"kind":"surge","refusals":2,"within_writes":5}`]
     expect last.json_at("next") == "null"
-    expect moves_in(police.get("{own_list}?from={page.text_at("next")}")) == [to_warn]
+    expect columns(police.get("{own_list}?from={page.text_at("next")}"), move_fields) == [to_warn]
 
     whole = tax.get(own_list).body
     kill()
@@ -102,7 +85,7 @@ test "an agency sees its own changes of stage, from the first until the constrai
     _ = steward().put("/clients/police/types", `{"types":[]}`)
     for caller in [police, auditor(), steward()] { expect caller.get(own_list).status() == 403 }
     _ = steward().put("/clients/police/types", `{"types":["person"]}`)
-    expect moves_in(police.get(own_list)) == [to_warn]
+    expect columns(police.get(own_list), move_fields) == [to_warn]
 
     expect steward().post("{valid_code}/retire", `{"note":"a mistake"}`).status() == 200
     expect_no_such_constraint(tax)
@@ -110,34 +93,30 @@ test "an agency sees its own changes of stage, from the first until the constrai
   })
 }
 
-fn step_tax_back(to: Str) {
-  asked = json.object().put("to", to).put("note", "police complained").finish()
-  expect steward().post("{valid_code}/clients/tax/step-back", asked).status() == 200
-}
-
 test "an agency isn't shown a steward's note, or any history while it's back at observe" {
   with_server(() => {
-    (tax, _) = set_up_valid_code()
+    tax = set_up_valid_code(code_policy)
     for id in ["a", "b", "c"] { _ = put_person(tax, id, good_code) }
-    step_tax_back("warn")
+    step_tax_back("valid-code", "warn", note: "police complained")
     by_kadri = `{"kind":"steward","by":"steward:kadri"}`
-    expect moves_in(tax.get(own_list)) == [to_warn, to_enforce, "enforce>warn {by_kadri}"]
+    expect columns(tax.get(own_list), move_fields)
+      == [to_warn, to_enforce, "enforce warn {by_kadri}"]
     expect auditor().get("/history").text_at("items.2.reason.note") == "police complained"
 
-    step_tax_back("observe")
+    step_tax_back("valid-code", "observe", note: "police complained")
     expect_no_such_constraint(tax)
 
     _ = put_person(tax, "d", good_code)
-    expect moves_in(tax.get(own_list))[3..] == ["warn>observe {by_kadri}", to_warn]
+    expect columns(tax.get(own_list), move_fields)[3..] == ["warn observe {by_kadri}", to_warn]
     expect not tax.get(own_list).contains("complained")
   })
 }
 
 test "a long history is in the order in which it happened, even if the clock goes back" {
   with_server(() => {
-    (tax, _) = set_up_valid_code()
+    tax = set_up_valid_code(code_policy)
     for id in 0..130 {
-      if id > 0 { step_tax_back("observe") }
+      if id > 0 { step_tax_back("valid-code", "observe") }
       if id % 50 == 1 { move_clock(-1h) }
       _ = put_person(tax, "{id}", good_code)
     }

@@ -48,7 +48,7 @@ test "a field can be added, up to 100, but never changed" {
   with_server(() => {
     _ = steward().post("/types", person_type)
     expect steward().post("/types/person/fields", `{"name":"age","kind":"text"}`).status() == 409
-    for number in 4..=101 {
+    for number in 7..=101 {
       added =
         steward().post("/types/person/fields", "\{\"name\":\"f{number}\",\"kind\":\"boolean\"\}")
       expect added.status() == if number <= 100 { 201 } else { 409 }

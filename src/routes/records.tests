@@ -1,8 +1,8 @@
 import tasks
 import server/scenarios { Reply, TestClient, anonymous, kill, start }
 import ../scenes {
-  auditor, constrain, debts_of, enroll, patch_person, put_person, set_up_county_register,
-  set_up_register, standing_of, steward, with_server,
+  auditor, bad_code, constrain, debts_of, enroll, patch_person, put_person, set_up_register,
+  set_up_valid_code, standing_of, steward, with_server,
 }
 
 with scenarios
@@ -66,16 +66,9 @@ test "only the clients that a steward names write records, and auditors don't re
   })
 }
 
-fn set_up_valid_code() -> TestClient {
-  tax = set_up_county_register()
-  check = `{"kind":"personal_code","field":"code"}`
-  expect constrain("valid-code", check, `{"writes_to_warn":3}`).status() == 201
-  tax
-}
-
 test "a write whose condition fails gets 412, and saves and counts nothing" {
   with_server(() => {
-    (tax, police) = (set_up_valid_code(), enroll("police"))
+    (tax, police) = (set_up_valid_code(`{"writes_to_warn":3}`), enroll("police"))
     creating = tax.with_header("if-none-match", "*").with_header("idempotency-key", "k")
     for _ in 0..2 {
       expect put_person(creating, "a", `{"name":"Mari"}`).status() == 201
@@ -84,10 +77,10 @@ test "a write whose condition fails gets 412, and saves and counts nothing" {
     if_tagged = police.with_header("if-match", `"x"`)
     if_there = police.with_header("if-match", "*")
     for refused in [
-      put_person(police.with_header("if-none-match", "*"), "a", `{"code":"123"}`),
-      patch_person(if_tagged, "a", `{"code":"123"}`),
+      put_person(police.with_header("if-none-match", "*"), "a", bad_code),
+      patch_person(if_tagged, "a", bad_code),
       if_tagged.delete("/types/person/records/a"),
-      put_person(if_there, "b", `{"code":"123"}`),
+      put_person(if_there, "b", bad_code),
     ] {
       expect refused.status() == 412 and refused.text_at("error") == "precondition_failed"
     }
@@ -104,7 +97,7 @@ test "a write whose condition fails gets 412, and saves and counts nothing" {
 test "of twenty callers that create a record only if it's new, just one does" {
   set_time_limit(5m)
   with_server(() => {
-    tax = set_up_valid_code()
+    tax = set_up_valid_code(`{"writes_to_warn":3}`)
     creating = tax.with_header("if-none-match", "*")
     statuses = simulate(only: [], () => tasks.map_index(20, at => {
       put_person(creating, "race", json.object().put("name", "caller {at}").finish()).status()
@@ -174,7 +167,7 @@ fn mari_of(county: Str) -> Text {
 
 // Returns tax, on which "named", "known-county" and "short-county" are enforced.
 fn set_up_text_checks() -> TestClient {
-  tax = set_up_county_register()
+  tax = set_up_register()
   policy = `{"writes_to_warn":1,"writes_to_enforce":1}`
   _ = constrain("named", `{"kind":"required","field":"name"}`, policy)
   _ = constrain("known-county", county_is("V\u{f5}ru"), policy)

@@ -1,7 +1,7 @@
 import server/scenarios { TestClient, kill, start }
 import ../scenes {
-  adult, auditor, constrain, debts_of, enroll, patch_person, put_person, set_up_county_register,
-  set_up_register, standing_of, steward, with_server, write_adults,
+  adult, auditor, bad_code, constrain, debts_of, enroll, good_code, patch_person, put_person,
+  set_up_register, set_up_valid_code, standing_of, steward, with_server, write_adults,
 }
 
 with scenarios
@@ -117,16 +117,7 @@ test "a client's own constraints come a page at a time, and leave out those that
   })
 }
 
-const good_code = `{"code":"37605030299"}`
-
-// Defines a register with the constraint "valid-code", and returns its client tax.
-fn set_up_valid_code() -> TestClient {
-  person = `{"name":"person","fields":{"name":"text","code":"text","born":"text","died":"text"}}`
-  expect steward().post("/types", person).status() == 201
-  policy = `{"writes_to_warn":2,"writes_to_enforce":2,"surge_refusals":3,"surge_window":5}`
-  expect constrain("valid-code", `{"kind":"personal_code","field":"code"}`, policy).status() == 201
-  enroll("tax")
-}
+const code_policy = `{"writes_to_warn":2,"writes_to_enforce":2,"surge_refusals":3,"surge_window":5}`
 
 fn put_each(client: TestClient, ids: Str, fields: Str, status: Int) {
   for id in ids.words() { expect put_person(client, id, fields).status() == status }
@@ -140,7 +131,7 @@ fn progress(constraint: Str, client: Str) -> Text {
 
 test "records without a code don't move a client forward, and don't break its run" {
   with_server(() => {
-    tax = set_up_valid_code()
+    tax = set_up_valid_code(code_policy)
     put_each(tax, "1 2 3 4", `{"name":"Mari"}`, 201)
     expect progress("valid-code", "tax") == "observe clean_run=0 checked=0 failures=0"
 
@@ -155,8 +146,8 @@ test "records without a code don't move a client forward, and don't break its ru
 
 test "removing a bad value pays its debt, and isn't counted" {
   with_server(() => {
-    tax = set_up_valid_code()
-    put_each(tax, "a", `{"code":"123"}`, 201)
+    tax = set_up_valid_code(code_policy)
+    put_each(tax, "a", bad_code, 201)
     expect debts_of("valid-code") == "1"
     expect patch_person(tax, "a", `{"code":null}`).status() == 200 and debts_of("valid-code") == "0"
     expect progress("valid-code", "tax") == "observe clean_run=0 checked=1 failures=1"
@@ -165,7 +156,7 @@ test "removing a bad value pays its debt, and isn't counted" {
 
 test "a missing field counts against `required`, and a `date_order` waits for both dates" {
   with_server(() => {
-    tax = set_up_valid_code()
+    tax = set_up_valid_code(code_policy)
     _ = constrain("has-code", `{"kind":"required","field":"code"}`)
     _ = constrain("dates", `{"kind":"date_order","earlier":"born","later":"died"}`)
     put_each(tax, "e", `{"born":"1950-01-01"}`, 201)
@@ -177,11 +168,9 @@ test "a missing field counts against `required`, and a `date_order` waits for bo
   })
 }
 
-const bad_code = `{"code":"123"}`
-
 test "a surge takes different records, however often each is resent, even across a restart" {
   with_server(() => {
-    tax = set_up_valid_code()
+    tax = set_up_valid_code(code_policy)
     put_each(tax, "a b c d", good_code, 201)
     put_each(tax, "x ".repeat(11), bad_code, 422)
     put_each(tax, "x", `{"code":"456"}`, 422)
@@ -206,7 +195,7 @@ test "a surge takes different records, however often each is resent, even across
 
 test "a record counts toward a surge again once its first refusal has left the window" {
   with_server(() => {
-    _ = set_up_valid_code()
+    _ = set_up_valid_code(code_policy)
     police = enroll("police")
     put_each(police, "1 2 3 4", good_code, 201)
     put_each(police, "p", bad_code, 422)
@@ -220,8 +209,7 @@ test "a record counts toward a surge again once its first refusal has left the w
 
 test "a probe that creates and deletes one record adds one to the run, even across a restart" {
   with_server(() => {
-    tax = set_up_county_register()
-    _ = constrain("valid-code", `{"kind":"personal_code","field":"code"}`, `{"writes_to_warn":3}`)
+    tax = set_up_valid_code(`{"writes_to_warn":3}`)
     for round in 1..=10 {
       put_each(tax, "probe", good_code, 201)
       expect tax.delete("/types/person/records/probe").status() == 204
