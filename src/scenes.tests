@@ -49,6 +49,19 @@ pub fn put_with_key(client: TestClient, id: Str, fields: Str) -> Reply {
   put_person(client.with_header("idempotency-key", id), id, fields)
 }
 
+// Sends a PUT with header lines that a TestClient can't send, and returns its status.
+pub fn put_with_lines(client_key: Str, id: Str, fields: Str, lines: [u8]) -> Int? {
+  body = "\{\"fields\":{fields}\}"
+  request = concat([
+    "PUT /types/person/records/{id} HTTP/1.1\r\nhost: localhost\r\n",
+    "authorization: Bearer {client_key}\r\n",
+    lines,
+    "\r\ncontent-type: application/json\r\ncontent-length: {body.size}\r\n\r\n{body}",
+  ])
+  reply = scenarios.write_bytes("raw", request, 2s).bytes()
+  (try reply.words().get(1)).to_int()
+}
+
 pub fn patch_person(client: TestClient, id: Str, fields: Str) -> Reply {
   client.patch("/types/person/records/{id}", "\{\"fields\":{fields}\}")
 }

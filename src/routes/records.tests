@@ -1,8 +1,8 @@
 import tasks
 import server/scenarios { Reply, TestClient, anonymous, kill, start }
 import ../scenes {
-  auditor, bad_code, constrain, debts_of, enroll, patch_person, put_person, set_up_register,
-  set_up_valid_code, standing_of, steward, with_server,
+  auditor, bad_code, constrain, debts_of, enroll, patch_person, put_person, put_with_lines,
+  set_up_register, set_up_valid_code, standing_of, steward, with_server,
 }
 
 with scenarios
@@ -126,34 +126,23 @@ test "a write's other faults come before its condition, and a 412 doesn't use up
   })
 }
 
-// Sends a PUT with header lines that a TestClient can't send, and returns its status.
-fn put_with_lines(key: Str, id: Str, lines: [u8]) -> Int? {
-  request = concat([
-    "PUT /types/person/records/{id} HTTP/1.1\r\nhost: localhost\r\nauthorization: Bearer {key}\r\n",
-    lines,
-    "\r\ncontent-type: application/json\r\ncontent-length: 13\r\n\r\n",
-    `{"fields":{}}`,
-  ])
-  reply = scenarios.write_bytes("raw", request, 2s).bytes()
-  (try reply.words().get(1)).to_int()
-}
-
 test "any If-Match but * fails, and any If-None-Match but * is ignored, as dates are" {
   with_server(() => {
     _ = set_up_register()
     key = steward().post("/clients/tax/key", "").text_at("key")
-    expect put_with_lines(key, "a", "If-Unmodified-Since: Sun, 24 Feb 1918 00:00:00 GMT") == 201
+    expect put_with_lines(key, "a", `{}`, "If-Unmodified-Since: Sun, 24 Feb 1918 00:00:00 GMT")
+      == 201
 
     others: List<List<u8>> = [[], [0xff], copy `"x", *`.bytes, `"x", `.repeat(1_000).into_bytes()]
     for other in others {
-      expect put_with_lines(key, "a", concat(["If-Match: ", other])) == 412
-      expect put_with_lines(key, "a", concat(["If-None-Match: ", other])) == 200
+      expect put_with_lines(key, "a", `{}`, concat(["If-Match: ", other])) == 412
+      expect put_with_lines(key, "a", `{}`, concat(["If-None-Match: ", other])) == 200
     }
 
-    expect put_with_lines(key, "a", "If-Match: \t* ") == 200
-    expect put_with_lines(key, "a", "If-None-Match: \t* ") == 412
-    expect put_with_lines(key, "a", "If-None-Match: *\r\nIf-None-Match: *") == 412
-    expect put_with_lines(key, "a", "If-None-Match: *\r\nConnection: if-none-match") == 412
+    expect put_with_lines(key, "a", `{}`, "If-Match: \t* ") == 200
+    expect put_with_lines(key, "a", `{}`, "If-None-Match: \t* ") == 412
+    expect put_with_lines(key, "a", `{}`, "If-None-Match: *\r\nIf-None-Match: *") == 412
+    expect put_with_lines(key, "a", `{}`, "If-None-Match: *\r\nConnection: if-none-match") == 412
   })
 }
 
