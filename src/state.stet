@@ -1,5 +1,6 @@
 // The stored data. invariants.stet has the rules that every change to it has to follow.
-part counting_rules, debtor_rules, debts, invariants, room, stage_rules, writes
+part state/constraints, state/debts, state/recounts, state/room, state/sweeps, state/writes
+part counting_rules, debtor_rules, invariants, stage_rules
 
 import error
 import json { Json }
@@ -29,18 +30,6 @@ pub ClientIndexes is store.Indexes<Text, Client> {
 }
 
 pub data Record { fields: Fields }
-
-// A check and its policy are never edited, since the evidence about a constraint would then be
-// about something else.
-pub data Constraint {
-  check: Check,
-  policy: Policy,
-  added_by: Text,
-  added_at: Moment,
-  retired: Retirement? = none,
-}
-
-pub data Retirement is Json { by: Text, at: Moment, note: Note }
 
 // A record type, a constraint, a client, and which of that client's moves this was.
 pub type HistoryKey = (Text, Text, Text, Int)
@@ -80,34 +69,4 @@ pub fn State.is_granted(self, client: Str, record_type: Str) -> Bool {
       and any name in listed.record_types { name == record_type })
 
   @clients.get(client) is some(row) and row.record_types.has(record_type)
-}
-
-// The constraint with this name, unless it's retired.
-pub spec fn State.live(self, record_type: Str, name: Str) -> Constraint? {
-  constraint = try @constraints.row((record_type, name))
-  if constraint.retired is none { constraint } else { none }
-}
-
-// The constraints that a record of this type is checked against, in the order of their names.
-pub fn State.in_force(self, record_type: Str) -> Map<Text, Constraint> {
-  claim every name: Text { result.get(name) == @live(record_type, name) }
-  claim result.keys().strictly_sorted((a, b) => a < b)
-
-  var found = Map<Text, Constraint>()
-  keys = @constraints.keys_in(:under(record_type))
-  for done, key in keys {
-    invariant every name: Text {
-      not found.has(name) or found.get(name) == @live(record_type, name)
-    }
-
-    invariant every at in 0..done { found.get(keys[at].1) == @live(record_type, keys[at].1) }
-    invariant found.keys().strictly_sorted((a, b) => a < b)
-    invariant done == keys.size or every name in found.keys() { name < keys[done].1 }
-
-    if @constraints.get(key) is some(constraint) and constraint.retired is none {
-      found[key.1] = constraint
-    }
-  }
-
-  found
 }
