@@ -1,5 +1,6 @@
 // The stored data. invariants.stet has the rules that every change to it has to follow.
-part state/constraints, state/debts, state/recounts, state/room, state/sweeps, state/writes
+part state/constraints, state/debts, state/history, state/records, state/recounts, state/room
+part state/standings, state/sweeps, state/writes
 part counting_rules, debtor_rules, invariants, stage_rules
 
 import error
@@ -28,8 +29,6 @@ pub ClientIndexes is store.Indexes<Text, Client> {
     if client.key_hash is some(hash) { @key_hash.add_unique(hash) }
   }
 }
-
-pub data Record { fields: Fields }
 
 // A record type, a constraint, a client, and which of that client's moves this was.
 pub type HistoryKey = (Text, Text, Text, Int)

@@ -1,4 +1,4 @@
-// Keeps one debt for each stored violation. Records and constraints are only saved through here.
+// There's one debt for each stored violation. This counts, settles and assigns them.
 part of state
 
 // `owed_by` is none if the write that decides it came before authors were kept.
@@ -122,67 +122,6 @@ pub fn State.assign_debt(edit self, key: DebtKey, to: Str, assignment: Assignmen
   debt = Debt { ..listed, owed_by: to, assigned: assignment }
   @debts.put(key, debt)
   debt
-}
-
-pub fn State.remove_record(edit self, record_type: Str, id: Str, now: Moment) {
-  @authorship.remove((record_type, id))
-  @save_record(record_type, id, none, now)
-}
-
-// Saves a record, or removes it if it's none. Its authors have to be saved first.
-fn State.save_record(edit self, record_type: Str, id: Str, record: Record?, now: Moment) {
-  claim if (old self).has_exact_debts() { @has_exact_debts() }
-  claim identical(self, State { ..old self, records: @records, debts: @debts })
-  claim identical(@records.row((record_type, id)), record)
-    and @records.differs_only_at(old @records, (record_type, id))
-
-  claim every key: DebtKey {
-    if key.0 == record_type and key.2 == id and @live(key.0, key.1) is some(constraint) {
-      @has_right_debtor(
-        old self,
-        key,
-        constraint.check,
-        record is some(saved)
-          and is_deciding_write(constraint.check, (old @records).row((record_type, id)), saved),
-      )
-    } else {
-      @debts.row(key) == (old @debts).row(key)
-    }
-  }
-
-  was = @records.get((record_type, id))
-  match record {
-    some(saved) => @records.put((record_type, id), saved)
-    none => @records.remove((record_type, id))
-  }
-
-  spec unsettled = self
-  in_force = @in_force(record_type)
-  for name, constraint in in_force {
-    invariant every other, _ in in_force { _rest.has(other) or @is_settled(record_type, other, id) }
-    invariant every key: DebtKey {
-      if key.0 == record_type
-          and key.2 == id
-          and not _rest.has(key.1)
-          and in_force.get(key.1) is some(done) {
-        @has_right_debtor(
-          unsettled,
-          key,
-          done.check,
-          record is some(saved) and is_deciding_write(done.check, was, saved),
-        )
-      } else {
-        @debts.row(key) == unsettled.debts.row(key)
-      }
-    }
-
-    is_rewritten = match (was, record) {
-      (some(stored), some(saved)) => constraint.check.is_affected(stored.fields, saved.fields)
-      else => true
-    }
-
-    @settle_debt(record_type, name, constraint.check, id, now, is_rewritten)
-  }
 }
 
 // Adds or removes one debt, to agree with the stored record. A debt that remains keeps its date,

@@ -1,34 +1,5 @@
-// A client's write, and what it does to that client's standing.
+// A client's write is judged, counted for each constraint, and then saved unless it's refused.
 part of state
-
-// `number` counts the changes of every constraint and client, from 1.
-pub data StageChange { number: Int, at: Moment, move: Move }
-
-pub data HistoryIndexes { number: store.Index<Int> }
-
-pub HistoryIndexes is store.Indexes<HistoryKey, StageChange> {
-  fn add_keys(edit self, _key: HistoryKey, change: StageChange) {
-    @number.add_unique(change.number)
-  }
-}
-
-// Every client starts out observed, whether it or the constraint came first.
-pub fn State.standing(self, record_type: Str, name: Str, client: Str) -> Standing {
-  @standings.get((record_type, name, client)) else Standing {}
-}
-
-// Every request asks this of each constraint, so it doesn't copy the standing's refusals.
-fn State.stage(self, record_type: Str, name: Str, client: Str) -> Stage {
-  @standings.read((record_type, name, client), it => it.stage) else :observe
-}
-
-pub fn State.applied_to(self, client: Str, record_type: Str) -> List<Applied> {
-  @in_force(record_type).map((name, constraint) => Applied {
-    constraint: name,
-    stage: @stage(record_type, name, client),
-    check: constraint.check,
-  })
-}
 
 // Saves the record unless it's refused, and counts the write either way. A move that the write
 // causes applies from the next one.
@@ -88,8 +59,7 @@ pub fn State.write_record(
   judged = verdict.judge(@applied_to(client, record_type), write)
   @count_write(client, record_type, write, judged.is_accepted(), Failure { record: id, at: now })
   if judged.is_accepted() {
-    @save_authors(client, record_type, id, write)
-    @save_record(record_type, id, Record { fields: proposed }, now)
+    @save_write(client, record_type, id, write, now)
     prove every name: Text {
       not (old self).blocks(client, record_type, name, id, proposed)
     }
@@ -104,17 +74,6 @@ pub fn State.write_record(
   }
 
   judged
-}
-
-fn State.authors_of(self, record_type: Str, id: Str) -> Authors {
-  @authorship.get((record_type, id)) else Authors {}
-}
-
-fn State.save_authors(edit self, client: Str, record_type: Str, id: Str, write: Write) {
-  @authorship.put((record_type, id), match write.stored {
-    some(stored) => @authors_of(record_type, id).after_edit(client, stored, write.proposed)
-    none => Authors { creator: client }
-  })
 }
 
 spec fn State.has_counted_write(
@@ -270,36 +229,4 @@ spec fn State.has_only_counted(self, before: State, client: Str, at: Moment) -> 
           and is_fair_move_back(constraint.policy, was, now, true, false)
           and @explains(before, key, was, now, client, at))
     }
-}
-
-// Returns false unless `to` is milder than the client's stage.
-pub fn State.step_back(
-  edit self,
-  record_type: Str,
-  name: Str,
-  client: Str,
-  to: Stage,
-  decision: Decision,
-  now: Moment,
-) -> Bool {
-  var standing = @standing(record_type, name, client)
-  move = standing.step_back(to, decision) else return false
-  @save_standing(record_type, name, client, standing, move, now)
-  true
-}
-
-fn State.save_standing(
-  edit self,
-  record_type: Str,
-  name: Str,
-  client: Str,
-  standing: Standing,
-  move: Move?,
-  now: Moment,
-) {
-  @standings.put((record_type, name, client), standing)
-  if move is some(made) {
-    change = StageChange { number: @history.size() + 1, at: now, move: made }
-    @history.insert((record_type, name, client, standing.moves), change)
-  }
 }
