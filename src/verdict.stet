@@ -6,8 +6,9 @@ import ./probation { Failure, Outcome, Stage }
 // A constraint as it applies to one client.
 pub data Applied { constraint: Text, stage: Stage, check: Check }
 
-// A record before a write, unless it's new, and as the write would leave it.
-pub data Write { stored: Fields?, proposed: Fields }
+// `stored` is the record before the write, unless it's new. `proposed` is what the write would
+// leave.
+pub data Write { id: Text, at: Moment, stored: Fields?, proposed: Fields }
 
 // `refusals` and `warnings` are the violations that the write brings in. `debts` also has those
 // that it leaves alone.
@@ -66,8 +67,11 @@ pub proof fn observing_changes_no_verdict(
 
 // Returns none if the write doesn't count for this check. One that another constraint refused can
 // fail but can't be clean, or a client could earn a stage by retrying it.
-pub fn outcome(check: Check, write: Write, is_accepted: Bool, failure: Failure) -> Outcome? {
+pub fn outcome(check: Check, write: Write, is_accepted: Bool) -> Outcome? {
   if not write.tests(check) { return none }
-  if check.is_violated_by(write.proposed) { return :failed(failure) }
-  if is_accepted { :clean(failure.record) } else { none }
+  if check.is_violated_by(write.proposed) {
+    return :failed(Failure { record: write.id, at: write.at })
+  }
+
+  if is_accepted { :clean(write.id) } else { none }
 }

@@ -5,7 +5,12 @@ fn adult() -> Check {
 }
 
 fn write_of(stored: Str, proposed: Str) -> Write {
-  Write { stored: json.decode<Fields?>(stored), proposed: json.decode<Fields>(proposed) }
+  Write {
+    id: "1",
+    at: Moment.epoch(),
+    stored: json.decode<Fields?>(stored),
+    proposed: json.decode<Fields>(proposed),
+  }
 }
 
 // Returns how many refusals, warnings and debts the write gets.
@@ -30,10 +35,11 @@ test "an old violation may remain, or be mended" {
 
 test "only a write that tests a check counts, and it's only clean if it was accepted" {
   failure = Failure { record: "1", at: Moment.epoch() }
-  expect outcome(adult(), write_of("null", `{"age":20}`), true, failure) == :clean("1")
-  expect outcome(adult(), write_of("null", `{"age":20}`), false, failure) is none
-  expect outcome(adult(), write_of("null", `{"age":2}`), each(true, false), failure)
+  expect outcome(adult(), write_of("null", `{"age":20}`), is_accepted: true) == :clean("1")
+  expect outcome(adult(), write_of("null", `{"age":20}`), is_accepted: false) is none
+  expect outcome(adult(), write_of("null", `{"age":2}`), is_accepted: each(true, false))
     == :failed(failure)
-  expect outcome(adult(), write_of(`{"age":20}`, `{"age":20,"name":"Mari"}`), true, failure) is none
-  expect outcome(adult(), write_of(`{"age":2}`, `{"age":2}`), true, failure) is none
+  expect outcome(adult(), write_of(`{"age":20}`, `{"age":20,"name":"Mari"}`), is_accepted: true)
+    is none
+  expect outcome(adult(), write_of(`{"age":2}`, `{"age":2}`), is_accepted: true) is none
 }

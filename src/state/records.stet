@@ -8,13 +8,13 @@ fn State.authors_of(self, record_type: Str, id: Str) -> Authors {
 }
 
 // Saves a write that has been accepted, with its client as the author of what it changed.
-fn State.save_write(edit self, client: Str, record_type: Str, id: Str, write: Write, now: Moment) {
-  @authorship.put((record_type, id), match write.stored {
-    some(stored) => @authors_of(record_type, id).after_edit(client, stored, write.proposed)
+fn State.save_write(edit self, client: Str, record_type: Str, write: Write) {
+  @authorship.put((record_type, write.id), match write.stored {
+    some(stored) => @authors_of(record_type, write.id).after_edit(client, stored, write.proposed)
     none => Authors { creator: client }
   })
 
-  @save_record(record_type, id, Record { fields: write.proposed }, now)
+  @save_record(record_type, write.id, Record { fields: write.proposed }, write.at)
 }
 
 pub fn State.remove_record(edit self, record_type: Str, id: Str, now: Moment) {

@@ -18,6 +18,8 @@ pub fn State.write_record(
 
   // The verdict depends on nothing else, which silence.stet relies on.
   claim identical(result, verdict.judge((old self).applied_to(client, record_type), Write {
+    id,
+    at: now,
     stored: (old @records).row((record_type, id))?.fields,
     proposed,
   }))
@@ -55,11 +57,11 @@ pub fn State.write_record(
     }
   }
 
-  write = Write { stored: @records.get((record_type, id))?.fields, proposed }
+  write = Write { id, at: now, stored: @records.get((record_type, id))?.fields, proposed }
   judged = verdict.judge(@applied_to(client, record_type), write)
-  @count_write(client, record_type, write, judged.is_accepted(), Failure { record: id, at: now })
+  @count_write(client, record_type, write, judged.is_accepted())
   if judged.is_accepted() {
-    @save_write(client, record_type, id, write, now)
+    @save_write(client, record_type, write)
     prove every name: Text {
       not (old self).blocks(client, record_type, name, id, proposed)
     }
@@ -149,22 +151,16 @@ spec fn State.is_unrelated(
   @records.row((record_type, id)) is some(stored) and not check.is_affected(stored.fields, proposed)
 }
 
-// `failure` is what to record for each constraint that the write fails.
-fn State.count_write(
-  edit self,
-  client: Str,
-  record_type: Str,
-  write: Write,
-  is_accepted: Bool,
-  failure: Failure,
-) {
+// Counts a write as clean or failed for each constraint that it's evidence about. Any move that
+// this causes, forward or back, goes in the history with the write's time.
+fn State.count_write(edit self, client: Str, record_type: Str, write: Write, is_accepted: Bool) {
   claim identical(self, State { ..old self, standings: @standings, history: @history })
-  claim @has_only_counted(old self, client, failure.at)
+  claim @has_only_counted(old self, client, write.at)
 
   // Without this, a proof would allow that an outcome below is none for lack of memory.
   claim every name: Text {
     if (old self).live(record_type, name) is some(constraint) {
-      verdict.outcome(constraint.check, write, is_accepted, failure) returns _
+      verdict.outcome(constraint.check, write, is_accepted) returns _
     }
   }
 
@@ -172,7 +168,7 @@ fn State.count_write(
     if key.0 == record_type
         and key.2 == client
         and (old self).live(key.0, key.1) is some(constraint)
-        and verdict.outcome(constraint.check, write, is_accepted, failure) is some(outcome) {
+        and verdict.outcome(constraint.check, write, is_accepted) is some(outcome) {
       @standings.row(key) is some(standing)
         and standing.has_counted(
           (old @standings).row(key) else Standing {},
@@ -187,9 +183,9 @@ fn State.count_write(
   in_force = @in_force(record_type)
   for name, constraint in in_force {
     invariant identical(self, State { ..old self, standings: @standings, history: @history })
-    invariant @has_only_counted(old self, client, failure.at)
+    invariant @has_only_counted(old self, client, write.at)
     invariant every other, done in in_force {
-      _rest.has(other) or verdict.outcome(done.check, write, is_accepted, failure) returns _
+      _rest.has(other) or verdict.outcome(done.check, write, is_accepted) returns _
     }
 
     invariant every key: StandingKey {
@@ -197,7 +193,7 @@ fn State.count_write(
           and key.2 == client
           and not _rest.has(key.1)
           and in_force.get(key.1) is some(done)
-          and verdict.outcome(done.check, write, is_accepted, failure) is some(shown) {
+          and verdict.outcome(done.check, write, is_accepted) is some(shown) {
         @standings.row(key) is some(now)
           and now.has_counted((old @standings).row(key) else Standing {}, done.policy, shown)
       } else {
@@ -205,10 +201,10 @@ fn State.count_write(
       }
     }
 
-    outcome = verdict.outcome(constraint.check, write, is_accepted, failure) else continue
+    outcome = verdict.outcome(constraint.check, write, is_accepted) else continue
     var standing = @standing(record_type, name, client)
     move = standing.count(constraint.policy, outcome)
-    @save_standing(record_type, name, client, standing, move, failure.at)
+    @save_standing(record_type, name, client, standing, move, write.at)
   }
 }
 
