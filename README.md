@@ -113,7 +113,7 @@ With room to spare, the check costs an assignment less than its speed varies fro
 
 These limits apply to all of the proofs:
 - They take the store's library at its word, and say nothing of a call that panics or runs out of memory or time.
-- Rules about what's stored are proved of every route and job (src/invariants.stet). Rules about replies stop at the function that each handler calls. Passing it the right caller and inputs, and sending its answer with the right status and headers, are only tested. So are replies to retries.
+- Rules about what's stored are proved of every route and job (src/rules.stet). Rules about replies stop at the function that each handler calls. Passing it the right caller and inputs, and sending its answer with the right status and headers, are only tested. So are replies to retries.
 - What each kind of check accepts is only tested.
 - They take what an earlier version saved as it is. So a run from then may include records without the checked field, or one record many times, and resends of one record from then may count toward a surge. Opening the last version's files is tested, and older ones were tried by hand.
 
@@ -153,7 +153,7 @@ These limits apply to all of the proofs:
 - Proved: a constraint in force has a count as soon as its counting ends. Counting goes in batches, and each one ends it or leaves fewer records to go, with the next due a millisecond later. Nothing sets it back while the constraint is in force, except that it starts again, once, if an earlier version's check judged differently. So it ends if its batches are run, unless records are added ahead of it faster than it goes.
 - That such a recount starts, that the batches are run, even after a crash, and that each takes a full batch of records, are only tested. They wait while memory is full.
 
-**Who owes** (src/debtor_rules.stet).
+**Who owes** (src/rules/debtors.stet).
 - Proved: a debt goes to the client whose saved write last created the record or changed what the check reads, even if the constraint was added later. It's unowned if that write was saved by a version that kept no authors.
 - Proved: otherwise a debt only changes hands when a steward assigns it, in their own name, to a client that has the register. A saved write that changes what the check reads ends the assignment. A debt that changes hands keeps its `found_at`.
 - Proved: a client's own list and its count have only debts that it owes. That they miss none, and that the clients' counts and `unowned_debts` add up, are only tested.

@@ -1,7 +1,8 @@
-// The stored data. invariants.stet has the rules that every change to it has to follow.
+// The stored data. rules.stet has the rules that every change to it has to follow.
 part state/constraints, state/debts, state/history, state/records, state/recounts, state/room
 part state/standings, state/sweeps, state/writes
-part counting_rules, debtor_rules, invariants, stage_rules
+part rules, rules/constraints, rules/counting, rules/debtors, rules/debts
+part rules/history, rules/moving_back, rules/moving_forward, rules/sweeps
 
 import error
 import json { Json }
@@ -29,6 +30,9 @@ pub ClientIndexes is store.Indexes<Text, Client> {
     if client.key_hash is some(hash) { @key_hash.add_unique(hash) }
   }
 }
+
+// A record type, a constraint and a client.
+type StandingKey = (Text, Text, Text)
 
 // A record type, a constraint, a client, and which of that client's moves this was.
 pub type HistoryKey = (Text, Text, Text, Int)

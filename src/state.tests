@@ -1,4 +1,4 @@
-// These break each rule in invariants.stet on purpose. The routes never do, so nothing else would
+// These break each rule in rules.stet on purpose. The routes never do, so nothing else would
 // notice if one were weakened.
 import tasks
 import ./checks { Bounds, OneField }

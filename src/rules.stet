@@ -1,6 +1,6 @@
 // The rules that every change has to follow, whichever route or job makes it. A change that breaks
 // a `guard_rule` or a `keeps_rule` isn't saved. Each `proved require` is proved of every route and
-// job.
+// job. The rules don't call the code that makes the changes, so that one slip can't be in both.
 part of state
 
 pub State is saved_state.Stored {
@@ -111,41 +111,17 @@ pub State is saved_state.Stored {
   }
 }
 
-fn is_added_or_retired(was: Constraint?, now: Constraint?) -> Bool {
-  earlier = was else return true
-  earlier.retired is none
-    and now is some(later)
-    and later == Constraint { ..earlier, retired: later.retired }
+pub proof fn a_new_state_has_exact_debts() { claim State {}.has_exact_debts() }
+
+pub proof fn a_new_state_accounts_for_its_stages() {
+  claim State {}.has_earned_stages() and State {}.has_unbroken_history()
 }
 
-// A violation of an enforced constraint may only be saved if the record already had that same one.
-fn State.is_no_worse(self, client: Str, record_type: Str, was: Record?, now: Record?) -> Bool {
-  saved = now else return true
-  @in_force(record_type).all((name, constraint) => {
-    check = constraint.check
-    @stage(record_type, name, client) != :enforce
-      or not check.is_violated_by(saved.fields)
-      or (was is some(stored)
-        and check.is_violated_by(stored.fields)
-        and not check.is_affected(stored.fields, saved.fields))
+// Returns none once the constraint is retired, and then no rule lets its standings change.
+fn State.policy_for(self, key: StandingKey) -> Policy? {
+  try @constraints.read((key.0, key.1), it => if it.retired is none {
+    some(it.policy)
+  } else {
+    none
   })
-}
-
-// A sweep starts as soon as its constraint is added, retired or found to be outdated. From then on
-// each batch is due right after the last, and a count only goes forward through the records.
-fn State.is_onward(
-  self,
-  before: State,
-  key: (Text, Text),
-  was: Sweep?,
-  now: Sweep,
-  at: Moment,
-) -> Bool {
-  is_retired = @constraints.read(key, it => it.retired is not none) else return false
-  is_recount = before.is_outdated(key) and not @is_outdated(key)
-  if is_recount or before.constraints.read(key, it => it.retired is not none) != is_retired {
-    return now.due <= at + 1ms
-  }
-
-  was is some(last) and now.due == last.due + 1ms and (is_retired or now.next_id > last.next_id)
 }

@@ -1,0 +1,37 @@
+// A client only returns to a milder stage after a surge, or because a steward says so.
+part of state
+
+spec fn State.has_eased_fairly(self, before: State, user: Str, is_steward: Bool) -> Bool {
+  every key: StandingKey {
+    (was, now) = (before.standings.row(key), @standings.row(key))
+    now == was
+      or (before.live(key.0, key.1) is some(constraint)
+        and now is some(standing)
+        and is_fair_move_back(
+          constraint.policy,
+          was else Standing {},
+          standing,
+          key.2 == user,
+          is_steward,
+        ))
+  }
+}
+
+// A steward moves a client back without a write. Otherwise it takes the client's own refused write,
+// which has to complete a surge.
+fn is_fair_move_back(
+  policy: Policy,
+  was: Standing,
+  now: Standing,
+  is_own_write: Bool,
+  is_steward: Bool,
+) -> Bool {
+  if now.stage.strictness >= was.stage.strictness { return true }
+  if now.checked == was.checked { return is_steward }
+
+  is_own_write
+    and (was.stage, now.stage) is (:enforce, :warn)
+    and now.refusals == was.refusals + 1
+    and not is_repeat(was, now)
+    and refusals_in_window(policy, was).size + 1 >= policy.surge_refusals
+}

@@ -1,0 +1,21 @@
+// The counting of debts always moves forward.
+part of state
+
+// A sweep starts as soon as its constraint is added, retired or found to be outdated. From then on
+// each batch is due right after the last, and a count only goes forward through the records.
+fn State.is_onward(
+  self,
+  before: State,
+  key: (Text, Text),
+  was: Sweep?,
+  now: Sweep,
+  at: Moment,
+) -> Bool {
+  is_retired = @constraints.read(key, it => it.retired is not none) else return false
+  is_recount = before.is_outdated(key) and not @is_outdated(key)
+  if is_recount or before.constraints.read(key, it => it.retired is not none) != is_retired {
+    return now.due <= at + 1ms
+  }
+
+  was is some(last) and now.due == last.due + 1ms and (is_retired or now.next_id > last.next_id)
+}
