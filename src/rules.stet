@@ -13,56 +13,28 @@ pub State is saved_state.Stored {
   fn rules(before: State, after: State, edit tx: Tx) {
     // A new table won't compile until it's listed here.
     State {
-      record_types,
-      clients,
-      records,
+      record_types: _,
+      clients: _,
+      records: _,
       authorship: _,
-      constraints,
+      constraints: _,
       debts: _,
-      checks_version,
-      sweeps,
-      standings,
-      history,
+      checks_version: _,
+      sweeps: _,
+      standings: _,
+      history: _,
     } = after
 
-    defines_nothing = record_types.all_changes(before.record_types, (_, _, _) => false)
-      and clients.all_changes(before.clients, (_, _, _) => false)
-      and constraints.all_changes(before.constraints, (_, _, _) => false)
     is_steward = tx.role == access.steward_role
-    tx.guard_rule("only a steward defines things", is_steward or defines_nothing)
-
-    only_granted = records.all_changes(before.records, ((record_type, _), _, _) => {
-      before.is_granted(tx.user_id, record_type)
-    })
-
-    kept_only_granted = tx.keeps_rule("only a register's clients write to it", only_granted)
-    proved require kept_only_granted
-
-    only_retired =
-      constraints.all_changes(before.constraints, (_, was, now) => is_added_or_retired(was, now))
-    kept_only_retired = tx.keeps_rule("a constraint can be retired, but never edited", only_retired)
-    proved require kept_only_retired
-
-    no_worse = records.all_changes(before.records, ((record_type, _), was, now) => {
-      before.is_no_worse(tx.user_id, record_type, was, now)
-    })
-
-    kept_no_worse = tx.keeps_rule("no new violation gets in under enforcement", no_worse)
-    proved require kept_no_worse
-
-    earned = standings.all_changes(before.standings, (key, was, now) => {
-      before.policy_for(key) is some(policy)
-        and now is some(standing)
-        and is_earned_step(policy, was else Standing {}, standing, key.2 == tx.user_id)
-    })
-
-    kept_earned = tx.keeps_rule("a client advances only after its run of clean writes", earned)
-    proved require kept_earned
+    after.guard_access(before, is_steward, edit tx)
+    after.guard_constraints(before, edit tx)
+    after.guard_moving_forward(before, edit tx)
 
     // Testing these four would slow each write by a tenth. So they're proved, and only tested in a
     // change that skips its proof, as those in state.tests do.
     if tx.skips_proof {
-      after.guard_counting(before, is_steward, edit tx)
+      after.guard_counting(before, edit tx)
+      after.guard_moving_back(before, is_steward, edit tx)
     } else {
       proved require after.has_tallied(before, tx.user_id)
       proved require after.has_counted_every_save(before, tx.user_id)
@@ -70,35 +42,8 @@ pub State is saved_state.Stored {
       proved require after.has_eased_fairly(before, tx.user_id, is_steward)
     }
 
-    explained = standings.all_changes(before.standings, (key, was, now) => {
-      after.explains(before, key, was else Standing {}, now else Standing {}, tx.user_id, tx.now)
-    })
-
-    kept_explained =
-      tx.keeps_rule("every change of stage is in the history, with its true reason", explained)
-    proved require kept_explained
-
-    happened = history.all_changes(
-      before.history,
-      (entry, was, _) => was is not none or after.has_moved(before, entry),
-    )
-    kept_happened = tx.keeps_rule("the history has only moves that happened", happened)
-    proved require kept_happened
-
-    is_fixed = history.all_old_rows(before.history, _ => false)
-    kept_is_fixed = tx.keeps_rule("the history is never rewritten", is_fixed)
-    proved require kept_is_fixed
-
-    onward = sweeps.all_changes(before.sweeps, (key, was, now) => {
-      after.is_onward(before, key, was, now else return true, tx.now)
-    })
-
-    kept_onward = tx.keeps_rule("a sweep is never set back or put off", onward)
-    proved require kept_onward
-
-    is_once = checks_version == before.checks_version or checks_version == checks.version
-    kept_is_once = tx.keeps_rule("debts are only counted again once for each version", is_once)
-    proved require kept_is_once
+    after.guard_history(before, edit tx)
+    after.guard_sweeps(before, edit tx)
 
     // These are about every row, so they're only proved. Testing them would read the whole store.
     if not tx.skips_proof {

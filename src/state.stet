@@ -1,7 +1,7 @@
 // The stored data. rules.stet has the rules that every change to it has to follow.
 part state/constraints, state/debts, state/history, state/records, state/recounts, state/room
 part state/standings, state/sweeps, state/writes
-part rules, rules/constraints, rules/counting, rules/debtors, rules/debts
+part rules, rules/access, rules/constraints, rules/counting, rules/debtors, rules/debts
 part rules/history, rules/moving_back, rules/moving_forward, rules/sweeps
 
 import error

@@ -1,6 +1,20 @@
 // A constraint is never edited, and lets no new violation in once it's enforced.
 part of state
 
+inline fn State.guard_constraints(self, before: State, edit tx: Tx) {
+  only_retired =
+    @constraints.all_changes(before.constraints, (_, was, now) => is_added_or_retired(was, now))
+  kept_only_retired = tx.keeps_rule("a constraint can be retired, but never edited", only_retired)
+  proved require kept_only_retired
+
+  no_worse = @records.all_changes(before.records, ((record_type, _), was, now) => {
+    before.is_no_worse(tx.user_id, record_type, was, now)
+  })
+
+  kept_no_worse = tx.keeps_rule("no new violation gets in under enforcement", no_worse)
+  proved require kept_no_worse
+}
+
 fn is_added_or_retired(was: Constraint?, now: Constraint?) -> Bool {
   earlier = was else return true
   earlier.retired is none

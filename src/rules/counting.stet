@@ -1,7 +1,9 @@
 // A client's counters and its window follow its writes, one at a time.
 part of state
 
-fn State.guard_counting(self, before: State, is_steward: Bool, edit tx: Tx) {
+// Each rule is stated twice: here as a guard that a test can break on purpose, and below as a spec
+// function that's proved of every route.
+fn State.guard_counting(self, before: State, edit tx: Tx) {
   tallied = @standings.all_changes(before.standings, (key, was, now) => {
     before.policy_for(key) is some(policy)
       and now is some(standing)
@@ -31,14 +33,6 @@ fn State.guard_counting(self, before: State, is_steward: Bool, edit tx: Tx) {
   })
 
   tx.guard_rule("only a saved write counts as clean", backed)
-
-  eased_fairly = @standings.all_changes(before.standings, (key, was, now) => {
-    before.policy_for(key) is some(policy)
-      and now is some(standing)
-      and is_fair_move_back(policy, was else Standing {}, standing, key.2 == tx.user_id, is_steward)
-  })
-
-  tx.guard_rule("only a surge or a steward moves a client back", eased_fairly)
 }
 
 spec fn State.has_tallied(self, before: State, user: Str) -> Bool {

@@ -1,6 +1,27 @@
 // The history has every change of stage with its true reason, and nothing else.
 part of state
 
+inline fn State.guard_history(self, before: State, edit tx: Tx) {
+  explained = @standings.all_changes(before.standings, (key, was, now) => {
+    @explains(before, key, was else Standing {}, now else Standing {}, tx.user_id, tx.now)
+  })
+
+  kept_explained =
+    tx.keeps_rule("every change of stage is in the history, with its true reason", explained)
+  proved require kept_explained
+
+  happened = @history.all_changes(
+    before.history,
+    (entry, was, _) => was is not none or @has_moved(before, entry),
+  )
+  kept_happened = tx.keeps_rule("the history has only moves that happened", happened)
+  proved require kept_happened
+
+  is_fixed = @history.all_old_rows(before.history, _ => false)
+  kept_is_fixed = tx.keeps_rule("the history is never rewritten", is_fixed)
+  proved require kept_is_fixed
+}
+
 // If a standing's stage has changed since `before`, the history has a new entry that says how, when
 // and why.
 fn State.explains(

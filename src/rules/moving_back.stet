@@ -1,6 +1,17 @@
 // A client only returns to a milder stage after a surge, or because a steward says so.
 part of state
 
+// This guard is for tests to break on purpose. The spec function below is proved of every route.
+fn State.guard_moving_back(self, before: State, is_steward: Bool, edit tx: Tx) {
+  eased_fairly = @standings.all_changes(before.standings, (key, was, now) => {
+    before.policy_for(key) is some(policy)
+      and now is some(standing)
+      and is_fair_move_back(policy, was else Standing {}, standing, key.2 == tx.user_id, is_steward)
+  })
+
+  tx.guard_rule("only a surge or a steward moves a client back", eased_fairly)
+}
+
 spec fn State.has_eased_fairly(self, before: State, user: Str, is_steward: Bool) -> Bool {
   every key: StandingKey {
     (was, now) = (before.standings.row(key), @standings.row(key))

@@ -1,6 +1,17 @@
 // A client only reaches a stricter stage by a run of its own clean writes.
 part of state
 
+inline fn State.guard_moving_forward(self, before: State, edit tx: Tx) {
+  earned = @standings.all_changes(before.standings, (key, was, now) => {
+    before.policy_for(key) is some(policy)
+      and now is some(standing)
+      and is_earned_step(policy, was else Standing {}, standing, key.2 == tx.user_id)
+  })
+
+  kept_earned = tx.keeps_rule("a client advances only after its run of clean writes", earned)
+  proved require kept_earned
+}
+
 // A run grows by one of the client's own writes at a time, each of another record than the last,
 // and starts again in each stage. A stage only tightens by one, with the write that completes a
 // run.
