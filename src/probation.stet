@@ -138,7 +138,12 @@ spec fn Standing.stage_after(self, policy: Policy, outcome: Outcome) -> Stage {
 }
 
 // Whether this is `was` with one more checked write.
-pub spec fn Standing.has_counted(self, was: Standing, policy: Policy, outcome: Outcome) -> Bool {
+pub spec fn Standing.is_after_outcome(
+  self,
+  was: Standing,
+  policy: Policy,
+  outcome: Outcome,
+) -> Bool {
   @stage == was.stage_after(policy, outcome) and @checked == was.checked + 1 and match outcome {
     :clean(record) => @failures == was.failures
       and @refusals == was.refusals
@@ -159,7 +164,7 @@ pub spec fn Standing.has_counted(self, was: Standing, policy: Policy, outcome: O
 
 // Counts one checked write, and returns the move that it caused, if any.
 pub fn Standing.count(edit self, policy: Policy, outcome: Outcome) -> Move? {
-  claim @has_counted(old self, policy, outcome)
+  claim @is_after_outcome(old self, policy, outcome)
   claim if (old self).is_earned(policy) { @is_earned(policy) }
 
   // Every change of stage is reported, and nothing else is.

@@ -37,7 +37,7 @@ pub State is saved_state.Stored {
       after.guard_moving_back(before, is_steward, edit tx)
     } else {
       proved require after.has_tallied(before, tx.user_id)
-      proved require after.has_counted_every_save(before, tx.user_id)
+      proved require after.has_no_miscounted_save(before, tx.user_id)
       proved require after.has_saved_every_clean_write(before)
       proved require after.has_eased_fairly(before, tx.user_id, is_steward)
     }

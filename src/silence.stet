@@ -133,8 +133,8 @@ spec fn has_same_progress(one: State, other: State, client: Str, record_type: St
   every name: Text {
     if shown(one, client, record_type, name) is not none {
       stand_alike(one, other, client, record_type, name)
-        and one.counted_for(record_type, name, client)
-          == other.counted_for(record_type, name, client)
+        and one.known_owed_count(record_type, name, client)
+          == other.known_owed_count(record_type, name, client)
     }
   }
 }

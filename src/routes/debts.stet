@@ -42,7 +42,7 @@ fn view_of(record: Str, debt: Debt) -> DebtView {
 }
 
 // Fails unless the constraint is in force, and its debts have been counted.
-fn expect_counted(state: State, record_type: Str, name: Str) {
+fn expect_debts_known(state: State, record_type: Str, name: Str) {
   constraints.expect_in_force(state, record_type, name)
   if state.debt_count(record_type, name) is none {
     fail error.conflict("The debts are still being counted.", code: "counting")
@@ -57,7 +57,7 @@ fn list(
   wanted: Wanted,
 ) -> Listing<DebtView> {
   database.read(request, state => {
-    expect_counted(state, record_type, constraint)
+    expect_debts_known(state, record_type, constraint)
     rows = state.debts.all().under((record_type, constraint))
     paging.listing(rows.page(wanted.from, wanted.limit, (key, debt) => view_of(key.2, debt)))
   })
@@ -72,7 +72,7 @@ fn list_owed(
   wanted: Wanted,
 ) -> Listing<DebtView> {
   database.read(request, state => {
-    expect_counted(state, record_type, constraint)
+    expect_debts_known(state, record_type, constraint)
     if not state.clients.has(client) { fail error.not_found() }
     rows = state.debts.all_with_key(it => it.debtor, (record_type, constraint, client))
     paging.listing(rows.page(wanted.from, wanted.limit, (key, debt) => view_of(key.2, debt)))
@@ -92,7 +92,7 @@ fn assign(
   memory = measure_memory_for_assignment(request)
   database.write(request, steward.caller, (state, tx) => {
     access.permit_steward(tx.role)
-    expect_counted(state, record_type, constraint)
+    expect_debts_known(state, record_type, constraint)
     key: DebtKey = (record_type, constraint, record)
     if not state.debts.has(key) { fail error.not_found() }
     if not state.is_granted(asked.to, record_type) {
@@ -140,7 +140,7 @@ pub fn own_debts(
   }
 
   access.permit_knowing(state, client, record_type, name)
-  expect_counted(state, record_type, name)
+  expect_debts_known(state, record_type, name)
 
   rows = state.debts.all_with_key(it => it.debtor, (record_type, name, client))
   paging.listing(rows.page(wanted.from, wanted.limit, (key, debt) => {

@@ -126,7 +126,7 @@ pub fn own_views(state: State, record_type: Str, client: Str, known: [Applied]) 
     view.constraint == name
       and view.stage == known[at].stage
       and identical(view.check, known[at].check)
-      and view.debts == state.counted_for(record_type, name, client)
+      and view.debts == state.known_owed_count(record_type, name, client)
       and view.clean_run == (state.standings.row((record_type, name, client))?.clean_run else 0)
       and state.constraints.row((record_type, name)) is some(constraint)
       and view.run_needed == constraint.policy.run_needed(view.stage)

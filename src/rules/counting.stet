@@ -18,7 +18,7 @@ fn State.guard_counting(self, before: State, edit tx: Tx) {
     is_alone and before.in_force(key.0).all((name, constraint) => {
       earlier = before.standing(key.0, name, tx.user_id)
       later = @standing(key.0, name, tx.user_id)
-      has_counted_save(constraint.check, earlier, later, key.1, was, saved)
+      counters_match_record(constraint.check, earlier, later, key.1, was, saved)
     })
   })
 
@@ -82,13 +82,13 @@ fn is_repeat(was: Standing, now: Standing) -> Bool {
 
 // A change counts one write, so it may save only one record. A second would share the first's
 // count.
-spec fn State.has_counted_every_save(self, before: State, client: Str) -> Bool {
+spec fn State.has_no_miscounted_save(self, before: State, client: Str) -> Bool {
   every key: (Text, Text), other: (Text, Text) {
     if @saved_since(before, key) is some(saved) {
       (every name: Text {
         if before.live(key.0, name) is some(constraint) {
           (was, now) = (before.standing(key.0, name, client), @standing(key.0, name, client))
-          has_counted_save(constraint.check, was, now, key.1, before.records.row(key), saved)
+          counters_match_record(constraint.check, was, now, key.1, before.records.row(key), saved)
         }
       }) and (other == key or @saved_since(before, other) is none)
     }
@@ -103,7 +103,7 @@ spec fn State.saved_since(self, before: State, key: (Text, Text)) -> Record? {
 // Whether a standing has counted a saved record just if that tests its check, and as a failure just
 // if it violates it. A clean one becomes the run's last record, and can't complete a run whose last
 // record it was already.
-fn has_counted_save(
+fn counters_match_record(
   check: Check,
   was: Standing,
   now: Standing,

@@ -46,7 +46,7 @@ pub fn State.debt_count(self, record_type: Str, name: Str) -> Int? {
 }
 
 // How many debts a client owes, once they're counted. The store counts no further than `1 << 50`.
-pub spec fn State.counted_for(self, record_type: Str, name: Str, client: Str) -> Int? {
+pub spec fn State.known_owed_count(self, record_type: Str, name: Str, client: Str) -> Int? {
   if @live(record_type, name) is none
       or @sweeps.row((record_type, name)) is not none
       or @is_outdated((record_type, name)) {
@@ -58,7 +58,7 @@ pub spec fn State.counted_for(self, record_type: Str, name: Str, client: Str) ->
 
 // Returns none whenever `debt_count` does.
 pub fn State.owed_count(self, record_type: Str, name: Str, client: Str) -> Int? {
-  claim result == @counted_for(record_type, name, client)
+  claim result == @known_owed_count(record_type, name, client)
 
   _ = try @debt_count(record_type, name)
   @debts.count_by(it => it.debtor, (record_type, name, client))

@@ -178,7 +178,7 @@ spec fn State.has_only_settled(self, before: State) -> Bool {
 spec fn State.has_moved_no_debt(self, before: State) -> Bool {
   every key: DebtKey {
     if @live(key.0, key.1) is some(constraint) {
-      @has_right_debtor(before, key, constraint.check, false)
+      @has_right_debtor(before, key, constraint.check, is_rewritten: false)
     }
   }
 }

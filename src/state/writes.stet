@@ -33,15 +33,23 @@ pub fn State.write_record(
   }
 
   // Each constraint in force counts the write for what it shows, even if it's refused.
-  claim @has_counted_write(old self, client, record_type, id, proposed, result.is_accepted(), now)
+  claim @has_outcome_for_each_constraint(
+    old self,
+    client,
+    record_type,
+    id,
+    proposed,
+    now,
+    result.is_accepted(),
+  )
   claim @is_after_write(old self, client, record_type, id, proposed, now)
 
   // These are what the rules on the data need.
   claim identical(@constraints, old @constraints)
-  claim @has_only_counted(old self, client, now)
-  claim @has_counted_every_save(old self, client)
+  claim @has_only_fair_steps(old self, client, now)
+  claim @has_no_miscounted_save(old self, client)
   claim @has_true_authors(old self, client)
-  claim @has_true_debtors(old self, client, false)
+  claim @has_true_debtors(old self, client, is_steward: false)
   claim if (old self).has_earned_stages() { @has_earned_stages() }
   claim if (old self).has_unbroken_history() { @has_unbroken_history() }
   claim if result.is_accepted() {
@@ -72,21 +80,31 @@ pub fn State.write_record(
       (old @records).row((record_type, id)),
       Record { fields: proposed },
     )
-    prove @has_counted_write(old self, client, record_type, id, proposed, true, now)
+    prove @has_outcome_for_each_constraint(
+      old self,
+      client,
+      record_type,
+      id,
+      proposed,
+      now,
+      is_accepted: true,
+    )
   }
 
   judged
 }
 
-spec fn State.has_counted_write(
+// Whether the client's standing with each constraint has taken this write as failed, as clean or
+// not at all, by what it shows.
+spec fn State.has_outcome_for_each_constraint(
   self,
   before: State,
   client: Str,
   record_type: Str,
   id: Str,
   proposed: Fields,
-  is_accepted: Bool,
   now: Moment,
+  is_accepted: Bool,
 ) -> Bool {
   opaque
 
@@ -98,9 +116,9 @@ spec fn State.has_counted_write(
           or not constraint.check.has_input(proposed) {
         standing == was
       } else if constraint.check.is_violated_by(proposed) {
-        standing.has_counted(was, constraint.policy, :failed(Failure { record: id, at: now }))
+        standing.is_after_outcome(was, constraint.policy, :failed(Failure { record: id, at: now }))
       } else if is_accepted {
-        standing.has_counted(was, constraint.policy, :clean(id))
+        standing.is_after_outcome(was, constraint.policy, :clean(id))
       } else {
         standing == was
       }
@@ -122,8 +140,10 @@ pub spec fn State.is_after_write(
 
   is_accepted = every name: Text { not before.blocks(client, record_type, name, id, proposed) }
   identical(@constraints, before.constraints)
-    and @has_counted_write(before, client, record_type, id, proposed, is_accepted, now)
-    and @has_only_counted(before, client, now)
+    and @has_outcome_for_each_constraint(
+      before, client, record_type, id, proposed, now, is_accepted,
+    )
+    and @has_only_fair_steps(before, client, now)
 }
 
 spec fn State.blocks(
@@ -155,7 +175,7 @@ spec fn State.is_unrelated(
 // this causes, forward or back, goes in the history with the write's time.
 fn State.count_write(edit self, client: Str, record_type: Str, write: Write, is_accepted: Bool) {
   claim identical(self, State { ..old self, standings: @standings, history: @history })
-  claim @has_only_counted(old self, client, write.at)
+  claim @has_only_fair_steps(old self, client, write.at)
 
   // Without this, a proof would allow that an outcome below is none for lack of memory.
   claim every name: Text {
@@ -170,7 +190,7 @@ fn State.count_write(edit self, client: Str, record_type: Str, write: Write, is_
         and (old self).live(key.0, key.1) is some(constraint)
         and verdict.outcome(constraint.check, write, is_accepted) is some(outcome) {
       @standings.row(key) is some(standing)
-        and standing.has_counted(
+        and standing.is_after_outcome(
           (old @standings).row(key) else Standing {},
           constraint.policy,
           outcome,
@@ -183,7 +203,7 @@ fn State.count_write(edit self, client: Str, record_type: Str, write: Write, is_
   in_force = @in_force(record_type)
   for name, constraint in in_force {
     invariant identical(self, State { ..old self, standings: @standings, history: @history })
-    invariant @has_only_counted(old self, client, write.at)
+    invariant @has_only_fair_steps(old self, client, write.at)
     invariant every other, done in in_force {
       _rest.has(other) or verdict.outcome(done.check, write, is_accepted) returns _
     }
@@ -195,7 +215,7 @@ fn State.count_write(edit self, client: Str, record_type: Str, write: Write, is_
           and in_force.get(key.1) is some(done)
           and verdict.outcome(done.check, write, is_accepted) is some(shown) {
         @standings.row(key) is some(now)
-          and now.has_counted((old @standings).row(key) else Standing {}, done.policy, shown)
+          and now.is_after_outcome((old @standings).row(key) else Standing {}, done.policy, shown)
       } else {
         @standings.row(key) == (old @standings).row(key)
       }
@@ -209,7 +229,7 @@ fn State.count_write(edit self, client: Str, record_type: Str, write: Write, is_
 }
 
 // Since `before`, only this client's standings have changed, each by one earned and explained step.
-spec fn State.has_only_counted(self, before: State, client: Str, at: Moment) -> Bool {
+spec fn State.has_only_fair_steps(self, before: State, client: Str, at: Moment) -> Bool {
   (every entry: HistoryKey {
     @history.row(entry) == before.history.row(entry)
       or (before.history.row(entry) is none and @has_moved(before, entry))
@@ -220,9 +240,9 @@ spec fn State.has_only_counted(self, before: State, client: Str, at: Moment) -> 
         or (key.2 == client
           and before.live(key.0, key.1) is some(constraint)
           and @standings.row(key) is some(now)
-          and is_earned_step(constraint.policy, was, now, true)
-          and is_tallied(constraint.policy, was, now, true)
-          and is_fair_move_back(constraint.policy, was, now, true, false)
+          and is_earned_step(constraint.policy, was, now, is_own_write: true)
+          and is_tallied(constraint.policy, was, now, is_own_write: true)
+          and is_fair_move_back(constraint.policy, was, now, is_own_write: true, is_steward: false)
           and @explains(before, key, was, now, client, at))
     }
 }
