@@ -3,8 +3,7 @@
 import codec
 import json
 import tasks
-import web
-import ./built { call }
+import ./built { call, write_and_retry }
 
 const callers = 1_500  // At 256M, the server closes connections once it has 2,048.
 const debts_each = 4
@@ -40,12 +39,8 @@ fn main() {
   // A long reply's retry is the first thing to change as memory fills.
   long = "x".repeat(1_000)
   fields = json.object().put("code", long).put("first", long).put("last", long)
-  body = json.object().object("fields", fields).finish()
-  request = web.Request { method: "PUT", headers: [("idempotency-key", "k")], body: :json(body) }
-  for _ in 0..2 {
-    :response(reply) = agency.send("/types/{register}/records/new", request) else panic("no reply")
-    if reply.status != 201 { panic("assignments changed an agency's reply") }
-  }
+  replies = write_and_retry(agency, register, "new", fields.finish())
+  if replies.any(reply => reply.status != 201) { panic("assignments changed an agency's reply") }
 
   built.stop(server)
 }

@@ -59,6 +59,30 @@ pub fn enroll(client: Str, register: Str) -> web.Client {
   web.Client { site: web.site(url), auth: web.bearer_from_secret(key, url) }
 }
 
+// An object with the fields field_0, field_1 and so on, which all have this value.
+pub fn fields_of(count: Int, value: Str) -> Text {
+  var object = json.object()
+  for field in 0..count { object = object.put("field_{field}", value) }
+  object.finish()
+}
+
+pub fn body_of(fields: Str) -> Text { json.object().raw("fields", fields).finish() }
+
+// Sends a PUT twice, with its id as its idempotency key, and returns both replies.
+pub fn write_and_retry(
+  agency: web.Client,
+  register: Str,
+  id: Str,
+  fields: Str,
+) -> List<web.Response> {
+  body = body_of(fields)
+  request = web.Request { method: "PUT", headers: [("idempotency-key", id)], body: :json(body) }
+  List.filled_by(2, _ => {
+    :response(reply) = agency.send("/types/{register}/records/{id}", request) else panic("no reply")
+    reply
+  })
+}
+
 // Asks for a constraint that requires the field `code`, and returns the reply, whatever its status.
 pub fn require_code(register: Str, name: Str) -> web.Response {
   body = json.object().put("name", name).raw("check", `{"kind":"required","field":"code"}`).finish()

@@ -2,28 +2,9 @@
 // told the opposite of what happened.
 import json
 import web
-import ./built { call }
+import ./built { body_of, call, fields_of, write_and_retry }
 
 const field_count = 40
-
-// An object with this many of the register's fields, which all have this value.
-fn fields_of(count: Int, value: Str) -> Text {
-  var object = json.object()
-  for field in 0..count { object = object.put("field_{field}", value) }
-  object.finish()
-}
-
-fn body_of(fields: Str) -> Text { json.object().raw("fields", fields).finish() }
-
-// Sends a write twice under one key, and returns both replies.
-fn send_twice(agency: web.Client, id: Str, fields: Str) -> List<web.Response> {
-  body = body_of(fields)
-  request = web.Request { method: "PUT", headers: [("idempotency-key", id)], body: :json(body) }
-  List.filled_by(2, _ => {
-    :response(reply) = agency.send("/types/person/records/{id}", request) else panic("no reply")
-    reply
-  })
-}
 
 // Has a constraint enforced that requires each field.
 fn require_every_field(agency: web.Client) {
@@ -47,7 +28,7 @@ fn require_every_field(agency: web.Client) {
 fn fill_half_of_memory(agency: web.Client) {
   large = fields_of(field_count, "x".repeat(1_000))
   for id in 0..2_000 {
-    if send_twice(agency, "large-{id}", large)[1].status == 409 { return }
+    if write_and_retry(agency, "person", "large-{id}", large)[1].status == 409 { return }
   }
 
   panic("the store kept every reply")
@@ -70,7 +51,7 @@ fn retry_each_kind_of_write(agency: web.Client, round: Str) {
   for count in 0..=field_count {
     for size in [1, 1_000] {
       id = "{round}-{count}-{size}"
-      replies = send_twice(agency, id, fields_of(count, "x".repeat(size)))
+      replies = write_and_retry(agency, "person", id, fields_of(count, "x".repeat(size)))
       status = if count == field_count { 201 } else { 422 }
       if replies[0].status != status { panic("a write was misjudged") }
       if not is_truthful(replies[0], replies[1]) { panic("a retry was misled") }

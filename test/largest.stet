@@ -2,33 +2,29 @@
 import exec
 import json
 import web
-import ./built { call }
+import ./built { body_of, call, fields_of }
 
-// An object with 100 fields, which all have this value.
-fn all_fields(value: Str) -> Text {
-  var object = json.object()
-  for field in 0..100 { object = object.put("f{field}", value) }
-  object.finish()
-}
+const field_count = 100
 
 // These 1,000 bytes have to be composed before they're compared.
 fn longest_text(number: Int) -> Text { "o\u{303}".repeat(332) + number.zero_pad(4) }
 
 fn write(agency: web.Client, id: Int, value: Int) -> json.Doc {
-  body = json.object().raw("fields", all_fields(longest_text(value))).finish()
+  body = body_of(fields_of(field_count, longest_text(value)))
   call(agency, "PUT", "/types/wide/records/{id.zero_pad(128)}", body)
 }
 
 fn main() {
   var server = built.start()
-  (steward, agency) = (built.steward(), built.set_up_register("wide", all_fields("text")))
+  (steward, agency) =
+    (built.steward(), built.set_up_register("wide", fields_of(field_count, "text")))
 
   // These are more than one batch of a sweep, and they violate every constraint.
   for id in 0..250 { _ = write(agency, id, 999) }
 
   allowed = List.filled_by(300, number => longest_text(number))
-  for field in 0..100 {
-    check = json.object().put("kind", "one_of").put("field", "f{field}").put("values", allowed)
+  for field in 0..field_count {
+    check = json.object().put("kind", "one_of").put("field", "field_{field}").put("values", allowed)
     constraint = json.object()
       .put("name", "c{field}")
       .object("check", check)

@@ -2,10 +2,9 @@
 // of an agency's replies. This knows neither the server's estimate nor the store's thresholds.
 import codec
 import io
-import json
 import tasks
 import web
-import ./built { call }
+import ./built { body_of, call, fields_of, write_and_retry }
 
 // Whether a steward waits for each constraint's count, only for its reply, or for neither.
 type Pace = counted | answered | at_once
@@ -44,34 +43,16 @@ fn constrain(registers: [Text], shape: Shape, pace: Pace) {
   if counts.any(count => count != shape.records) { panic("a debt count is wrong") }
 }
 
-fn all_fields(value: Str) -> Text {
-  var object = json.object()
-  for field in 0..20 { object = object.put("f{field}", value) }
-  object.finish()
-}
-
-fn large_record() -> Text {
-  json.object().raw("fields", all_fields("x".repeat(1_000))).finish()
-}
+fn large_record() -> Text { fields_of(20, "x".repeat(1_000)) }
 
 // This register takes a quarter of the memory, so that it takes fewer debts to run out of room.
 fn set_up_other_register() -> web.Client {
-  agency = built.set_up_register("other", all_fields("text"))
+  agency = built.set_up_register("other", fields_of(20, "text"))
   _ = tasks.map_index(900, max_tasks: 8, id => {
-    _ = call(agency, "PUT", "/types/other/records/{id}", large_record())
+    _ = call(agency, "PUT", "/types/other/records/{id}", body_of(large_record()))
   })
 
   agency
-}
-
-// A long reply's retry is the first thing to change as memory fills.
-fn write_and_retry(agency: web.Client) {
-  body = large_record()
-  request = web.Request { method: "PUT", headers: [("idempotency-key", "k")], body: :json(body) }
-  for _ in 0..2 {
-    :response(reply) = agency.send("/types/other/records/new", request) else panic("no reply")
-    if reply.status != 201 { panic("debts changed an agency's reply") }
-  }
 }
 
 fn main() {
@@ -84,7 +65,11 @@ fn main() {
       for register in registers { fill_register(register, shape) }
 
       constrain(registers, shape, pace)
-      write_and_retry(agency)
+
+      // A long reply's retry is the first thing to change as memory fills.
+      replies = write_and_retry(agency, "other", "new", large_record())
+      if replies.any(reply => reply.status != 201) { panic("debts changed an agency's reply") }
+
       built.stop(server)
       io.remove_tree("data")
     }
