@@ -4,19 +4,7 @@ import tasks
 import ./checks { Bounds, OneField }
 import ./fields { FieldText }
 import ./probation { CleanRun, Surge }
-
-fn now() -> Moment { Moment.epoch() }
-
-fn aged(age: Int) -> Fields { Map.of_pairs([("age", :integer(age))]) }
-
-fn adult() -> Constraint {
-  Constraint {
-    check: :range(Bounds { field: "age", min: 18 }),
-    policy: Policy { writes_to_warn: 2, writes_to_enforce: 1, surge_refusals: 2, surge_window: 3 },
-    added_by: "steward:kadri",
-    added_at: now(),
-  }
-}
+import ./samples { adult, aged, has_name, now, retirement }
 
 // The record "old" violates "adult", which is enforced on tax. Police has made one clean write.
 fn sample() -> State {
@@ -25,7 +13,7 @@ fn sample() -> State {
     state.clients.put(name, Client { record_types: ["person"], key_hash: none })
   }
 
-  state.save_record("person", "old", Record { fields: aged(5) }, now())
+  state.save_aged("old", 5)
   state.add_constraint("person", "adult", adult())
   for age in 20..23 {
     state.write_as_tax(age)
@@ -87,6 +75,12 @@ test "no new violation gets in under enforcement" {
 // Saves a record without judging or counting the write.
 fn State.save_aged(edit self, id: Str, age: Int) {
   @save_record("person", id, Record { fields: aged(age) }, now())
+}
+
+// Unlike `add_constraint`, this sweeps no batch, so that a test can choose their size.
+fn State.put_mid_sweep(edit self, name: Str, constraint: Constraint, next_id: Str = "") {
+  @constraints.put(("person", name), constraint)
+  @sweeps.put(("person", name), Sweep { next_id, due: now() })
 }
 
 // Gives police this standing, with an entry in the history if its stage is new.
@@ -363,7 +357,7 @@ test "a refusal is counted once, and only for the client's own write" {
 
 test "a retired constraint's standings don't change" {
   var before = sample()
-  before.retire_constraint("person", "adult", Retirement { by: "kadri", at: now(), note: "wrong" })
+  before.retire_constraint("person", "adult", retirement())
   expect broken_in(before, "kadri", state => state.ease_tax("kadri"), access.steward_role) != ""
 }
 
@@ -453,23 +447,15 @@ type SweepStep = save(Slot, Bool) | remove(Slot) | sweep
 // The register starts with six violations, and its sweep takes two records at a time.
 test "a sweep ends with the exact count, whatever is written meanwhile" (steps: List<SweepStep>) {
   var state = State {}, children = Set.of([0, 1, 2, 3, 4, 5])
-  for slot in children {
-    state.save_record("person", "{slot}", Record { fields: aged(5) }, now())
-  }
+  for slot in children { state.save_aged("{slot}", 5) }
 
   state.save_record("pet", "0", Record { fields: aged(5) }, now())
-  state.constraints.put(("person", "adult"), adult())
-  state.sweeps.put(("person", "adult"), Sweep { next_id: "", due: now() })
+  state.put_mid_sweep("adult", adult())
 
   for step in steps + List.filled(4, SweepStep.sweep) {
     match step {
       :save(slot, is_child) => {
-        state.save_record(
-          "person",
-          "{slot}",
-          Record { fields: aged(if is_child { 5 } else { 50 }) },
-          now(),
-        )
+        state.save_aged("{slot}", if is_child { 5 } else { 50 })
         if is_child { children.add(slot) } else { children.retain(other => other != slot) }
       }
       :remove(slot) => {
@@ -493,10 +479,6 @@ fn named(called: Called) -> Record {
   Record { fields: if called == :missing { Map() } else { Map.of_pairs([("name", :text(name))]) } }
 }
 
-fn has_name() -> Constraint {
-  Constraint { ..adult(), check: :required(OneField { field: "name" }) }
-}
-
 // An earlier version left any debts at all, and may have been partway through counting them.
 test "a recount ends with the exact debts, and keeps those that remain as they were" (
   older: [(Called, Bool); 8],
@@ -505,9 +487,7 @@ test "a recount ends with the exact debts, and keeps those that remain as they w
 ) {
   var state = State {}, names = Map<Int, Called>(), kept = Set<Int>()
   state.constraints.put(("person", "named"), has_name())
-  if reached is some(slot) {
-    state.sweeps.put(("person", "named"), Sweep { next_id: "{slot}", due: now() })
-  }
+  if reached is some(slot) { state.put_mid_sweep("named", has_name(), next_id: "{slot}") }
 
   assigned = Assignment { by: "kadri", at: now(), note: "yours" }
   listed = Debt { found_at: now() - 1h, owed_by: "police", assigned }
@@ -549,8 +529,7 @@ test "a recount ends with the exact debts, and keeps those that remain as they w
 test "only a constraint in force whose check has changed is counted again, and only once" {
   var state = sample()
   state.add_constraint("person", "named", has_name())
-  retired = Retirement { by: "kadri", at: now(), note: "wrong" }
-  state.constraints.put(("person", "retired"), Constraint { ..has_name(), retired })
+  state.constraints.put(("person", "retired"), Constraint { ..has_name(), retired: retirement() })
   expect broken_in(state, "", after => after.recount_outdated(now())) == ""
   expect broken_in(state, "", after => {
     after.recount_outdated(now())
@@ -579,8 +558,7 @@ test "each debt is counted once, for its debtor or as unowned, even if it moves 
   }
 
   state.add_constraint("person", "adults", adult())
-  state.constraints.put(("person", "adult"), adult())
-  state.sweeps.put(("person", "adult"), Sweep { next_id: "", due: now() })
+  state.put_mid_sweep("adult", adult())
   for step in steps + List.filled(4, DebtStep.sweep) + steps.reversed() {
     match step {
       :write(agency, slot, thirds) => {
@@ -619,9 +597,9 @@ test "each debt is counted once, for its debtor or as unowned, even if it moves 
 
 test "a retired constraint's debts are cleared, and no other's" {
   var state = sample()
-  state.save_record("person", "older", Record { fields: aged(5) }, now())
+  state.save_aged("older", 5)
   state.add_constraint("person", "more", adult())
-  state.retire_constraint("person", "adult", Retirement { by: "kadri", at: now(), note: "wrong" })
+  state.retire_constraint("person", "adult", retirement())
   for _ in 0..2 { state.sweep("person", "adult", now(), batch: 1) }
   expect state.sweeps.size() == 0 and state.debts.size() == 2
   expect state.debt_count("person", "more") == 2
@@ -630,7 +608,7 @@ test "a retired constraint's debts are cleared, and no other's" {
 test "a sweep is never set back or put off" {
   key: (Text, Text) = ("person", "adult")
   var before = sample()
-  before.sweeps.put(key, Sweep { next_id: "m", due: now() })
+  before.put_mid_sweep("adult", adult(), next_id: "m")
   expect broken_in(before, "", state => state.sweep("person", "adult", now(), batch: 1)) == ""
 
   (next_id, delay) = each(("", 1ms), ("m", 1ms), ("old", 1h))
@@ -650,8 +628,7 @@ test "a sweep takes a whole batch at a time" {
   (records, batch) = (each(1..8), each(1..4))
   var state = State {}
   for id in 0..records { state.save_aged("{id}", 5) }
-  state.constraints.put(("person", "adult"), adult())
-  state.sweeps.put(("person", "adult"), Sweep { next_id: "", due: now() })
+  state.put_mid_sweep("adult", adult())
 
   for _ in 0..records.ceil_div(batch) {
     expect state.debt_count("person", "adult") is none
@@ -678,10 +655,7 @@ fn sample_with_99_more(check: Check, are_retired: Bool) -> State {
   var state = sample()
   for number in 0..99 {
     state.add_constraint("person", "c{number}", Constraint { ..adult(), check })
-    if are_retired {
-      retirement = Retirement { by: "steward:kadri", at: now(), note: "a mistake" }
-      state.retire_constraint("person", "c{number}", retirement)
-    }
+    if are_retired { state.retire_constraint("person", "c{number}", retirement()) }
   }
 
   state

@@ -1,3 +1,5 @@
+import ../samples { adult, aged, now, retirement }
+
 // The large register takes two batches to count, and the small one is counted at once.
 fn registers_of_adults() -> State {
   var state = State {}
@@ -48,7 +50,7 @@ test "a retired constraint needs none" {
   counting.add_constraint("large", "a", adult())
 
   var state = copy counting
-  state.retire_constraint("large", "a", Retirement { by: "kadri", at: now(), note: "no" })
+  state.retire_constraint("large", "a", retirement())
   expect debts_allowed_for(counting, state) == 0
 }
 
