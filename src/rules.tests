@@ -339,7 +339,7 @@ test "the history has only moves that happened" {
 // The rules in rules/sweeps.stet
 
 test "a sweep is never set back or put off" {
-  key: (Text, Text) = ("person", "adult")
+  key: ConstraintKey = ("person", "adult")
   var before = sample()
   before.put_mid_sweep("adult", adult(), next_id: "m")
   expect broken_in(before, "", state => state.sweep("person", "adult", now(), batch: 1)) == ""

@@ -11,7 +11,7 @@ import ./routes/history
 import ./routes/paging { Wanted }
 import ./routes/records
 import ./routes/standings
-import ./state { State }
+import ./state { RecordKey, State }
 import ./verdict { Applied }
 
 // The constraint with this name, if it warns or refuses this client.
@@ -241,7 +241,7 @@ pub fn observing_changes_no_refusal_of_own_history(
 }
 
 spec fn have_same_records(one: State, other: State) -> Bool {
-  every key: (Text, Text) { identical(one.records.row(key), other.records.row(key)) }
+  every key: RecordKey { identical(one.records.row(key), other.records.row(key)) }
 }
 
 // Whether both have this constraint in force, and the client has the same standing with it.

@@ -31,31 +31,32 @@ pub ClientIndexes is store.Indexes<Text, Client> {
   }
 }
 
-// A record type, a constraint and a client.
-type StandingKey = (Text, Text, Text)
-
-// A record type, a constraint, a client, and which of that client's moves this was.
-pub type HistoryKey = (Text, Text, Text, Int)
+// Keys are tuples, so that the store can walk the rows under their first parts. The compiler can't
+// tell two of the same shape apart, so name a key's type, and take it apart by a pattern.
+pub type RecordKey = (Text, Text)              // a record type and a record's id
+pub type ConstraintKey = (Text, Text)          // a record type and a constraint's name
+pub type DebtKey = (Text, Text, Text)          // a constraint's key, and a record's id
+pub type DebtorKey = (Text, Text, Text)        // a constraint's key, and the client that owes
+pub type StandingKey = (Text, Text, Text)      // a constraint's key, and a client
+pub type HistoryKey = (Text, Text, Text, Int)  // a standing's key, and which of its moves this was
 
 pub type State {
   pub record_types: store.Table<Text, RecordType> = store.Table(),
   pub clients: store.Table<Text, Client, InMemory, ClientIndexes> = store.Table(),
 
-  // By record type and id. Authors have their own table, so that older records take no more memory.
-  pub readonly records: store.Table<(Text, Text), Record> = store.Table(),
-  pub readonly authorship: store.Table<(Text, Text), Authors> = store.Table(),
+  // Authors have their own table, so that older records take no more memory.
+  pub readonly records: store.Table<RecordKey, Record> = store.Table(),
+  pub readonly authorship: store.Table<RecordKey, Authors> = store.Table(),
 
-  // By record type and constraint.
-  pub readonly constraints: store.Table<(Text, Text), Constraint> = store.Table(),
-  pub readonly sweeps: store.Table<(Text, Text), Sweep, InMemory, SweepIndexes> = store.Table(),
+  pub readonly constraints: store.Table<ConstraintKey, Constraint> = store.Table(),
+  pub readonly sweeps: store.Table<ConstraintKey, Sweep, InMemory, SweepIndexes> = store.Table(),
 
   pub readonly debts: store.Table<DebtKey, Debt, InMemory, DebtIndexes> = store.Table(),
 
   // The `checks.version` by which the debts were counted, or are being.
   pub readonly checks_version: Int = 0,
 
-  // By record type, constraint and client.
-  pub readonly standings: store.Table<(Text, Text, Text), Standing> = store.Table(),
+  pub readonly standings: store.Table<StandingKey, Standing> = store.Table(),
 
   pub readonly history: store.Table<HistoryKey, StageChange, InMemory, HistoryIndexes> =
     store.Table(),

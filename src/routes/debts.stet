@@ -10,7 +10,9 @@ import ../access { Staff, Steward }
 import ../checks
 import ../fields { Name, RecordId }
 import ../probation { Note }
-import ../state { Assignment, database, Debt, DebtKey, measure_memory_for_assignment, State }
+import ../state {
+  Assignment, ConstraintKey, database, Debt, DebtKey, measure_memory_for_assignment, State,
+}
 import ./constraints
 import ./paging { Listing, Wanted }
 
@@ -30,7 +32,7 @@ pub fn start_recounts() {
   database.change(rules.no_caller(), (state, tx) => state.recount_outdated(tx.now))
 }
 
-fn continue_sweep(edit state: State, edit tx: Tx, key: (Text, Text)) {
+fn continue_sweep(edit state: State, edit tx: Tx, key: ConstraintKey) {
   state.sweep(key.0, key.1, tx.now)
 }
 

@@ -7,7 +7,7 @@ import server/store
 import server/verbs { Verbs }
 import ../access
 import ../fields { Edits, Fields, Name, RecordId }
-import ../state { database, Record, State }
+import ../state { database, Record, RecordKey, State }
 import ../verdict { Applied, Verdict }
 import ./conditions { Condition }
 import ./paging { Listing, Wanted }
@@ -53,7 +53,7 @@ pub fn listing_for(
 }
 
 fn page_of(
-  records: store.Table<(Text, Text), Record>,
+  records: store.Table<RecordKey, Record>,
   record_type: Str,
   known: [Applied],
   wanted: Wanted,

@@ -8,7 +8,7 @@ import ../access { Staff, Steward }
 import ../checks { Check }
 import ../fields { Name }
 import ../probation { Decision, Failure, Note, Stage }
-import ../state { database, State }
+import ../state { ConstraintKey, database, State }
 import ../verdict { Applied }
 import ./constraints
 import ./paging { Listing, Wanted }
@@ -175,10 +175,10 @@ fn page_of(record_type: Str, take views: List<OwnView>, wanted: Wanted) -> Listi
   paging.listing(rows.page<OwnView>(wanted.from, wanted.limit, (_, view) => view))
 }
 
-fn table_of(record_type: Str, take views: List<OwnView>) -> store.Table<(Text, Text), OwnView> {
-  var rows = store.Table<(Text, Text), OwnView>()
+fn table_of(record_type: Str, take views: List<OwnView>) -> store.Table<ConstraintKey, OwnView> {
+  var rows = store.Table<ConstraintKey, OwnView>()
   for view in take views {
-    key: (Text, Text) = (record_type, view.constraint)
+    key: ConstraintKey = (record_type, view.constraint)
     rows.put(key, view)
   }
 

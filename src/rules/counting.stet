@@ -83,7 +83,7 @@ fn is_repeat(was: Standing, now: Standing) -> Bool {
 // A change counts one write, so it may save only one record. A second would share the first's
 // count.
 spec fn State.has_no_miscounted_save(self, before: State, client: Str) -> Bool {
-  every key: (Text, Text), other: (Text, Text) {
+  every key: RecordKey, other: RecordKey {
     if @saved_since(before, key) is some(saved) {
       (every name: Text {
         if before.live(key.0, name) is some(constraint) {
@@ -96,7 +96,7 @@ spec fn State.has_no_miscounted_save(self, before: State, client: Str) -> Bool {
 }
 
 // The record with this key, if it has been created or changed since `before`.
-spec fn State.saved_since(self, before: State, key: (Text, Text)) -> Record? {
+spec fn State.saved_since(self, before: State, key: RecordKey) -> Record? {
   if identical(@records.row(key), before.records.row(key)) { none } else { @records.row(key) }
 }
 
@@ -124,7 +124,7 @@ fn counters_match_record(
 spec fn State.has_saved_every_clean_write(self, before: State) -> Bool {
   every key: StandingKey {
     clean_writes(@standings.row(key)) == clean_writes(before.standings.row(key))
-      or any saved: (Text, Text) { saved.0 == key.0 and @saved_since(before, saved) is not none }
+      or any saved: RecordKey { saved.0 == key.0 and @saved_since(before, saved) is not none }
   }
 }
 

@@ -6,12 +6,12 @@ part of state
 spec fn State.has_true_authors(self, before: State, user: Str) -> Bool {
   opaque
 
-  every key: (Text, Text), check: Check { @has_true_author(before, key, check, user) }
+  every key: RecordKey, check: Check { @has_true_author(before, key, check, user) }
 }
 
 // A record's author for a check becomes `user` if this change created the record or changed what
 // the check reads. Otherwise it stays as it was, even if it's unknown.
-fn State.has_true_author(self, before: State, key: (Text, Text), check: Check, user: Str) -> Bool {
+fn State.has_true_author(self, before: State, key: RecordKey, check: Check, user: Str) -> Bool {
   record = @records.get(key) else return true
   author = @authors_of(key.0, key.1).last_for(check)
   if is_deciding_write(check, before.records.get(key), record) {

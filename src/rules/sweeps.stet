@@ -19,7 +19,7 @@ inline fn State.guard_sweeps(self, before: State, edit tx: Tx) {
 fn State.is_onward(
   self,
   before: State,
-  key: (Text, Text),
+  key: ConstraintKey,
   was: Sweep?,
   now: Sweep,
   at: Moment,

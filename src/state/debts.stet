@@ -6,16 +6,12 @@ pub data Debt { found_at: Moment, owed_by: Text? = none, assigned: Assignment? =
 
 pub data Assignment is Json { by: Text, at: Moment, note: Note }
 
-// A record type, a constraint and a record id.
-pub type DebtKey = (Text, Text, Text)
-
-// By record type, constraint and client. Unowned debts are left out, so that older data takes no
-// more memory than it did.
-pub data DebtIndexes { debtor: store.Index<(Text, Text, Text)> }
+// Unowned debts are left out, so that older data takes no more memory than it did.
+pub data DebtIndexes { debtor: store.Index<DebtorKey> }
 
 pub DebtIndexes is store.Indexes<DebtKey, Debt> {
   fn add_keys(edit self, key: DebtKey, debt: Debt) {
-    claim every entry: (Text, Text, Text) {
+    claim every entry: DebtorKey {
       @debtor.has(entry)
         == ((old @debtor).has(entry)
           or (entry.0 == key.0 and entry.1 == key.1 and debt.owed_by == entry.2))

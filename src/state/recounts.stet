@@ -2,7 +2,7 @@
 part of state
 
 // Whether a constraint in force has its debts from a version whose check judged differently.
-fn State.is_outdated(self, key: (Text, Text)) -> Bool {
+fn State.is_outdated(self, key: ConstraintKey) -> Bool {
   @constraints.read(key, it => it.retired is none and it.check.last_changed_in() > @checks_version)
     == true
 }
@@ -11,7 +11,7 @@ fn State.is_outdated(self, key: (Text, Text)) -> Bool {
 // records behind it were judged in the old way.
 pub fn State.recount_outdated(edit self, now: Moment) {
   claim if (old self).has_exact_debts() { @has_exact_debts() }
-  claim every key: (Text, Text) { not @is_outdated(key) }
+  claim every key: ConstraintKey { not @is_outdated(key) }
 
   keys = @constraints.all().keys()
   for done, key in keys {
@@ -19,7 +19,7 @@ pub fn State.recount_outdated(edit self, now: Moment) {
       if @is_outdated(keys[at]) { @sweeps.row(keys[at])?.next_id == "" }
     }
 
-    invariant every other: (Text, Text) {
+    invariant every other: ConstraintKey {
       @sweeps.row(other) == (old @sweeps).row(other)
         or (@is_outdated(other) and @sweeps.row(other) == Sweep { next_id: "", due: now })
     }

@@ -58,7 +58,7 @@ pub fn MemoryReading.has_room_for(self, state: State) -> Bool {
 
 // The constraints in force that had no count at the reading. One whose count has ended since is
 // included, as its debts may not have been measured.
-fn MemoryReading.unmeasured_counts(self, state: State) -> List<(Text, Text)> {
+fn MemoryReading.unmeasured_counts(self, state: State) -> List<ConstraintKey> {
   var keys = @seen.sweeps.all().keys()
 
   // A constraint is never removed, so this spares most assignments a walk through them all.

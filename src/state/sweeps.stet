@@ -8,8 +8,8 @@ pub data Sweep { next_id: Text, due: Moment }
 
 pub data SweepIndexes { due: store.Due }
 
-pub SweepIndexes is store.Indexes<(Text, Text), Sweep> {
-  fn add_keys(edit self, _key: (Text, Text), sweep: Sweep) {
+pub SweepIndexes is store.Indexes<ConstraintKey, Sweep> {
+  fn add_keys(edit self, _key: ConstraintKey, sweep: Sweep) {
     claim @due.index.has(sweep.due)
 
     @due.add(sweep.due)
@@ -97,7 +97,7 @@ fn State.find_debts(
   next_id
 }
 
-fn State.key_after_batch(self, record_type: Str, first_id: Str, batch: Batch) -> (Text, Text)? {
+fn State.key_after_batch(self, record_type: Str, first_id: Str, batch: Batch) -> RecordKey? {
   claim if result is some(key) {
     key.0 == record_type
       and key.1 > first_id
