@@ -31,7 +31,7 @@ pub State is saved_state.Stored {
     after.guard_moving_forward(before, edit tx)
 
     // Testing these four would slow each write by a tenth. So they're proved, and only tested in a
-    // change that skips its proof, as those in state.tests do.
+    // change that skips its proof, as those in rules.tests do.
     if tx.skips_proof {
       after.guard_counting(before, edit tx)
       after.guard_moving_back(before, is_steward, edit tx)
@@ -64,9 +64,15 @@ pub proof fn a_new_state_accounts_for_its_stages() {
 
 // Returns none once the constraint is retired, and then no rule lets its standings change.
 fn State.policy_for(self, key: StandingKey) -> Policy? {
-  try @constraints.read((key.0, key.1), it => if it.retired is none {
+  (record_type, name, _) = key
+  try @constraints.read((record_type, name), it => if it.retired is none {
     some(it.policy)
   } else {
     none
   })
+}
+
+fn is_standing_of(client: Str, key: StandingKey) -> Bool {
+  (_, _, holder) = key
+  holder == client
 }

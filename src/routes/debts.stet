@@ -33,7 +33,8 @@ pub fn start_recounts() {
 }
 
 fn continue_sweep(edit state: State, edit tx: Tx, key: ConstraintKey) {
-  state.sweep(key.0, key.1, tx.now)
+  (record_type, name) = key
+  state.sweep(record_type, name, tx.now)
 }
 
 data DebtView { record: Text, found_at: Moment, owed_by: Text?, assigned: Assignment? }
@@ -61,7 +62,7 @@ fn list(
   database.read(request, state => {
     expect_debts_known(state, record_type, constraint)
     rows = state.debts.all().under((record_type, constraint))
-    paging.listing(rows.page(wanted.from, wanted.limit, (key, debt) => view_of(key.2, debt)))
+    paging.listing(rows.page(wanted.from, wanted.limit, ((_, _, id), debt) => view_of(id, debt)))
   })
 }
 
@@ -77,7 +78,7 @@ fn list_owed(
     expect_debts_known(state, record_type, constraint)
     if not state.clients.has(client) { fail error.not_found() }
     rows = state.debts.all_with_key(it => it.debtor, (record_type, constraint, client))
-    paging.listing(rows.page(wanted.from, wanted.limit, (key, debt) => view_of(key.2, debt)))
+    paging.listing(rows.page(wanted.from, wanted.limit, ((_, _, id), debt) => view_of(id, debt)))
   })
 }
 
@@ -145,7 +146,7 @@ pub fn own_debts(
   expect_debts_known(state, record_type, name)
 
   rows = state.debts.all_with_key(it => it.debtor, (record_type, name, client))
-  paging.listing(rows.page(wanted.from, wanted.limit, (key, debt) => {
-    OwnDebt { record: key.2, found_at: debt.found_at }
+  paging.listing(rows.page(wanted.from, wanted.limit, ((_, _, id), debt) => {
+    OwnDebt { record: id, found_at: debt.found_at }
   }))
 }

@@ -113,9 +113,8 @@ pub fn own_history(
   claim if succeeds {
     every item in result.items {
       any key: HistoryKey {
-        key.0 == record_type
-          and key.1 == name
-          and key.2 == client
+        (_, _, _, moves) = key
+        key == (record_type, name, client, moves)
           and state.history.row(key) is some(change)
           and item.at == change.at
           and item.from == change.move.from

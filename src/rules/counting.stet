@@ -7,28 +7,29 @@ fn State.guard_counting(self, before: State, edit tx: Tx) {
   tallied = @standings.all_changes(before.standings, (key, was, now) => {
     before.policy_for(key) is some(policy)
       and now is some(standing)
-      and is_tallied(policy, was else Standing {}, standing, key.2 == tx.user_id)
+      and is_tallied(policy, was else Standing {}, standing, is_standing_of(tx.user_id, key))
   })
 
   tx.guard_rule("a standing's counters take one write at a time", tallied)
 
   counted = @records.all_changes(before.records, (key, was, now) => {
+    (record_type, id) = key
     saved = now else return true
     is_alone = @records.all_changes(before.records, (other, _, row) => other == key or row is none)
-    is_alone and before.in_force(key.0).all((name, constraint) => {
-      earlier = before.standing(key.0, name, tx.user_id)
-      later = @standing(key.0, name, tx.user_id)
-      counters_match_record(constraint.check, earlier, later, key.1, was, saved)
+    is_alone and before.in_force(record_type).all((name, constraint) => {
+      earlier = before.standing(record_type, name, tx.user_id)
+      later = @standing(record_type, name, tx.user_id)
+      counters_match_record(constraint.check, earlier, later, id, was, saved)
     })
   })
 
   tx.guard_rule("every saved write is counted for what it shows", counted)
 
-  backed = @standings.all_changes(before.standings, (key, was, now) => {
+  backed = @standings.all_changes(before.standings, ((record_type, _, _), was, now) => {
     clean_writes(now) == clean_writes(was)
       or not @records.all_changes(
         before.records,
-        (saved, _, row) => saved.0 != key.0 or row is none,
+        ((saved_type, _), _, row) => saved_type != record_type or row is none,
       )
   })
 
@@ -37,11 +38,17 @@ fn State.guard_counting(self, before: State, edit tx: Tx) {
 
 spec fn State.has_tallied(self, before: State, user: Str) -> Bool {
   every key: StandingKey {
+    (record_type, name, _) = key
     (was, now) = (before.standings.row(key), @standings.row(key))
     now == was
-      or (before.live(key.0, key.1) is some(constraint)
+      or (before.live(record_type, name) is some(constraint)
         and now is some(standing)
-        and is_tallied(constraint.policy, was else Standing {}, standing, key.2 == user))
+        and is_tallied(
+          constraint.policy,
+          was else Standing {},
+          standing,
+          is_standing_of(user, key),
+        ))
   }
 }
 
@@ -84,11 +91,13 @@ fn is_repeat(was: Standing, now: Standing) -> Bool {
 // count.
 spec fn State.has_no_miscounted_save(self, before: State, client: Str) -> Bool {
   every key: RecordKey, other: RecordKey {
+    (record_type, id) = key
     if @saved_since(before, key) is some(saved) {
       (every name: Text {
-        if before.live(key.0, name) is some(constraint) {
-          (was, now) = (before.standing(key.0, name, client), @standing(key.0, name, client))
-          counters_match_record(constraint.check, was, now, key.1, before.records.row(key), saved)
+        if before.live(record_type, name) is some(constraint) {
+          (was, now) =
+            (before.standing(record_type, name, client), @standing(record_type, name, client))
+          counters_match_record(constraint.check, was, now, id, before.records.row(key), saved)
         }
       }) and (other == key or @saved_since(before, other) is none)
     }
@@ -123,8 +132,9 @@ fn counters_match_record(
 // With the rule above, this means that a clean write tested its constraint and passed.
 spec fn State.has_saved_every_clean_write(self, before: State) -> Bool {
   every key: StandingKey {
+    (record_type, _, _) = key
     clean_writes(@standings.row(key)) == clean_writes(before.standings.row(key))
-      or any saved: RecordKey { saved.0 == key.0 and @saved_since(before, saved) is not none }
+      or any id: Text { @saved_since(before, (record_type, id)) is not none }
   }
 }
 

@@ -12,12 +12,13 @@ spec fn State.has_true_authors(self, before: State, user: Str) -> Bool {
 // A record's author for a check becomes `user` if this change created the record or changed what
 // the check reads. Otherwise it stays as it was, even if it's unknown.
 fn State.has_true_author(self, before: State, key: RecordKey, check: Check, user: Str) -> Bool {
+  (record_type, id) = key
   record = @records.get(key) else return true
-  author = @authors_of(key.0, key.1).last_for(check)
+  author = @authors_of(record_type, id).last_for(check)
   if is_deciding_write(check, before.records.get(key), record) {
     author == user
   } else {
-    author == before.authors_of(key.0, key.1).last_for(check)
+    author == before.authors_of(record_type, id).last_for(check)
   }
 }
 
@@ -73,5 +74,8 @@ pub proof fn a_debt_counts_for_just_its_debtor(
   key: DebtKey,
 ) {
   require state.debts.rows_with(it => it.debtor, (record_type, name, client)).has(key)
-  claim key.0 == record_type and key.1 == name and state.debts.row(key)?.owed_by == client
+  claim {
+    (_, _, id) = key
+    key == (record_type, name, id) and state.debts.row(key)?.owed_by == client
+  }
 }

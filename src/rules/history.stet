@@ -34,7 +34,8 @@ fn State.explains(
   at: Moment,
 ) -> Bool {
   if was.stage == now.stage { return now.moves == was.moves }
-  entry: HistoryKey = (key.0, key.1, key.2, now.moves)
+  (record_type, name, client) = key
+  entry: HistoryKey = (record_type, name, client, now.moves)
   change = @history.get(entry) else return false
   policy = before.policy_for(key) else return false
 
@@ -69,15 +70,17 @@ fn State.has_moved(self, before: State, entry: HistoryKey) -> Bool {
 
 // Where an auditor would take a client to be after reading this many of its entries.
 spec fn State.stage_by_history(self, key: StandingKey, moves: Size) -> Stage {
-  @history.row((key.0, key.1, key.2, moves))?.move.to else :observe
+  (record_type, name, client) = key
+  @history.row((record_type, name, client, moves))?.move.to else :observe
 }
 
 // A client's entries have no gaps, and lead from observe to the stage that it's at.
 spec fn State.has_unbroken_history(self) -> Bool {
   every key: StandingKey, number: Size {
+    (record_type, name, client) = key
     standing = @standings.row(key) else Standing {}
     standing.stage == @stage_by_history(key, standing.moves)
-      and match @history.row((key.0, key.1, key.2, number)) {
+      and match @history.row((record_type, name, client, number)) {
         some(change) =>
           1 <= number <= standing.moves and change.move.from == @stage_by_history(key, number - 1)
         none => not (1 <= number <= standing.moves)

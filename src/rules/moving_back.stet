@@ -6,7 +6,13 @@ fn State.guard_moving_back(self, before: State, is_steward: Bool, edit tx: Tx) {
   eased_fairly = @standings.all_changes(before.standings, (key, was, now) => {
     before.policy_for(key) is some(policy)
       and now is some(standing)
-      and is_fair_move_back(policy, was else Standing {}, standing, key.2 == tx.user_id, is_steward)
+      and is_fair_move_back(
+        policy,
+        was else Standing {},
+        standing,
+        is_standing_of(tx.user_id, key),
+        is_steward,
+      )
   })
 
   tx.guard_rule("only a surge or a steward moves a client back", eased_fairly)
@@ -14,15 +20,16 @@ fn State.guard_moving_back(self, before: State, is_steward: Bool, edit tx: Tx) {
 
 spec fn State.has_eased_fairly(self, before: State, user: Str, is_steward: Bool) -> Bool {
   every key: StandingKey {
+    (record_type, name, _) = key
     (was, now) = (before.standings.row(key), @standings.row(key))
     now == was
-      or (before.live(key.0, key.1) is some(constraint)
+      or (before.live(record_type, name) is some(constraint)
         and now is some(standing)
         and is_fair_move_back(
           constraint.policy,
           was else Standing {},
           standing,
-          key.2 == user,
+          is_standing_of(user, key),
           is_steward,
         ))
   }

@@ -5,7 +5,7 @@ inline fn State.guard_moving_forward(self, before: State, edit tx: Tx) {
   earned = @standings.all_changes(before.standings, (key, was, now) => {
     before.policy_for(key) is some(policy)
       and now is some(standing)
-      and is_earned_step(policy, was else Standing {}, standing, key.2 == tx.user_id)
+      and is_earned_step(policy, was else Standing {}, standing, is_standing_of(tx.user_id, key))
   })
 
   kept_earned = tx.keeps_rule("a client advances only after its run of clean writes", earned)
@@ -33,8 +33,10 @@ fn is_earned_step(policy: Policy, was: Standing, now: Standing, is_own_write: Bo
 // No client is at a stage that its clean writes, over all time, haven't paid for.
 spec fn State.has_earned_stages(self) -> Bool {
   every key: StandingKey {
+    (record_type, name, _) = key
     if @standings.row(key) is some(standing) {
-      @constraints.row((key.0, key.1)) is some(constraint) and standing.is_earned(constraint.policy)
+      @constraints.row((record_type, name)) is some(constraint)
+        and standing.is_earned(constraint.policy)
     }
   }
 }

@@ -31,12 +31,20 @@ pub fn State.in_force(self, record_type: Str) -> Map<Text, Constraint> {
       not found.has(name) or found.get(name) == @live(record_type, name)
     }
 
-    invariant every at in 0..done { found.get(keys[at].1) == @live(record_type, keys[at].1) }
+    invariant every at in 0..done {
+      (_, name) = keys[at]
+      found.get(name) == @live(record_type, name)
+    }
+
     invariant found.keys().strictly_sorted((a, b) => a < b)
-    invariant done == keys.size or every name in found.keys() { name < keys[done].1 }
+    invariant done == keys.size or every name in found.keys() {
+      (_, next_name) = keys[done]
+      name < next_name
+    }
 
     if @constraints.get(key) is some(constraint) and constraint.retired is none {
-      found[key.1] = constraint
+      (_, name) = key
+      found[name] = constraint
     }
   }
 

@@ -12,12 +12,14 @@ pub data DebtIndexes { debtor: store.Index<DebtorKey> }
 pub DebtIndexes is store.Indexes<DebtKey, Debt> {
   fn add_keys(edit self, key: DebtKey, debt: Debt) {
     claim every entry: DebtorKey {
+      ((record_type, name, _), (_, _, client)) = (key, entry)
       @debtor.has(entry)
         == ((old @debtor).has(entry)
-          or (entry.0 == key.0 and entry.1 == key.1 and debt.owed_by == entry.2))
+          or (entry == (record_type, name, client) and debt.owed_by == client))
     }
 
-    if debt.owed_by is some(client) { @debtor.add((key.0, key.1, client)) }
+    (record_type, name, _) = key
+    if debt.owed_by is some(client) { @debtor.add((record_type, name, client)) }
   }
 }
 
@@ -78,8 +80,10 @@ spec fn State.has_right_debtor(
   check: Check,
   is_rewritten: Bool,
 ) -> Bool {
+  (record_type, _, id) = key
   debt = @debts.row(key) else return true
-  is_authors = debt.assigned is none and debt.owed_by == @authors_of(key.0, key.2).last_for(check)
+  is_authors =
+    debt.assigned is none and debt.owed_by == @authors_of(record_type, id).last_for(check)
   listed = before.debts.row(key) else return is_authors
   if is_rewritten { is_authors and debt.found_at == listed.found_at } else { debt == listed }
 }

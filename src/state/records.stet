@@ -30,7 +30,8 @@ fn State.save_record(edit self, record_type: Str, id: Str, record: Record?, now:
     and @records.differs_only_at(old @records, (record_type, id))
 
   claim every key: DebtKey {
-    if key.0 == record_type and key.2 == id and @live(key.0, key.1) is some(constraint) {
+    (_, name, _) = key
+    if key == (record_type, name, id) and @live(record_type, name) is some(constraint) {
       @has_right_debtor(
         old self,
         key,
@@ -54,10 +55,10 @@ fn State.save_record(edit self, record_type: Str, id: Str, record: Record?, now:
   for name, constraint in in_force {
     invariant every other, _ in in_force { _rest.has(other) or @is_settled(record_type, other, id) }
     invariant every key: DebtKey {
-      if key.0 == record_type
-          and key.2 == id
-          and not _rest.has(key.1)
-          and in_force.get(key.1) is some(done) {
+      (_, other, _) = key
+      if key == (record_type, other, id)
+          and not _rest.has(other)
+          and in_force.get(other) is some(done) {
         @has_right_debtor(
           unsettled,
           key,

@@ -61,7 +61,7 @@ test "a recount ends with the exact debts, and keeps those that remain as they w
 test "only a constraint in force whose check has changed is counted again, and only once" {
   var state = sample_with_outdated()
   state.recount_outdated(now())
-  expect state.sweeps.all().keys().map(key => key.1) == ["named"]
+  expect state.sweeps.all().keys().map(((_, name)) => name) == ["named"]
   state.sweep("person", "named", now())
   state.recount_outdated(now())
   expect state.sweeps.size() == 0

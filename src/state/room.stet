@@ -33,7 +33,7 @@ pub fn measure_memory(request: Request, record_types: [Text]) -> MemoryReading? 
 pub fn measure_memory_for_assignment(request: Request) -> MemoryReading? {
   rough = try measure_with_requests(request, [])
   if rough.has_room_for(rough.seen) { return rough }
-  registers = Set.of(rough.unmeasured_counts(rough.seen).map(key => key.0))
+  registers = Set.of(rough.unmeasured_counts(rough.seen).map(((record_type, _)) => record_type))
   measure_with_requests(request, registers.keys())
 }
 
@@ -46,7 +46,11 @@ fn measure_with_requests(request: Request, record_types: [Text]) -> MemoryReadin
 
 fn State.id_bytes(self, record_type: Str) -> Int {
   var bytes = 0
-  for row in @records.all().under(record_type) { bytes += row.key().1.size }
+  for row in @records.all().under(record_type) {
+    (_, id) = row.key()
+    bytes += id.size
+  }
+
   bytes
 }
 

@@ -79,7 +79,8 @@ test "an assignment leaves room for every count that's under way, by the ids tha
     limit: 64 << 20,
   }
 
-  expect reading.unmeasured_counts(state).map(key => "{key.0} {key.1}") == ["large a", "large b"]
+  expect reading.unmeasured_counts(state).map(((record_type, name)) => "{record_type} {name}")
+    == ["large a", "large b"]
 
   all_but_ids = 2 * 300 * (3 * ("large".size + "a".size) + debt_overhead)
   reading.in_use = (32 << 20) - margin - all_but_ids - 2 * 2 * state.id_bytes("large") - 1

@@ -79,18 +79,22 @@ fn State.find_debts(
   keys = @records.all().under(record_type).from((record_type, first_id)).before(end).keys()
   prove every id: Text {
     if id >= first_id
-        and not (end is some(next) and id >= next.1)
+        and not (end is some((_, next_id)) and id >= next_id)
         and @records.row((record_type, id)) is not none {
-      any key in keys { key.1 == id }
+      any (_, listed_id) in keys { listed_id == id }
     }
   }
 
-  for done, key in keys {
+  for done, (_, id) in keys {
     invariant identical(self, State { ..old self, debts: @debts }) and @has_only_settled(old self)
-    invariant every at in 0..done { @is_settled(record_type, name, keys[at].1) }
+    invariant every at in 0..done {
+      (_, swept_id) = keys[at]
+      @is_settled(record_type, name, swept_id)
+    }
+
     invariant @has_moved_no_debt(old self)
 
-    @settle_debt(record_type, name, check, key.1, now, is_rewritten: false)
+    @settle_debt(record_type, name, check, id, now, is_rewritten: false)
   }
 
   (_, next_id) = try end
@@ -98,17 +102,19 @@ fn State.find_debts(
 }
 
 fn State.key_after_batch(self, record_type: Str, first_id: Str, batch: Batch) -> RecordKey? {
-  claim if result is some(key) {
-    key.0 == record_type
-      and key.1 > first_id
-      and @records_from(record_type, key.1) < @records_from(record_type, first_id)
+  claim if result is some((next_type, next_id)) {
+    next_type == record_type
+      and next_id > first_id
+      and @records_from(record_type, next_id) < @records_from(record_type, first_id)
   }
 
   ahead = @records.all().under(record_type).from((record_type, first_id)).limit(batch + 1).keys()
   next = try ahead.get(batch)
   prove ahead[0] < next
-  prove ahead[0].0 == record_type and next.0 == record_type and first_id <= ahead[0].1 < next.1
-  proof passing_a_record_leaves_fewer(self, record_type, first_id, ahead[0].1, next.1)
+  spec (passed_type, passed_id) = ahead[0]
+  spec (next_type, next_id) = next
+  prove passed_type == record_type and next_type == record_type and first_id <= passed_id < next_id
+  proof passing_a_record_leaves_fewer(self, record_type, first_id, passed_id, next_id)
   next
 }
 
@@ -121,14 +127,14 @@ fn State.clear_debts(edit self, record_type: Str, name: Str, batch: Batch) -> Te
     or @debts_under(record_type, name) < (old self).debts_under(record_type, name)
 
   ahead = @debts.all().under((record_type, name)).limit(batch + 1).keys()
-  for done, key in ahead.first_items(batch) {
+  for done, (_, _, id) in ahead.first_items(batch) {
     invariant if done == 0 {
       identical(@debts, old @debts)
     } else {
       @debts_under(record_type, name) < (old self).debts_under(record_type, name)
     }
 
-    @debts.remove((record_type, name, key.2))
+    @debts.remove((record_type, name, id))
   }
 
   (_, _, next_id) = try ahead.get(batch)
@@ -149,7 +155,10 @@ spec fn State.batches_left(self, record_type: Str, name: Str) -> Int {
 }
 
 spec fn State.records_from(self, record_type: Str, first_id: Str) -> Int {
-  @records.entries().count(((key, _)) => key.0 == record_type and key.1 >= first_id)
+  @records.entries().count(((key, _)) => {
+    (stored_type, id) = key
+    stored_type == record_type and id >= first_id
+  })
 }
 
 spec fn State.debts_under(self, record_type: Str, name: Str) -> Int {
@@ -177,7 +186,8 @@ spec fn State.has_only_settled(self, before: State) -> Bool {
 
 spec fn State.has_moved_no_debt(self, before: State) -> Bool {
   every key: DebtKey {
-    if @live(key.0, key.1) is some(constraint) {
+    (record_type, name, _) = key
+    if @live(record_type, name) is some(constraint) {
       @has_right_debtor(before, key, constraint.check, is_rewritten: false)
     }
   }

@@ -58,8 +58,9 @@ pub fn State.write_record(
   }
 
   claim every key: StandingKey {
+    (counted_type, _, _) = key
     if clean_writes(@standings.row(key)) != clean_writes((old @standings).row(key)) {
-      key.0 == record_type
+      counted_type == record_type
         and result.is_accepted()
         and @records.row((record_type, id)) != (old @records).row((record_type, id))
     }
@@ -68,6 +69,7 @@ pub fn State.write_record(
   write = Write { id, at: now, stored: @records.get((record_type, id))?.fields, proposed }
   judged = verdict.judge(@applied_to(client, record_type), write)
   @count_write(client, record_type, write, judged.is_accepted())
+  prove if (old self).has_exact_debts() { @has_exact_debts() }
   if judged.is_accepted() {
     @save_write(client, record_type, write)
     prove every name: Text {
@@ -185,9 +187,9 @@ fn State.count_write(edit self, client: Str, record_type: Str, write: Write, is_
   }
 
   claim every key: StandingKey {
-    if key.0 == record_type
-        and key.2 == client
-        and (old self).live(key.0, key.1) is some(constraint)
+    (_, name, _) = key
+    if key == (record_type, name, client)
+        and (old self).live(record_type, name) is some(constraint)
         and verdict.outcome(constraint.check, write, is_accepted) is some(outcome) {
       @standings.row(key) is some(standing)
         and standing.is_after_outcome(
@@ -209,10 +211,10 @@ fn State.count_write(edit self, client: Str, record_type: Str, write: Write, is_
     }
 
     invariant every key: StandingKey {
-      if key.0 == record_type
-          and key.2 == client
-          and not _rest.has(key.1)
-          and in_force.get(key.1) is some(done)
+      (_, other, _) = key
+      if key == (record_type, other, client)
+          and not _rest.has(other)
+          and in_force.get(other) is some(done)
           and verdict.outcome(done.check, write, is_accepted) is some(shown) {
         @standings.row(key) is some(now)
           and now.is_after_outcome((old @standings).row(key) else Standing {}, done.policy, shown)
@@ -235,10 +237,11 @@ spec fn State.has_only_fair_steps(self, before: State, client: Str, at: Moment) 
       or (before.history.row(entry) is none and @has_moved(before, entry))
   })
     and every key: StandingKey {
+      (record_type, name, _) = key
       was = before.standings.row(key) else Standing {}
       @standings.row(key) == before.standings.row(key)
-        or (key.2 == client
-          and before.live(key.0, key.1) is some(constraint)
+        or (is_standing_of(client, key)
+          and before.live(record_type, name) is some(constraint)
           and @standings.row(key) is some(now)
           and is_earned_step(constraint.policy, was, now, is_own_write: true)
           and is_tallied(constraint.policy, was, now, is_own_write: true)
