@@ -25,18 +25,16 @@
 - A personal code may have a birthday in the future.
 - A field that the type doesn't have, or a value of the wrong kind, gets 400 with no probation. So fields can be added, but never changed or removed.
 - `If-None-Match: *` holds even beside another line of that header, and two lines of `If-Match` always get 412.
-- A client is shown only the debts of constraints that warn or refuse it. Auditors see record ids, but never a record's fields.
+- A client is shown only the debts of constraints that warn or refuse it. Auditors see record ids.
 
 ### Retries
-- For a day, a retry with the same `idempotency-key` gets the first reply, even a refusal, and isn't counted again. Without the key, each refused retry is counted as a refusal.
 - If the client has since lost the register, the retry of a `PUT` or a `PATCH` gets 403, but that of a `DELETE` still gets the first reply.
 - A 422 has the header `x-partly-done`, because the refusal was counted. Its retry counts nothing, and doesn't have the header.
 - A 412 doesn't use up its idempotency key.
-- Once memory is half full, a reply of over 2,000 bytes isn't kept. The retry of such a `PUT` or `PATCH` gets 409 `reply_not_kept`, and the client has to read the record to see whether it was saved.
 
 ### Stages
 - Each client starts every constraint at observe, even if the client is new and the constraint is old.
-- A failed write starts the client's run again. Any change of stage does too, and empties the window.
+- A failed write starts the client's run again. Any change of stage does too, and empties the window. A run that has just started again has no last write, so any record adds to it.
 - A write that's refused counts as a failure for each constraint that it fails, and as clean for none. Deletions and malformed requests aren't counted.
 - A write is judged at the stages that its client had before it, so the refusal that completes a surge is still a refusal.
 - A refusal is a repeat if the window held its record before that write, even in the oldest place.
@@ -45,21 +43,18 @@
 - A retired constraint keeps its name, its clients' last stages and its history. Who retired it and why is shown on the constraint, and isn't a change of stage.
 
 ### Debts
-- While a new constraint's debts are being counted in a register of over 200 records, its `debts` is null and its list gets 409. Both stay that way once it's retired.
+- While a new constraint's debts are being counted in a register of over 200 records, its `debts` is null and its list gets 409. Both stay that way once it's retired. Counting waits while memory is full, and only ends if it outpaces the records that are added ahead of it.
 - Which write was the last goes by the order in which they were saved, and not by the clock.
 - A debt may be assigned to the client that already owes it, which replaces its `assigned`. An assignment that has ended isn't kept anywhere.
 - Once memory is half full, every new constraint gets `no_room`, even in an empty register. So does every assignment, even one that would replace a longer note.
 
 ### The order of refusals
 - A client's list of debts gives staff 409 for a retired or uncounted constraint before it gives 404 for an unknown client. A step back does the same for a retired one.
-- An assignment with a malformed body gets 400 before any 404 or 409.
-
-### Limits
-- A type has at most 100 fields and 100 constraints in force. A text value or a note takes at most 1,000 bytes, a record id 128, and a `one_of` has at most 300 values. An id can't have a slash or a control character, or be `.` or `..`. A `length` can't ask for more than a text may take. Names are 1 to 64 of a-z, 0-9, _ and -.
-- Clients have no quota, of records or of idempotency keys. Keys are kept in memory for a day, and once it's 70% full, a client with 1,000 of them gets 507 for a write with a new one.
-- When memory or the disk is full, writes get 507.
+- An assignment's refusals are 400 for a malformed body, those of the constraint's list of debts, 404 if the record has no such debt, 409 `not_granted`, and then 409 `no_room`.
+- A new constraint gets `no_room` only after its other refusals.
 
 ### Data from an earlier version
-- Refusals that an earlier version saved have no record ids. Each counts as a different record until it leaves the window, and nothing is a repeat of it.
+- A run that an earlier version saved without its last record's id has no last write.
+- Refusals that an earlier version saved may have no record ids. Each of those counts as a different record until it leaves the window, and nothing is a repeat of it.
 - Until a recount reaches a record, its older debt is taken to remain. So a bad value that's written there meanwhile keeps that `found_at`.
 - A record that an earlier version saved with any of U+0080 to U+009F in its id works like any other until it's deleted. Creating one gets 400 before any 412.
