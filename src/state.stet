@@ -1,4 +1,5 @@
-// The stored data. rules.stet has the rules that every change to it has to follow.
+// The stored data. The parts in state/ read and change it, and rules.stet has the rules that every
+// change has to follow.
 part state/constraints, state/debts, state/history, state/records, state/recounts, state/room
 part state/standings, state/sweeps, state/writes
 part rules, rules/access, rules/constraints, rules/counting, rules/debtors, rules/debts
