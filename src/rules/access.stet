@@ -1,7 +1,7 @@
 // Only stewards define things, and only the clients that they name write to a register.
 part of state
 
-inline fn State.guard_access(self, before: State, is_steward: Bool, edit tx: Tx) {
+fn State.guard_access(self, before: State, is_steward: Bool, edit tx: Tx) {
   defines_nothing = @record_types.all_changes(before.record_types, (_, _, _) => false)
     and @clients.all_changes(before.clients, (_, _, _) => false)
     and @constraints.all_changes(before.constraints, (_, _, _) => false)

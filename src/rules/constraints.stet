@@ -1,7 +1,7 @@
 // A constraint is never edited, and lets no new violation in once it's enforced.
 part of state
 
-inline fn State.guard_constraints(self, before: State, edit tx: Tx) {
+fn State.guard_constraints(self, before: State, edit tx: Tx) {
   only_retired =
     @constraints.all_changes(before.constraints, (_, was, now) => is_added_or_retired(was, now))
   kept_only_retired = tx.keeps_rule("a constraint can be retired, but never edited", only_retired)

@@ -1,7 +1,7 @@
 // The history has every change of stage with its true reason, and nothing else.
 part of state
 
-inline fn State.guard_history(self, before: State, edit tx: Tx) {
+fn State.guard_history(self, before: State, edit tx: Tx) {
   explained = @standings.all_changes(before.standings, (key, was, now) => {
     @explains(before, key, was else Standing {}, now else Standing {}, tx.user_id, tx.now)
   })

@@ -1,7 +1,7 @@
 // A client only reaches a stricter stage by a run of its own clean writes.
 part of state
 
-inline fn State.guard_moving_forward(self, before: State, edit tx: Tx) {
+fn State.guard_moving_forward(self, before: State, edit tx: Tx) {
   earned = @standings.all_changes(before.standings, (key, was, now) => {
     before.policy_for(key) is some(policy)
       and now is some(standing)

@@ -1,7 +1,7 @@
 // The counting of debts always moves forward.
 part of state
 
-inline fn State.guard_sweeps(self, before: State, edit tx: Tx) {
+fn State.guard_sweeps(self, before: State, edit tx: Tx) {
   onward = @sweeps.all_changes(before.sweeps, (key, was, now) => {
     @is_onward(before, key, was, now else return true, tx.now)
   })
